@@ -1,0 +1,132 @@
+// The rota says who holds each duty, and keeps the rule by which a vacancy is filled.
+import ./cast { Duty, Feeling, Villager, first_feeling, first_holder, is_capable }
+
+// This many days at a duty shows someone that it's their talent.
+pub const days_to_find_talent = 2
+
+// `days` counts how long the holder has stood in, since the latest rainbow was parked.
+pub data Post { holder: Villager, days: Int = 0 }
+
+// A duty has one post or none, so it has one holder or is neglected.
+pub type Rota {
+  pub readonly posts: Map<Duty, Post>,
+  pub readonly away: Set<Villager> = Set(),
+  pub readonly awakened: Set<Villager> = Set(),  // These have found their talent.
+}
+  // Nobody performs a duty while away, or one that they can't do.
+  claim every duty, post in @posts { not @away.has(post.holder) and is_capable(post.holder, duty) }
+  // Someone who has found their talent holds no other duty.
+  claim every duty, post in @posts {
+    if @awakened.has(post.holder) { duty == post.holder.talent }
+  }
+  // Nobody has more to do than fits in their day.
+  claim every who: Villager { hours_in(@posts, who) <= who.hours }
+
+fn hours_in(posts: Map<Duty, Post>, who: Villager) -> Int {
+  posts.entry_list().sum(entry => if entry.value.holder == who { entry.key.hours } else { 0 })
+}
+
+pub fn Rota.new() -> Rota {
+  Rota { posts: Map.of(Duty.all, duty => (duty, Post { holder: first_holder(duty) })) }
+}
+
+pub fn Rota.holder(self, duty: Duty) -> Villager? { @posts.get(duty)?.holder }
+
+pub fn Rota.duties_of(self, who: Villager) -> List<Duty> {
+  Duty.all.filter(duty => @holder(duty) == who)
+}
+
+pub fn Rota.busy_hours(self, who: Villager) -> Int { hours_in(@posts, who) }
+
+pub fn Rota.feeling(self, who: Villager, duty: Duty) -> Feeling {
+  if @awakened.has(who) and duty == who.talent { :devoted } else { first_feeling(who, duty) }
+}
+
+// Someone who has found their talent practises it all day, and has time for nothing else.
+pub fn Rota.has_time(self, who: Villager, duty: Duty) -> Bool {
+  if @awakened.has(who) and duty != who.talent { return false }
+  @busy_hours(who) + duty.hours <= who.hours
+}
+
+pub fn Rota.could_take(self, who: Villager, duty: Duty) -> Bool {
+  not @away.has(who) and is_capable(who, duty) and @has_time(who, duty)
+}
+
+// Whether `who` has a better right to the duty than `other`. If they're equally willing, the elder
+// has.
+pub fn Rota.outranks(self, who: Villager, other: Villager, duty: Duty) -> Bool {
+  (@feeling(who, duty).willingness, who.age) > (@feeling(other, duty).willingness, other.age)
+}
+
+// Returns the most willing capable person who is at home and has time for the duty.
+pub fn Rota.successor(self, duty: Duty) -> Villager? {
+  claim (result is none) == (every who: Villager { not @could_take(who, duty) })
+  claim if result is some(chosen) {
+    @could_take(chosen, duty) and every who: Villager {
+      if @could_take(who, duty) { not @outranks(who, chosen, duty) }
+    }
+  }
+
+  Villager.all
+    .filter(who => @could_take(who, duty))
+    .max_by(who => (@feeling(who, duty).willingness, who.age))
+}
+
+pub fn Rota.appoint(edit self, who: Villager, duty: Duty) {
+  proved require @could_take(who, duty)
+
+  @posts[duty] = Post { holder: who }
+}
+
+pub fn Rota.vacate(edit self, duty: Duty) { @posts.swap_remove(duty) }
+
+// The seekers drop whatever they were doing.
+pub fn Rota.send_away(edit self, seekers: [Villager]) {
+  @posts.retain((_, post) => not seekers.has(post.holder))
+  @away.extend(seekers)
+}
+
+// Offers each vacant duty in turn. One that nobody can take stays neglected.
+pub fn Rota.fill_vacancies(edit self) {
+  claim only_gains_posts(old self, self)
+  claim every duty: Duty { (old @posts).has(duty) or is_fairly_filled(self, duty) }
+
+  for at, offered in Duty.all {
+    invariant only_gains_posts(old self, self)
+    invariant every duty: Duty {
+      (old @posts).has(duty)
+        or if Int(duty) < at { is_fairly_filled(self, duty) } else { not @posts.has(duty) }
+    }
+
+    if not @posts.has(offered) { @fill(offered) }
+  }
+}
+
+fn Rota.fill(edit self, duty: Duty) {
+  proved require not @posts.has(duty)
+  claim @holder(duty) == (old self).successor(duty)
+  claim only_gains_posts(old self, self) and is_fairly_filled(self, duty)
+  claim every other: Duty {
+    other == duty or @posts.get(other) == (old @posts).get(other)
+  }
+
+  claim every who: Villager { @busy_hours(who) >= (old self).busy_hours(who) }
+
+  if @successor(duty) is some(who) { @appoint(who, duty) }
+}
+
+pub spec fn only_gains_posts(before: Rota, after: Rota) -> Bool {
+  identical(after.away, before.away)
+    and identical(after.awakened, before.awakened)
+    and every duty, post in before.posts { after.posts.get(duty) == post }
+}
+
+// Nobody who could still take the duty has a better right to it than its holder. If it has no
+// holder, then nobody could take it at all.
+pub spec fn is_fairly_filled(rota: Rota, duty: Duty) -> Bool {
+  every who: Villager {
+    if rota.could_take(who, duty) {
+      rota.holder(duty) is some(holder) and not rota.outranks(who, holder, duty)
+    }
+  }
+}
