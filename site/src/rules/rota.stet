@@ -4,7 +4,7 @@ import ./cast { Duty, Feeling, Villager, first_feeling, first_holder, is_capable
 // This many days at a duty shows someone that it's their talent.
 pub const days_to_find_talent = 2
 
-// `days` counts how long the holder has stood in, since the latest rainbow was parked.
+// `days` counts the days that the holder has had the duty while a rainbow shone.
 pub data Post { holder: Villager, days: Int = 0 }
 
 // A duty has one post or none, so it has one holder or is neglected.
@@ -78,12 +78,54 @@ pub fn Rota.appoint(edit self, who: Villager, duty: Duty) {
   @posts[duty] = Post { holder: who }
 }
 
-pub fn Rota.vacate(edit self, duty: Duty) { @posts.swap_remove(duty) }
-
 // The seekers drop whatever they were doing.
 pub fn Rota.send_away(edit self, seekers: [Villager]) {
+  claim every who: Villager { @away.has(who) == ((old @away).has(who) or seekers.has(who)) }
+  claim identical(@awakened, old @awakened)
+  claim every duty: Duty {
+    @posts.get(duty)
+      == if (old @posts).get(duty) is some(post) and not seekers.has(post.holder) {
+        some(post)
+      } else {
+        none
+      }
+  }
+
   @posts.retain((_, post) => not seekers.has(post.holder))
   @away.extend(seekers)
+}
+
+pub fn Rota.is_in_place(self, who: Villager) -> Bool {
+  @awakened.has(who) and @holder(who.talent) == who
+}
+
+// Everyone at home does a day's work. Those who find their talent by it give up their other duties.
+pub fn Rota.work_a_day(edit self) {
+  claim identical(@away, old @away)
+  claim every who: Villager {
+    @awakened.has(who) == ((old @awakened).has(who) or (old self).is_about_to_awaken(who))
+  }
+
+  claim every duty: Duty {
+    @holder(duty)
+      == if (old self).holder(duty) is some(who)
+          and (duty == who.talent or not @awakened.has(who)) {
+            some(who)
+          } else {
+            none
+          }
+  }
+
+  finders = Villager.all.filter(who => @is_about_to_awaken(who))
+  @posts.retain((duty, post) => duty == post.holder.talent or not finders.has(post.holder))
+  @awakened.extend(finders)
+  for _, edit post in @posts { post.days += 1 }
+}
+
+fn Rota.is_about_to_awaken(self, who: Villager) -> Bool {
+  @posts.get(who.talent) is some(post)
+    and post.holder == who
+    and post.days >= days_to_find_talent - 1
 }
 
 // Offers each vacant duty in turn. One that nobody can take stays neglected.

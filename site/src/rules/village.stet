@@ -1,0 +1,70 @@
+// A village is a rota in which every vacancy has been offered round. The page only ever shows
+// these.
+import ./cast { Duty, Villager }
+import ./rota { Rota, is_fairly_filled, only_gains_posts }
+
+pub type Village { pub readonly rota: Rota }
+  // A duty is neglected only if nobody at home is capable of it and has the time.
+  claim every duty: Duty {
+    @rota.posts.has(duty) or every who: Villager { not @rota.could_take(who, duty) }
+  }
+
+pub fn Village.new() -> Village { Village { rota: Rota() } }
+
+// Fills whatever vacancies the rota has.
+pub fn Village.from_rota(take rota: Rota) -> Village {
+  claim only_gains_posts(rota, result.rota)
+  claim every duty: Duty { rota.posts.has(duty) or is_fairly_filled(result.rota, duty) }
+
+  var filled = rota
+  filled.fill_vacancies()
+  Village { rota: filled }
+}
+
+pub fn Village.after_setting_out(self, seekers: [Villager]) -> Village {
+  claim every who: Villager {
+    result.rota.away.has(who) == (@rota.away.has(who) or seekers.has(who))
+  }
+
+  claim changes_hands_fairly(self, result)
+
+  // Those who stay at home keep their duties.
+  claim every duty, post in @rota.posts {
+    seekers.has(post.holder) or result.rota.holder(duty) == post.holder
+  }
+
+  var next = copy @rota
+  next.send_away(seekers)
+  Village.from_rota(next)
+}
+
+pub fn Village.after_a_day(self) -> Village {
+  claim identical(result.rota.away, @rota.away)
+  claim changes_hands_fairly(self, result)
+
+  // Nobody loses a duty during the day, unless they've found their talent in another.
+  claim every duty, post in @rota.posts {
+    result.rota.holder(duty) == post.holder
+      or (result.rota.awakened.has(post.holder) and duty != post.holder.talent)
+  }
+
+  var next = copy @rota
+  next.work_a_day()
+  prove every duty, post in @rota.posts {
+    next.holder(duty) == post.holder
+      or (next.awakened.has(post.holder) and duty != post.holder.talent)
+  }
+
+  Village.from_rota(next)
+}
+
+// No duty has gone to someone new while a more willing, capable person was left with time for it.
+pub spec fn changes_hands_fairly(before: Village, after: Village) -> Bool {
+  every duty: Duty {
+    after.rota.holder(duty) == before.rota.holder(duty) or is_fairly_filled(after.rota, duty)
+  }
+}
+
+pub fn Village.count_in_place(self) -> Int { Villager.all.count(who => @rota.is_in_place(who)) }
+
+pub fn Village.is_unstuck(self) -> Bool { Villager.all.all(who => @rota.is_in_place(who)) }
