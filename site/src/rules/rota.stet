@@ -20,10 +20,10 @@ pub type Rota {
     if @awakened.has(post.holder) { duty == post.holder.talent }
   }
   // Nobody has more to do than fits in their day.
-  claim every who: Villager { hours_in(@posts, who) <= who.hours }
+  claim every who: Villager { hours_among(@posts.entry_list(), who) <= who.hours }
 
-fn hours_in(posts: Map<Duty, Post>, who: Villager) -> Int {
-  posts.entry_list().sum(entry => if entry.value.holder == who { entry.key.hours } else { 0 })
+pub fn hours_among(posts: [MapEntry<Duty, Post>], who: Villager) -> Int {
+  posts.sum(entry => if entry.value.holder == who { entry.key.hours } else { 0 })
 }
 
 pub fn Rota.new() -> Rota {
@@ -36,7 +36,7 @@ pub fn Rota.duties_of(self, who: Villager) -> List<Duty> {
   Duty.all.filter(duty => @holder(duty) == who)
 }
 
-pub fn Rota.busy_hours(self, who: Villager) -> Int { hours_in(@posts, who) }
+pub fn Rota.busy_hours(self, who: Villager) -> Int { hours_among(@posts.entry_list(), who) }
 
 pub fn Rota.feeling(self, who: Villager, duty: Duty) -> Feeling {
   if @awakened.has(who) and duty == who.talent { :devoted } else { first_feeling(who, duty) }
@@ -74,8 +74,34 @@ pub fn Rota.successor(self, duty: Duty) -> Villager? {
 
 pub fn Rota.appoint(edit self, who: Villager, duty: Duty) {
   proved require @could_take(who, duty)
+  claim only_changes_post(old self, self, duty) and @holder(duty) == who
+  claim every other: Villager {
+    @busy_hours(other) <= (old self).busy_hours(other) + if other == who { duty.hours } else { 0 }
+  }
 
   @posts[duty] = Post { holder: who }
+}
+
+pub fn Rota.vacate(edit self, duty: Duty) {
+  claim only_changes_post(old self, self, duty) and @holder(duty) is none
+  claim every who: Villager { @busy_hours(who) <= (old self).busy_hours(who) }
+
+  @posts.swap_remove(duty)
+}
+
+spec fn only_changes_post(before: Rota, after: Rota, duty: Duty) -> Bool {
+  identical(after.away, before.away)
+    and identical(after.awakened, before.awakened)
+    and every other: Duty {
+      other == duty or after.posts.get(other) == before.posts.get(other)
+    }
+}
+
+pub fn Rota.call_home(edit self) {
+  claim @away.is_empty() and identical(@posts, old @posts) and identical(@awakened, old @awakened)
+  claim every who in old @away { @busy_hours(who) == 0 }
+
+  @away.clear()
 }
 
 // The seekers drop whatever they were doing.
@@ -147,11 +173,7 @@ pub fn Rota.fill_vacancies(edit self) {
 fn Rota.fill(edit self, duty: Duty) {
   proved require not @posts.has(duty)
   claim @holder(duty) == (old self).successor(duty)
-  claim only_gains_posts(old self, self) and is_fairly_filled(self, duty)
-  claim every other: Duty {
-    other == duty or @posts.get(other) == (old @posts).get(other)
-  }
-
+  claim only_changes_post(old self, self, duty) and is_fairly_filled(self, duty)
   claim every who: Villager { @busy_hours(who) >= (old self).busy_hours(who) }
 
   if @successor(duty) is some(who) { @appoint(who, duty) }
