@@ -1,0 +1,24 @@
+import ./sight { distance_squared }
+
+const standing_places = Duty.all.map(doorstep) + Villager.all.map(haunt)
+
+test "nobody stands inside a wall or a tree, where they'd never see anything" {
+  for place in standing_places { expect can_see(place, place, obstacles) }
+}
+
+test "nobody stands on top of anybody else" {
+  for i, place in standing_places {
+    for other in standing_places[..i] { expect distance_squared(place, other) >= 60 * 60 }
+  }
+}
+
+test "people stand at their longest duty, or else at their haunt" {
+  expect spot_of(Rota(), :mossie) == doorstep(:postie)
+  expect spot_of(Rota(), :nuala) == haunt(:nuala)
+}
+
+test "the big house hides from Nuala what Gran can see" {
+  end = at(690, 215)
+  expect distance_squared(haunt(:nuala), end) < 230 * 230
+  expect Villager.all.filter(who => sees_rainbow(Rota(), who, end)) == [:gran]
+}

@@ -1,0 +1,104 @@
+// Who can see the rainbow's end. It's all done in whole numbers, so the answers are exact.
+
+pub const map_width = 1000
+pub const map_height = 660
+
+// Beyond this distance, the rainbow's end is lost in the drizzle.
+pub const sight_range = 230
+
+pub type Across = Int where 0 <= it <= map_width
+pub type Down = Int where 0 <= it <= map_height
+pub type Radius = Int where 0 <= it <= map_width
+
+pub data Spot { x: Across, y: Down }
+
+// A house or a tree, which nobody can see through.
+pub data Obstacle { center: Spot, radius: Radius }
+
+pub fn distance_squared(a: Spot, b: Spot) -> Int {
+  (a.x - b.x) * (a.x - b.x) + (a.y - b.y) * (a.y - b.y)
+}
+
+pub fn can_see(eye: Spot, target: Spot, obstacles: [Obstacle]) -> Bool {
+  distance_squared(eye, target) <= sight_range * sight_range
+    and not obstacles.any(obstacle => obstacle.blocks(eye, target))
+}
+
+// Whether the straight line from `eye` to `target` passes through the obstacle.
+pub fn Obstacle.blocks(self, eye: Spot, target: Spot) -> Bool {
+  (run, rise) = (target.x - eye.x, target.y - eye.y)
+  (right, down) = (@center.x - eye.x, @center.y - eye.y)
+  length_squared = run * run + rise * rise
+
+  // The line comes nearest to the center at one of its ends, or else where it passes square to it.
+  along = right * run + down * rise
+  if along <= 0 { return distance_squared(@center, eye) < @radius * @radius }
+  if along >= length_squared { return distance_squared(@center, target) < @radius * @radius }
+  aside = right * rise - down * run
+  aside * aside < @radius * @radius * length_squared
+}
+
+// Whether the point that's `step` out of `steps` of the way from `eye` to `target` is inside the
+// obstacle. Everything is multiplied by `steps`, to keep it whole.
+spec fn is_inside(obstacle: Obstacle, eye: Spot, target: Spot, step: Int, steps: Int) -> Bool {
+  x = (target.x - eye.x) * step - (obstacle.center.x - eye.x) * steps
+  y = (target.y - eye.y) * step - (obstacle.center.y - eye.y) * steps
+  x * x + y * y < obstacle.radius * obstacle.radius * steps * steps
+}
+
+// Nobody sees through anything: a line that isn't blocked has no point inside the obstacle.
+pub proof fn clear_line_misses(obstacle: Obstacle, eye: Spot, target: Spot, step: Int, steps: Int) {
+  require 0 <= step <= steps and not obstacle.blocks(eye, target)
+  claim not is_inside(obstacle, eye, target, step, steps)
+
+  (run, rise) = (target.x - eye.x, target.y - eye.y)
+  (right, down) = (obstacle.center.x - eye.x, obstacle.center.y - eye.y)
+  nearest_is_nearest(run, rise, right, down, obstacle.radius * obstacle.radius, step, steps)
+}
+
+// The algebra behind that, with the eye at the origin.
+proof fn nearest_is_nearest(
+  run: Int,
+  rise: Int,
+  right: Int,
+  down: Int,
+  limit: Int,
+  step: Int,
+  steps: Int,
+) {
+  spec length = run * run + rise * rise
+  spec along = right * run + down * rise
+  spec aside = right * rise - down * run
+  spec at_eye = right * right + down * down
+  spec at_target = (right - run) * (right - run) + (down - rise) * (down - rise)
+  spec x = run * step - right * steps
+  spec y = rise * step - down * steps
+
+  require 0 <= step <= steps
+  require if along <= 0 {
+    at_eye >= limit
+  } else if along >= length {
+    at_target >= limit
+  } else {
+    aside * aside >= limit * length
+  }
+
+  claim x * x + y * y >= limit * steps * steps
+
+  if along <= 0 {
+    prove x * x + y * y == at_eye * steps * steps + length * step * step - 2 * along * step * steps
+    prove length * step * step >= 0 and along * step * steps <= 0
+    prove at_eye * steps * steps >= limit * steps * steps
+  } else if along >= length {
+    spec slack = 2 * along * steps - length * (steps + step)
+    prove x * x + y * y == at_target * steps * steps + (steps - step) * slack
+    prove slack >= 0
+    prove (steps - step) * slack >= 0
+    prove at_target * steps * steps >= limit * steps * steps
+  } else {
+    spec past = length * step - along * steps
+    prove length * (x * x + y * y) == past * past + aside * aside * steps * steps
+    prove aside * aside * steps * steps >= limit * length * steps * steps
+    prove length * (x * x + y * y) >= length * (limit * steps * steps)
+  }
+}
