@@ -1,0 +1,102 @@
+// One rainbow, from the moment that it shines until the seekers are home again.
+import ./cast { Villager }
+import ./homecoming { Reunion, seekers_are_unchanged, welcome_home }
+import ./land { sees_rainbow }
+import ./sight { Spot }
+import ./village { Village, changes_hands_fairly }
+
+pub table Spell | title: Str | days: Int {
+  shower        | "A shower" | 2
+  soak          | "A soak"   | 4
+  deluge        | "A deluge" | 6
+}
+
+// All that the leprechaun decides: where the rainbow ends, and how long it lasts.
+pub data Plan { end: Spot, spell: Spell }
+
+// `days[0]` is the village just after the seekers have left, and `days[n]` is the nth evening.
+pub data Chase {
+  before: Village,
+  seekers: List<Villager>,
+  days: List<Village>,
+  reunions: List<Reunion>,
+  after: Village,
+}
+
+pub fn seekers(village: Village, end: Spot) -> List<Villager> {
+  claim every who: Villager { result.has(who) == sees_rainbow(village.rota, who, end) }
+
+  Villager.all.filter(who => sees_rainbow(village.rota, who, end))
+}
+
+pub fn Chase.new(before: Village, plan: Plan) -> Chase {
+  require before.rota.away.is_empty()
+  claim result.days.size == plan.spell.days + 1
+
+  // Those who can see the rainbow are away for the whole chase, and nobody else ever is.
+  claim every day in result.days {
+    every who: Villager {
+      day.rota.away.has(who) == sees_rainbow(before.rota, who, plan.end)
+    }
+  }
+
+  claim changes_hands_fairly(before, result.days[0])
+  claim every n in 1..result.days.size { changes_hands_fairly(result.days[n - 1], result.days[n]) }
+
+  // Nobody is lost on the road, and no talent is forgotten.
+  claim result.after.rota.away.is_empty()
+  claim every who in before.rota.awakened { result.after.rota.awakened.has(who) }
+
+  gone = seekers(before, plan.end)
+  days = days_away(before, gone, plan.spell.days)
+  last_day = days[days.size - 1].rota
+  Chase {
+    before,
+    seekers: gone,
+    reunions: homecoming.reunions(before.rota, last_day),
+    after: welcome_home(before.rota, last_day),
+    days,
+  }
+}
+
+fn days_away(before: Village, gone: [Villager], length: Size) -> List<Village> {
+  proved require before.rota.away.is_empty()
+  claim result.size == length + 1
+  claim every day in result { is_day_of(before, gone, day) }
+  claim changes_hands_fairly(before, result[0])
+  claim every n in 1..result.size { changes_hands_fairly(result[n - 1], result[n]) }
+
+  var days: List<Village> = [before.after_setting_out(gone)]
+  for today in 0..length {
+    invariant days.size == today + 1 and changes_hands_fairly(before, days[0])
+    invariant every day in days { is_day_of(before, gone, day) }
+    invariant every n in 1..days.size { changes_hands_fairly(days[n - 1], days[n]) }
+
+    tomorrow = days[today].after_a_day()
+    prove is_day_of(before, gone, days[today])
+    prove is_day_of(before, gone, tomorrow)
+    days.push(tomorrow)
+  }
+
+  days
+}
+
+spec fn is_day_of(before: Village, gone: [Villager], day: Village) -> Bool {
+  seekers_are_unchanged(before.rota, day.rota)
+    and (every who: Villager { day.rota.away.has(who) == gone.has(who) })
+    and every who in before.rota.awakened { day.rota.awakened.has(who) }
+}
+
+// The whole story so far follows from the plans, so they're all that has to be kept.
+pub fn replay(plans: [Plan]) -> List<Chase> {
+  var village = Village(), chases = List<Chase>()
+  for plan in plans {
+    invariant village.rota.away.is_empty()
+
+    chase = Chase(village, plan)
+    village = copy chase.after
+    chases.push(chase)
+  }
+
+  chases
+}
