@@ -16,7 +16,8 @@
   --alarm: #a8352b;
 }
 
-body { background: radial-gradient(circle at 30% 0, #24543f, var(--bottle) 70%) fixed var(--bottle) }
+html { background: var(--bottle) }
+body { min-height: 100dvh; background: radial-gradient(circle at 30% 0, #24543f, var(--bottle) 70%) }
 
 /* The map is as large as the window's height allows, with the villagers under it. */
 .game {

@@ -3,6 +3,7 @@ import browser
 import ./paint/brush { Brush }
 import ./paint/ground
 import ./paint/scene
+import ./rules/rota { Rota }
 
 pub view VillageMap() {
   <div class="map">
@@ -32,7 +33,7 @@ fn animate(canvas: HTMLCanvasElement) {
   loop {
     now = await Window.next_frame()
     fit_to_screen(canvas, pen)
-    scene.draw(Brush { pen }, now / 1000.0)
+    scene.draw(Brush { pen }, Rota(), now / 1000.0)
   }
 }
 

@@ -17,9 +17,9 @@ pub fn draw(brush: Brush) {
   wash(brush, horizon, height, "#8dbd6c", "#6aa650")
   hedgerow(brush)
   patches(brush)
+  flowers(brush)
   lanes(brush)
   lough(brush)
-  flowers(brush)
 }
 
 fn wash(brush: Brush, top: F64, bottom: F64, upper: Str, lower: Str) {
@@ -63,15 +63,19 @@ fn patches(brush: Brush) {
 const lane_curves: List<((F64, F64), (F64, F64), (F64, F64))> = [
   ((478.0, 143.0), (440.0, 220.0), (462.0, 292.0)),
   ((462.0, 292.0), (480.0, 350.0), (495.0, 410.0)),
-  ((150.0, 275.0), (300.0, 305.0), (462.0, 292.0)),
-  ((462.0, 292.0), (700.0, 282.0), (900.0, 296.0)),
+  ((-10.0, 300.0), (220.0, 262.0), (462.0, 292.0)),
+  ((462.0, 292.0), (760.0, 270.0), (1010.0, 316.0)),
   ((-10.0, 500.0), (240.0, 476.0), (495.0, 436.0)),
   ((495.0, 436.0), (760.0, 500.0), (1010.0, 428.0)),
   ((520.0, 440.0), (630.0, 520.0), (655.0, 670.0)),
-  ((90.0, 618.0), (420.0, 660.0), (770.0, 590.0)),
+  ((-10.0, 590.0), (380.0, 676.0), (645.0, 606.0)),
 ]
 
 fn lanes(brush: Brush) {
+  brush.shape(
+    [(469.0, 144.0), (490.0, 126.0), (512.0, 118.0), (496.0, 129.0), (487.0, 144.0)],
+    "#dfcd9b",
+  )
   for layer in [(22.0, "#b5b072"), (16.0, "#dfcd9b")] {
     for (start, bend, end) in lane_curves {
       brush.pen.begin_path()
@@ -100,7 +104,6 @@ fn flowers(brush: Brush) {
   colors = ["#fffdf2", "#ffe26b", "#f5b5d0"]
   for n in 0..330 {
     (x, y) = (scatter(n + 1000) * width, 156.0 + scatter(n + 2000) * 500.0)
-    if x > 790.0 and y > 560.0 { continue }
     if n % 3 == 0 {
       brush.disc(x, y, 1.5, colors[n / 3 % 3])
     } else {
