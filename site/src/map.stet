@@ -2,6 +2,7 @@
 import browser
 import ./paint/brush { Brush }
 import ./paint/ground
+import ./paint/labels { Lettering }
 import ./paint/scene
 import ./rules/rota { Rota }
 
@@ -33,7 +34,11 @@ fn animate(canvas: HTMLCanvasElement) {
   loop {
     now = await Window.next_frame()
     fit_to_screen(canvas, pen)
-    scene.draw(Brush { pen }, Rota(), now / 1000.0)
+    scene.draw(
+      Lettering { brush: Brush { pen }, is_small_screen: canvas.client_width < 540 },
+      Rota(),
+      now / 1000.0,
+    )
   }
 }
 
