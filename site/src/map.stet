@@ -1,13 +1,22 @@
 // The map is two canvases: a backdrop that's painted once, under a scene that's painted each frame.
 import browser
+import ./game
 import ./paint/brush { Brush }
 import ./paint/ground
 import ./paint/labels { Lettering }
 import ./paint/scene
-import ./rules/rota { Rota }
+import ./paint/stage { Cue, Stage }
+import ./rules/sight { Spot }
+
+// A tow remembers where it began, so that one that's called off can be put back.
+data Tow { pointer: Int, from: Spot }
+
+var tow: Tow? = none
+
+live cue = Cue { rota: game.village.rota, end: game.end, watchers: game.watchers }
 
 pub view VillageMap() {
-  <div class="map">
+  <div class="map" class.towing={@tow is not none}>
     <canvas
       width="2000"
       height="1320"
@@ -16,11 +25,48 @@ pub view VillageMap() {
     ></canvas>
     <canvas
       id="scene"
-      role="img"
-      aria-label="The village"
+      role="application"
+      tabindex="0"
+      aria-label="The village. The arrow keys tow the rainbow."
       on.mount={await animate(element)}
+      on.pointerdown={take_hold(event)}
+      on.pointermove={if @tow?.pointer == event.id { park_under(event) }}
+      on.pointerup={if @tow?.pointer == event.id { @tow = none }}
+      on.pointercancel={if @tow?.pointer == event.id { call_off_tow() }}
+      on.keydown={steer(event)}
     ></canvas>
   </div>
+}
+
+fn take_hold(event: PointerEvent) {
+  if event.button != 0 or @tow is not none { return }
+  @tow = Tow { pointer: event.id, from: game.end }
+  park_under(event)
+}
+
+fn park_under(event: PointerEvent) {
+  scale = ground.width / event.width
+  game.park((event.x * scale).round().to_int_clamped(), (event.y * scale).round().to_int_clamped())
+}
+
+fn call_off_tow() {
+  if @tow is some(tow) { game.park(tow.from.x, tow.from.y) }
+  @tow = none
+}
+
+fn steer(event: KeyEvent) {
+  step = if event.shift { 2 } else { 15 }
+  (x, y) = (game.end.x, game.end.y)
+  match event.key {
+    "ArrowLeft" => game.park(x - step, y)
+    "ArrowRight" => game.park(x + step, y)
+    "ArrowUp" => game.park(x, y - step)
+    "ArrowDown" => game.park(x, y + step)
+    "Escape" => call_off_tow()
+    else => return
+  }
+
+  event.prevent_default()
 }
 
 fn paint_backdrop(canvas: HTMLCanvasElement) {
@@ -31,14 +77,17 @@ fn paint_backdrop(canvas: HTMLCanvasElement) {
 
 fn animate(canvas: HTMLCanvasElement) {
   pen = canvas.get_context("2d") else return
+  var stage = Stage(@cue)
+  var last_frame = await Window.next_frame()
   loop {
-    now = await Window.next_frame()
     fit_to_screen(canvas, pen)
-    scene.draw(
-      Lettering { brush: Brush { pen }, is_small_screen: canvas.client_width < 540 },
-      Rota(),
-      now / 1000.0,
-    )
+    lettering = Lettering { brush: Brush { pen }, is_small_screen: canvas.client_width < 540 }
+    scene.draw(lettering, stage, @cue)
+
+    // A hidden tab gets no frames, so a long gap counts as a short one.
+    now = await Window.next_frame()
+    stage.advance(@cue, min(now - last_frame, 250.0) / 1000.0)
+    last_frame = now
   }
 }
 

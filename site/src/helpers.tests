@@ -1,0 +1,30 @@
+import test_tabs { BrowserTab, TestColor, css, open_blank_tab, wait }
+
+pub const scene = css("#scene")
+
+// Every frame has to be painted, so the tests ask for few of them.
+pub fn open_game() -> BrowserTab {
+  tab = open_blank_tab()
+  tab.set_frame_rate(4)
+  tab.visit("/")
+  tab
+}
+
+// These take the map's own units, whatever size it's shown at.
+pub fn point_on_map(tab: BrowserTab, x: F64, y: F64) {
+  scale = tab.bounding_box(scene).width / 1000.0
+  tab.point_at(scene, x * scale, y * scale)
+}
+
+pub fn color_on_map(tab: BrowserTab, x: F64, y: F64) -> TestColor {
+  scale = tab.bounding_box(scene).width / 1000.0
+  tab.color_at(scene, x * scale, y * scale)
+}
+
+pub fn park(tab: BrowserTab, x: F64, y: F64) {
+  point_on_map(tab, x, y)
+  tab.pointer_down()
+  tab.pointer_up()
+}
+
+pub fn heading(tab: BrowserTab) -> Text { tab.texts(css(".notebook h2")).join(" | ") }
