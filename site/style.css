@@ -40,4 +40,39 @@ body { min-height: 100dvh; background: radial-gradient(circle at 30% 0, #24543f,
 #scene { cursor: grab; touch-action: none }
 .towing #scene { cursor: grabbing }
 
-.notebook { border-radius: 14px; background: var(--paper); box-shadow: 0 6px 24px #0006 }
+/* The notebook is as tall as the map's column, and its leaf scrolls inside it. */
+.notebook {
+  display: flex;
+  flex-direction: column;
+  grid-area: 1 / 2 / 3 / 3;
+  contain: size;
+  overflow: hidden;
+  border-radius: 14px;
+  background: var(--paper);
+  box-shadow: 0 6px 24px #0006;
+}
+
+.notebook h2, .notebook h3 { margin: 0; font-family: var(--font-heading); line-height: 1.2 }
+.notebook h2 { font-size: 1.4rem }
+.leaf { display: flex; flex: 1; flex-direction: column; gap: 10px; min-height: 0; padding: 16px 18px; overflow-y: auto }
+.leaf p { margin: 0 }
+.aside { color: var(--faint-ink) }
+
+.portrait {
+  display: grid;
+  flex: none;
+  place-items: center;
+  width: 44px;
+  height: 44px;
+  border-radius: 50%;
+  background: #cfe3c0;
+  font: bold 1.4rem var(--font-heading);
+}
+
+.entries { display: grid; gap: 8px; margin: 0; padding: 0; list-style: none }
+.entries > li { display: flex; gap: 12px; margin: 0; padding: 9px 12px; border-radius: 10px; background: var(--paper-shade) }
+.entries > li > div { display: grid; align-content: center; gap: 1px; line-height: 1.35 }
+.entries small, .entries p { color: var(--faint-ink); font-size: .88rem }
+.entries .alarming { background: #f8ded3 }
+.alarming strong, .alarming .portrait { color: var(--alarm) }
+.alarming .portrait { background: #efc3b4 }

@@ -1,21 +1,12 @@
-import ./game
-import ./map { VillageMap }
-import ./story/words { names }
+import ./views/map { VillageMap }
+import ./views/planner { Planner }
 
 view Page() {
   <div class="game light">
     <header class="masthead"><h1>"While They Chased the Rainbow"</h1></header>
     <main>
       <VillageMap/>
-      <aside class="notebook">
-        <h2 role="status">
-          if game.watchers.is_empty() {
-            "Nobody can see it from here"
-          } else {
-            "{names(game.watchers)} can see it"
-          }
-        </h2>
-      </aside>
+      <aside class="notebook"><Planner/></aside>
     </main>
   </div>
 }

@@ -69,7 +69,9 @@ fn body(brush: Brush, look: Look, pose: Pose) {
 fn hair_behind(brush: Brush, who: Villager, color: Str) {
   match who {
     :gran => brush.disc(0.0, -52.0, 5.5, color)
-    :nuala => brush.box(-13.0, -48.0, 26.0, 24.0, color, corner: 9.0)
+    :nuala => for side in [-1.0, 1.0] {
+      brush.box(side * 9.5 - 4.0, -47.0, 8.0, 23.0, color, corner: 4.0)
+    }
     :oona => for side in [-1.0, 1.0] { brush.oval(side * 13.0, -33.0, 4.0, 8.0, color) }
     :bridie | :tom | :tadhg => for side in [-1.0, 1.0] { brush.disc(side * 9.5, -39.0, 4.6, color) }
     :fergal => brush.disc(0.0, -34.0, 13.0, color)

@@ -14,7 +14,7 @@ const gold = "#ffd75e"
 const alarm = "#b3362b"
 
 fn Lettering.size(self) -> F64 {
-  if @is_small_screen { 25.0 } else { 14.0 }
+  if @is_small_screen { 25.0 } else { 13.5 }
 }
 
 // A sign names the duty's holder, or says that it's neglected. It's gold once it's in the right
@@ -35,7 +35,7 @@ pub fn Lettering.name_tag(self, feet: Point, who: Villager) {
 // Draws one line on a rounded plate, which hangs from `top` and stays on the map.
 fn Lettering.plate(self, top: Point, text: Str, fill: Str, color: Str) {
   pen = @brush.pen
-  pen.font = "600 {@size()}px system-ui, sans-serif"
+  pen.font = "600 {@size()}px Seravek, Helvetica, Arial, sans-serif"
   (width, height) = (pen.measure_text(text).width + @size(), @size() * 1.55)
   left = (top.x - width / 2.0).clamp(4.0, ground.width - width - 4.0)
   y = top.y.clamp(2.0, ground.height - height - 2.0)

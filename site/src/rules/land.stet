@@ -35,13 +35,13 @@ pub const obstacles: List<Obstacle> =
 table haunt(who: Villager) -> Spot {
   :gran   => at(745, 275)
   :tadhg  => at(790, 600)
-  :tom    => at(245, 280)
+  :tom    => at(236, 296)
   :quill  => at(950, 380)
   :bridie => at(150, 420)
   :declan => at(870, 470)
   :mossie => at(530, 560)
   :fergal => at(265, 600)
-  :nuala  => at(490, 250)
+  :nuala  => at(488, 222)
   :oona   => at(60, 365)
 }
 

@@ -1,12 +1,12 @@
 // The map is two canvases: a backdrop that's painted once, under a scene that's painted each frame.
 import browser
-import ./game
-import ./paint/brush { Brush }
-import ./paint/ground
-import ./paint/labels { Lettering }
-import ./paint/scene
-import ./paint/stage { Cue, Stage }
-import ./rules/sight { Spot }
+import ../game
+import ../paint/brush { Brush }
+import ../paint/ground
+import ../paint/labels { Lettering }
+import ../paint/scene
+import ../paint/stage { Cue, Stage }
+import ../rules/sight { Spot }
 
 // A tow remembers where it began, so that one that's called off can be put back.
 data Tow { pointer: Int, from: Spot }

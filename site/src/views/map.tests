@@ -1,5 +1,5 @@
 import test_tabs { css, wait }
-import ./helpers { color_on_map, heading, open_game, park, point_on_map, scene }
+import ../helpers { color_on_map, heading, open_game, park, point_on_map, scene }
 
 with test_tabs
 

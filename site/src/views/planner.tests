@@ -1,0 +1,27 @@
+import test_tabs { css }
+import ../helpers { open_game, park }
+
+with test_tabs
+
+test "the forecast says who would step in, and why not someone keener" {
+  tab = open_game()
+  expect tab.texts(css(".entries small")) == ["👑 Family tyrant, left by Gran"]
+  expect tab.texts(css(".entries strong")) == ["Nuala (if needs must)"]
+  expect tab.texts(css(".entries p")) == ["Quill and Bridie would like it more, but have no time."]
+}
+
+test "the forecast has a line for each of a seeker's duties, and warns of neglect" {
+  tab = open_game()
+  park(tab, 260.0, 560.0)
+  expect tab.texts(css(".entries small"))
+    == ["🍞 Baker, left by Bridie", "🔨 Smith, left by Fergal"]
+  expect tab.texts(css(".entries strong")) == ["Mossie (keen)", "Neglected"]
+  expect tab.texts(css(".entries p")) == ["Declan and Oona could do it, but have no time."]
+}
+
+test "luring someone who has no duty leaves nothing to forecast" {
+  tab = open_game()
+  park(tab, 470.0, 160.0)
+  expect tab.is_visible("Nuala can see it")
+  expect tab.is_visible("No duty would be left empty, so nobody would step in.")
+}
