@@ -76,3 +76,25 @@ body { min-height: 100dvh; background: radial-gradient(circle at 30% 0, #24543f,
 .entries .alarming { background: #f8ded3 }
 .alarming strong, .alarming .portrait { color: var(--alarm) }
 .alarming .portrait { background: #efc3b4 }
+.entries .golden { background: #fbe6a2 }
+.golden .portrait { background: #fff6d6 }
+
+.notebook > footer { display: grid; gap: 8px; padding: 12px 18px 16px; border-top: 1px solid var(--rule) }
+.notebook > footer p { margin: 0; font-size: .88rem; text-align: center }
+.next { height: 44px; font: 600 1.15rem var(--font-heading) }
+
+.spells { display: grid; grid-template-columns: repeat(3, 1fr); gap: 6px }
+.spells button { flex-direction: column; gap: 0; height: auto; padding: 6px 4px; border-color: var(--rule); background: none; line-height: 1.25 }
+.spells button[aria-pressed="true"] { border-color: #b98a1c; background: #fbe6a2; color: var(--ink) }
+.spells small { color: var(--faint-ink); font-weight: normal }
+
+.days, .day { display: grid; gap: 6px }
+.days { gap: 14px }
+.day h3 { color: var(--primary-text); font-size: 1.05rem; font-style: italic }
+.small-news { color: var(--faint-ink); font: italic 1.05rem/1.35 var(--font-heading) }
+
+@media (prefers-reduced-motion: no-preference) {
+  [role="log"] .day { animation: appear .5s ease-out }
+}
+
+@keyframes appear { from { opacity: 0; translate: 0 8px } }

@@ -1,12 +1,12 @@
 import ./views/map { VillageMap }
-import ./views/planner { Planner }
+import ./views/notebook { Notebook }
 
 view Page() {
   <div class="game light">
     <header class="masthead"><h1>"While They Chased the Rainbow"</h1></header>
     <main>
       <VillageMap/>
-      <aside class="notebook"><Planner/></aside>
+      <Notebook/>
     </main>
   </div>
 }

@@ -1,15 +1,58 @@
 // The state of the game, and all the ways to change it.
-import ./rules/chase
+import ./rules/chase { Plan, Spell, replay, who_can_see }
 import ./rules/sight { Spot }
 import ./rules/village { Village }
+import ./story/diary
 
 // The rainbow starts where only Gran can see it, which makes a good first story.
 const first_end = Spot { x: 722, y: 210 }
 
-pub var end = first_end
+// A chase is worked out as soon as its rainbow shines. The phase only says how much has been shown.
+pub type Phase = planning | away(day: Int)
 
-pub live village = Village()
-pub live watchers = chase.seekers(@village, @end)
+var plans: List<Plan> = []
+pub var phase = Phase.planning
+pub var end = first_end
+pub var spell = Spell.soak
+
+pub live chases = replay(@plans)
+pub live latest = @chases.last()
+
+// The village as the player sees it now.
+pub live village = match (@latest, @phase) {
+  (none, _) => Village()
+  (some(chase), :away(day)) => chase.days[day]
+  (some(chase), _) => chase.after
+}
+
+pub live watchers = if @phase == :planning { who_can_see(@village, @end) } else { [] }
+pub live is_last_day = @latest is some(chase) and @phase == :away(chase.last_day())
 
 // The rainbow's end stays on the meadow, wherever it's pulled.
-pub fn park(x: Int, y: Int) { @end = Spot { x: x.clamp(20, 980), y: y.clamp(150, 645) } }
+pub fn park(x: Int, y: Int) {
+  if @phase == :planning { @end = Spot { x: x.clamp(20, 980), y: y.clamp(150, 645) } }
+}
+
+pub fn choose_spell(spell: Spell) { @spell = spell }
+
+pub fn shine() {
+  if @watchers.is_empty() { return }
+  @plans.push(Plan { end: @end, spell: @spell })
+  @phase = :away(0)
+}
+
+pub fn skip_to_last_day() {
+  if @phase is :away(_) and @latest is some(chase) { @phase = :away(chase.last_day()) }
+}
+
+pub fn welcome_home() { @phase = :planning }
+
+// A day with news in it lasts long enough to read. The last one waits for the player.
+task pass_days {
+  run while @phase is :away(_) and not @is_last_day
+  restart on @phase
+
+  (some(chase), :away(day)) = (@latest, @phase) else return
+  await sleep(3s + 1s * min(diary.entries(chase, day).size, 4) + if day == 0 { 1s } else { 0s })
+  @phase = :away(day + 1)
+}

@@ -23,7 +23,9 @@ pub data Chase {
   after: Village,
 }
 
-pub fn seekers(village: Village, end: Spot) -> List<Villager> {
+pub fn Chase.last_day(self) -> Int { @days.size - 1 }
+
+pub fn who_can_see(village: Village, end: Spot) -> List<Villager> {
   claim every who: Villager { result.has(who) == sees_rainbow(village.rota, who, end) }
 
   Villager.all.filter(who => sees_rainbow(village.rota, who, end))
@@ -47,7 +49,7 @@ pub fn Chase.new(before: Village, plan: Plan) -> Chase {
   claim result.after.rota.away.is_empty()
   claim every who in before.rota.awakened { result.after.rota.awakened.has(who) }
 
-  gone = seekers(before, plan.end)
+  gone = who_can_see(before, plan.end)
   days = days_away(before, gone, plan.spell.days)
   last_day = days[days.size - 1].rota
   Chase {

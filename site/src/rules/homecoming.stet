@@ -19,7 +19,7 @@ pub fn wants_back(rota: Rota, seeker: Villager, duty: Duty) -> Bool {
   rota.feeling(seeker, duty) is :keen | :devoted
 }
 
-fn is_dug_in(rota: Rota, duty: Duty) -> Bool {
+pub fn is_dug_in(rota: Rota, duty: Duty) -> Bool {
   post = rota.posts.get(duty) else return false
   match rota.feeling(post.holder, duty) {
     :devoted => true

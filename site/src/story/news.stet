@@ -1,6 +1,7 @@
 // What has changed between one rota and the next, and how to tell it.
 import ../rules/cast { Duty, Villager }
 import ../rules/rota { Rota }
+import ./duties { as_label }
 import ./words { names }
 
 // `passed_over` are those at home who are more willing than the new holder, but have no time.
@@ -28,6 +29,10 @@ fn passed_over(rota: Rota, duty: Duty) -> List<Villager> {
       and not rota.awakened.has(who)
       and rota.feeling(who, duty).willingness > to_beat
   )
+}
+
+pub fn Handover.caption(self) -> Text {
+  if @from is some(who) { "{as_label(@duty)}, left by {who.called}" } else { as_label(@duty) }
 }
 
 // Explains a choice that might surprise the player.

@@ -1,13 +1,12 @@
-// The page of the notebook on which a rainbow is planned.
+// The leaf of the notebook on which a rainbow is planned.
 import ../game
-import ../story/duties { emblem }
-import ../story/news { Handover, handovers }
+import ../rules/chase { Spell }
+import ../story/diary
 import ../story/words { names }
-import ./portrait { Portrait }
+import ./cards { Cards }
 
 pub view Planner() {
-  live first_morning = game.village.after_setting_out(game.watchers).rota
-  live forecast = handovers(game.village.rota, @first_morning)
+  live forecast = diary.forecast(game.village, game.watchers)
 
   <div class="leaf">
     <h2 role="status">
@@ -25,28 +24,28 @@ pub view Planner() {
       <p class="aside">"No duty would be left empty, so nobody would step in."</p>
     } else {
       <p class="aside">"On the first morning, this is who would step in."</p>
-      <ul class="entries">
-        for handover in @forecast { <Forecast handover={handover}/> }
-      </ul>
+      <Cards entries={@forecast}/>
     }
   </div>
 }
 
-view Forecast(handover: Handover) {
-  duty = handover.duty
+table advice(spell: Spell) -> Str {
+  :shower => "Just long enough to find a talent. Nobody digs in."
+  :soak   => "One talent can lead to a second, but the keen dig in."
+  :deluge => "Talents can follow three in a row, but the keen dig in."
+}
 
-  <li class.alarming={handover.to is none}>
-    if handover.to is some(who) { <Portrait who={who}/> } else { <span class="portrait">"?"</span> }
-    <div>
-      <small>
-        "{emblem(duty)} {duty.title}" if handover.from is some(who) { ", left by {who.called}" }
-      </small>
-      if handover.to is some(who) {
-        <strong>"{who.called} ({game.village.rota.feeling(who, duty).words})"</strong>
-      } else {
-        <strong>"Neglected"</strong>
-      }
-      if handover.reason() is some(reason) { <p>{reason}</p> }
-    </div>
-  </li>
+pub view SpellPicker() {
+  <div class="spells" role="group" aria-label="How long the rainbow lasts">
+    for spell in Spell.all {
+      <button
+        aria-label="{spell.title}, {spell.days} days"
+        aria-pressed={game.spell == spell}
+        on.click={game.choose_spell(spell)}
+      >
+        {spell.title} <small>"{spell.days} days"</small>
+      </button>
+    }
+  </div>
+  <p class="aside">{advice(game.spell)}</p>
 }
