@@ -98,3 +98,12 @@ body { min-height: 100dvh; background: radial-gradient(circle at 30% 0, #24543f,
 }
 
 @keyframes appear { from { opacity: 0; translate: 0 8px } }
+
+.reunion { display: grid; gap: 4px; padding: 10px 12px; border-radius: 10px; background: var(--paper-shade); line-height: 1.3 }
+.reunion.quarrel { background: #f8e0c8 }
+.reunion small { color: var(--faint-ink); font-size: .88rem }
+.remark { display: flex; align-items: center; gap: 8px; margin-top: 2px }
+.remark + .remark { flex-direction: row-reverse }
+.remark .portrait { width: 38px; height: 38px }
+.remark q { position: relative; padding: 6px 11px; border-radius: 12px; background: #fffdf6; font: italic 1.03rem/1.25 var(--font-heading); quotes: none }
+.leaf .upshot { margin-top: 4px; color: var(--primary-text); font-size: .92rem; font-weight: 600 }

@@ -8,7 +8,7 @@ import ./story/diary
 const first_end = Spot { x: 722, y: 210 }
 
 // A chase is worked out as soon as its rainbow shines. The phase only says how much has been shown.
-pub type Phase = planning | away(day: Int)
+pub type Phase = planning | away(day: Int) | homecoming
 
 var plans: List<Plan> = []
 pub var phase = Phase.planning
@@ -45,7 +45,9 @@ pub fn skip_to_last_day() {
   if @phase is :away(_) and @latest is some(chase) { @phase = :away(chase.last_day()) }
 }
 
-pub fn welcome_home() { @phase = :planning }
+pub fn welcome_home() { @phase = :homecoming }
+
+pub fn carry_on() { @phase = :planning }
 
 // A day with news in it lasts long enough to read. The last one waits for the player.
 task pass_days {

@@ -28,3 +28,10 @@ pub fn park(tab: BrowserTab, x: F64, y: F64) {
 }
 
 pub fn heading(tab: BrowserTab) -> Text { tab.texts(css(".notebook h2")).join(" | ") }
+
+// Plays one rainbow as far as the homecoming.
+pub fn lure(tab: BrowserTab, x: F64, y: F64, spell: Str) {
+  park(tab, x, y)
+  tab.click(css(".spells button", showing: spell))
+  for step in ["Let it shine", "Skip ahead", "Welcome them home"] { tab.click(step) }
+}

@@ -46,7 +46,7 @@ fn talent_entry(who: Villager) -> Entry {
   }
 }
 
-fn handover_entry(handover: Handover) -> Entry {
+pub fn handover_entry(handover: Handover) -> Entry {
   caption = handover.caption()
   who = handover.to else return Entry {
     who: none,

@@ -43,3 +43,17 @@ pub table when_done_without_talent(duty: Duty) -> Str {
   :postie     => "Everyone gets a letter, though seldom their own."
   :smith      => "The new horseshoes would suit a different sort of animal."
 }
+
+// What villagers call a duty when they're arguing over it.
+pub table token(duty: Duty) -> Str {
+  :baker      => "the oven"
+  :peacemaker => "the olive branch"
+  :tyrant     => "the big chair"
+  :publican   => "the bar"
+  :shepherd   => "the crook"
+  :teacher    => "the chalk"
+  :ringer     => "the bell rope"
+  :fiddler    => "the fiddle"
+  :postie     => "the postbag"
+  :smith      => "the hammer"
+}

@@ -1,12 +1,14 @@
 // The leprechaun's notebook, beside the map.
 import ../game
 import ./days { Diary }
+import ./homecoming { Homecoming }
 import ./planner { Planner, SpellPicker }
 
 pub view Notebook() {
   <aside class="notebook">
     match (game.latest, game.phase) {
       (some(chase), :away(day)) => <Diary chase={chase} today={day}/>
+      (some(chase), :homecoming) => <Homecoming chase={chase}/>
       else => <Planner/>
     }
     <footer>
@@ -20,11 +22,13 @@ table Step | label: Str {
   shine    | "Let it shine"
   skip     | "Skip ahead"
   welcome  | "Welcome them home"
+  carry_on | "Carry on"
 }
 
 live next_step: Step = match game.phase {
   :planning => :shine
   :away(_) => if game.is_last_day { :welcome } else { :skip }
+  :homecoming => :carry_on
 }
 
 // One button leads through the whole round, so the keyboard's focus can stay on it.
@@ -40,6 +44,7 @@ view NextButton() {
         :shine => game.shine()
         :skip => game.skip_to_last_day()
         :welcome => game.welcome_home()
+        :carry_on => game.carry_on()
       }
     }
   >

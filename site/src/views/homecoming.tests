@@ -1,0 +1,40 @@
+import test_tabs { css }
+import ../helpers { heading, lure, open_game }
+
+with test_tabs
+
+test "Gran wants her old life back, and Nuala won't hand it over" {
+  tab = open_game()
+  lure(tab, 722.0, 210.0, "A shower")
+  expect heading(tab) == "Gran came home with no gold"
+  expect tab.texts(css(".quarrel strong")) == ["Gran wants it back, but Nuala won't hand it over"]
+  expect tab.texts(css("q")) == [
+    "Gran: I'll have the big chair back now. And stand up straight.",
+    "Nuala: I'm keeping the big chair. Wipe your feet.",
+  ]
+  expect tab.texts(css(".upshot")) == ["Nuala keeps it."]
+}
+
+test "a duty can be passed on gladly, or offered round again" {
+  tab = open_game()
+  lure(tab, 260.0, 560.0, "A soak")
+  expect tab.texts(css(".reunion strong"))
+    == ["Bridie doesn't miss it, and Mossie wouldn't part with it", "Fergal doesn't miss it"]
+  expect tab.texts(css(".upshot"))
+    == ["Mossie keeps it.", "It's offered round, and falls to Bridie."]
+}
+
+test "a duty can be handed back, and then the next rainbow can be planned" {
+  tab = open_game()
+  lure(tab, 720.0, 640.0, "A deluge")
+  expect tab.texts(css(".reunion strong")) == ["Tadhg wants it back, and Declan gives way"]
+  expect tab.texts(css(".upshot")) == ["Tadhg has it again."]
+  tab.click("Carry on")
+  expect heading(tab) == "Tadhg can see it"
+}
+
+test "a seeker who had no duty has nothing to settle" {
+  tab = open_game()
+  lure(tab, 470.0, 160.0, "A shower")
+  expect tab.is_visible("No duty was left behind, so there's nothing to settle.")
+}
