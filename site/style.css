@@ -37,7 +37,7 @@ body { min-height: 100dvh; background: radial-gradient(circle at 30% 0, #24543f,
 
 .map { position: relative; aspect-ratio: 1000 / 660; border-radius: 14px; box-shadow: 0 6px 24px #0006 }
 .map canvas { position: absolute; inset: 0; width: 100%; height: 100%; border-radius: inherit }
-#scene { cursor: grab; touch-action: none }
+.towable #scene { cursor: grab; touch-action: none }
 .towing #scene { cursor: grabbing }
 
 /* The notebook is as tall as the map's column, and its leaf scrolls inside it. */

@@ -11,6 +11,7 @@ pub data Lettering { brush: Brush, is_small_screen: Bool }
 
 const paper = "#fdf8e9"
 const gold = "#ffd75e"
+const bottle = "rgb(23 57 43 / 0.85)"
 const alarm = "#b3362b"
 
 fn Lettering.size(self) -> F64 {
@@ -29,7 +30,19 @@ pub fn Lettering.sign(self, place: Point, duty: Duty, holder: Villager?, is_in_r
 }
 
 pub fn Lettering.name_tag(self, feet: Point, who: Villager) {
-  @plate(feet.shifted(0.0, 5.0), who.called, "rgb(23 57 43 / 0.8)", paper)
+  @plate(feet.shifted(0.0, 5.0), who.called, bottle, paper)
+}
+
+pub fn Lettering.bubble(self, head: Point, words: Str) {
+  @plate(head.shifted(0.0, -8.0 - @size() * 1.55), words, "white", ink)
+  @brush.shape(
+    [(head.x - 6.0, head.y - 9.0), (head.x + 6.0, head.y - 9.0), (head.x, head.y)],
+    "white",
+  )
+}
+
+pub fn Lettering.caption(self, words: Str) {
+  @plate(Point { x: 70.0, y: 14.0 }, words, bottle, paper)
 }
 
 // Draws one line on a rounded plate, which hangs from `top` and stays on the map.

@@ -2,6 +2,7 @@
 import browser
 import ../rules/cast { Duty, Villager }
 import ../rules/land
+import ../rules/rota { Rota }
 import ./brush { Brush }
 import ./buildings
 import ./figures { Pose }
@@ -9,28 +10,43 @@ import ./labels { Lettering }
 import ./light
 import ./point { Point, point_at }
 import ./rainbow
-import ./stage { Cue, Stage }
+import ./sky
+import ./stage { Cue, Stage, perspective }
 import ./workplaces
 
 type Piece = tree(radius: F64) | workplace(Duty) | villager(Villager) | leprechaun | crock
 
 pub fn draw(lettering: Lettering, stage: Stage, cue: Cue) {
   brush = lettering.brush
-  light.draw(brush, point_at(cue.end))
-  sight_lines(brush, stage, cue)
-  brush.at(stage.end, () => rainbow.arch(brush, stage.end.y * 0.8 - 20.0, stage.lean))
-  rope(brush, stage)
-  for (place, piece) in pieces(stage, cue).sorted_by(((place, _)) => place.y.to_int_clamped()) {
-    brush.at(place, () => draw_piece(brush, piece, stage, cue))
+  sky.clouds(brush, stage.time)
+  if cue.parked_at is some(end) {
+    light.draw(brush, point_at(end))
+    sight_lines(brush, point_at(end), stage.time, cue)
   }
 
-  signs(lettering, cue)
+  rise = stage.end.y * 0.8 - 20.0
+  scale = perspective(stage.end)
+  brush.at(stage.end, () => rainbow.arch(brush, rise / scale, stage.lean), scale: scale)
+  rope(brush, stage)
+  for (place, piece) in pieces(stage).sorted_by(((place, _)) => place.y.to_int_clamped()) {
+    is_scenery = piece is :tree(_) | :workplace(_)
+    brush.at(
+      place,
+      () => draw_piece(brush, piece, stage, cue),
+      scale: if is_scenery { 1.0 } else { perspective(place) },
+    )
+  }
+
+  sky.night(brush, stage.night_left)
+  signs(lettering, cue.rota)
+  tags_and_cries(lettering, stage, cue)
+  if cue.caption is some(caption) { lettering.caption(caption) }
 }
 
-fn pieces(stage: Stage, cue: Cue) -> List<(Point, Piece)> {
+fn pieces(stage: Stage) -> List<(Point, Piece)> {
   land.trees.map(tree => (point_at(tree.center), Piece.tree(F64(tree.radius))))
     + Duty.all.map(duty => (point_at(land.workplace(duty).center), Piece.workplace(duty)))
-    + Villager.all.map(who => (point_at(land.spot_of(cue.rota, who)), Piece.villager(who)))
+    + Villager.all.map(who => (stage.walker(who).place, Piece.villager(who)))
     + [(stage.end, Piece.crock), (stage.leprechaun.place, Piece.leprechaun)]
 }
 
@@ -47,20 +63,26 @@ fn draw_piece(brush: Brush, piece: Piece, stage: Stage, cue: Cue) {
   }
 }
 
-// Those who can see the gold hop up and down.
+// Those who can see the gold hop up and down, and those in their right place sparkle.
 fn villager(brush: Brush, who: Villager, stage: Stage, cue: Cue) {
   is_watching = cue.watchers.has(who)
-  face = if is_watching { :greedy } else { figures.face_of(cue.rota, who) }
-  hop = if is_watching { (stage.time * 6.0 + F64(Int(who))).sin().abs() * 4.0 } else { 0.0 }
+  is_after_gold = is_watching or cue.rota.away.has(who)
+  face = if is_after_gold { :greedy } else { figures.face_of(cue.rota, who) }
+  hop = if is_after_gold { (stage.time * 6.0 + F64(Int(who))).sin().abs() * 4.0 } else { 0.0 }
+  walker = stage.walker(who)
+  pose = Pose { face, stride: walker.stride, gaze: walker.gaze }
   if is_watching { brush.oval(0.0, 0.0, 21.0, 8.0, "#ffd23f") }
-  brush.at(Point { y: -hop }, () => figures.villager(brush, who, Pose { face }))
+  brush.at(Point { y: -hop }, () => figures.villager(brush, who, pose))
+  if cue.rota.is_in_place(who) {
+    rainbow.twinkle(brush, -34.0, 25.0, stage.time + F64(Int(who)))
+  }
 }
 
-fn sight_lines(brush: Brush, stage: Stage, cue: Cue) {
+fn sight_lines(brush: Brush, end: Point, time: F64, cue: Cue) {
   brush.pen.set_line_dash([1.0, 8.0])
-  brush.pen.line_dash_offset = -stage.time * 14.0
+  brush.pen.line_dash_offset = -time * 14.0
   for who in cue.watchers {
-    (eye, end) = (point_at(land.spot_of(cue.rota, who)), point_at(cue.end))
+    eye = point_at(land.spot_of(cue.rota, who))
     brush.line([(eye.x, eye.y), (end.x, end.y)], 3.5, "#a86a0c")
   }
 
@@ -68,23 +90,31 @@ fn sight_lines(brush: Brush, stage: Stage, cue: Cue) {
 }
 
 fn rope(brush: Brush, stage: Stage) {
-  (crock, hand) = (stage.end, stage.leprechaun.place)
+  (crock, hand, scale) = (stage.end, stage.leprechaun.place, perspective(stage.end))
   brush.pen.begin_path()
-  brush.pen.move_to(crock.x, crock.y - 20.0)
-  brush.pen.quadratic_curve_to((crock.x + hand.x) / 2.0, crock.y - 2.0, hand.x, hand.y - 13.0)
-  brush.stroke(2.0, "#7b5638")
+  brush.pen.move_to(crock.x, crock.y - 20.0 * scale)
+  brush.pen.quadratic_curve_to((crock.x + hand.x) / 2.0, crock.y, hand.x, hand.y - 13.0 * scale)
+  brush.stroke(2.0 * scale, "#7b5638")
 }
 
-fn signs(lettering: Lettering, cue: Cue) {
-  rota = cue.rota
+fn signs(lettering: Lettering, rota: Rota) {
   for duty in Duty.all {
     holder = rota.holder(duty)
     is_in_right_hands = holder is some(who) and rota.is_in_place(who)
     place = point_at(land.workplace(duty).center).shifted(16.0, 34.0)
     lettering.sign(place, duty, holder, is_in_right_hands)
   }
+}
 
+// Those with a duty are named on its sign, so only the idle need a tag.
+fn tags_and_cries(lettering: Lettering, stage: Stage, cue: Cue) {
   for who in Villager.all {
-    if rota.duties_of(who).is_empty() { lettering.name_tag(point_at(land.spot_of(rota, who)), who) }
+    is_idle = cue.rota.duties_of(who).is_empty() and not cue.rota.away.has(who)
+    if is_idle { lettering.name_tag(stage.walker(who).place, who) }
+  }
+
+  for cry in cue.cries {
+    feet = stage.walker(cry.who).place
+    lettering.bubble(feet.shifted(0.0, -57.0 * perspective(feet)), cry.words)
   }
 }

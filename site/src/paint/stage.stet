@@ -1,22 +1,37 @@
 // Where everything has got to on the map. The rules say where things belong, and this walks them
 // there.
-import ../rules/cast { Villager }
+import ../rules/cast { Duty, Villager }
+import ../rules/land
 import ../rules/rota { Rota }
 import ../rules/sight { Spot }
+import ../story/cries { Cry }
 import ./ground
 import ./point { Point, point_at }
 
-// What the map should be showing. `watchers` are those who can see the rainbow where it's parked.
-pub data Cue { rota: Rota, end: Spot, watchers: List<Villager> }
+// What the map should be showing.
+pub data Cue {
+  rota: Rota,
+  parked_at: Spot?,  // This is none while the rainbow is out on the hills.
+  watchers: List<Villager> = [],
+  new_duties: Map<Villager, Duty> = Map(),  // Stand-ins are shown where they've stepped in.
+  cries: List<Cry> = [],
+  day: Int = 0,
+  caption: Text? = none,
+}
 
 const rope_length = 42.0
+const walking_speed = 150.0
+const night_seconds = 1.4
+
+// The way out to the hills is through this gap in the hedge.
+const gate = Point { x: 478.0, y: 146.0 }
 
 pub data Walker { place: Point, stride: F64 = 0.0, gaze: F64 = 0.0 }
 
 fn Walker.step_to(edit self, next: Point) {
   step = next - @place
   @stride = if step.length() < 0.05 { 0.0 } else { @stride + min(step.length() * 0.16, 0.6) }
-  if step.x.abs() > 0.05 { @gaze = step.x.sign() }
+  @gaze = if step.x.abs() > 0.05 { step.x.sign() } else { 0.0 }
   @place = next
 }
 
@@ -25,35 +40,93 @@ pub type Stage {
   pub readonly end: Point,
   pub readonly lean: F64,
   pub readonly leprechaun: Walker,
+  pub readonly night_left: F64 = 0.0,  // This runs from 1 down to 0 between two days.
+  walkers: List<Walker>,
   towing_side: F64 = 1.0,
+  day: Int,
 }
 
+// Everything starts where it belongs.
 pub fn Stage.new(cue: Cue) -> Stage {
-  end = point_at(cue.end)
-  Stage { end, lean: inward_from(end), leprechaun: Walker { place: end.shifted(rope_length, 4.0) } }
+  end = cue.parked_at.map(point_at) else on_the_hills(0.0)
+  Stage {
+    end,
+    lean: inward_from(end),
+    leprechaun: Walker { place: ahead_of(end, 1.0) },
+    walkers: Villager.all.map(who => Walker { place: destination(cue, who, 0.0) }),
+    day: cue.day,
+  }
 }
+
+pub fn Stage.walker(self, who: Villager) -> Walker { @walkers[Int(who)] }
+
+pub fn Stage.advance(edit self, cue: Cue, seconds: F64) {
+  @time += seconds
+  @night_left = if cue.day > @day { 1.0 } else { max(@night_left - seconds / night_seconds, 0.0) }
+  @day = cue.day
+  @tow(cue.parked_at, seconds)
+  for who in Villager.all {
+    goal = destination(cue, who, @time)
+    edit walker = @walkers[Int(who)]
+    walker.step_to(walk(walker.place, goal, walking_speed * seconds))
+  }
+}
+
+fn Stage.tow(edit self, parked_at: Spot?, seconds: F64) {
+  next = match parked_at {
+    some(spot) => @end + (point_at(spot) - @end) * easing(16.0, seconds)
+    none => walk(@end, on_the_hills(@time), walking_speed * 1.25 * seconds)
+  }
+
+  if (next.x - @end.x).abs() > 20.0 * seconds { @towing_side = (next.x - @end.x).sign() }
+  @end = next
+  @lean += (inward_from(@end) - @lean) * easing(5.0, seconds)
+  gap = ahead_of(@end, @towing_side) - @leprechaun.place
+  @leprechaun.step_to(@leprechaun.place + gap * easing(20.0, seconds))
+}
+
+// The seekers straggle along the hills, each a little further behind the gold.
+fn destination(cue: Cue, who: Villager, time: F64) -> Point {
+  if cue.new_duties.get(who) is some(duty) { return point_at(land.doorstep(duty)) }
+  place_in_line = cue.rota.away.position(who) else return point_at(land.spot_of(cue.rota, who))
+  on_the_hills(time - 1.5 - 0.55 * F64(place_in_line)).shifted(0.0, 4.0)
+}
+
+fn on_the_hills(time: F64) -> Point { Point { x: gate.x + 300.0 * (time * 0.2).sin(), y: 124.0 } }
+
+// Takes one step, by way of the gate if it's bound for the hills.
+fn walk(from: Point, goal: Point, step: F64) -> Point {
+  is_leaving = goal.y < gate.y and from.y > gate.y
+  next = from.toward(if is_leaving { gate } else { goal }, step)
+  if next == goal { goal } else { round_obstacles(next, step) }
+}
+
+// Someone who bumps into a house or a tree is pushed to its edge and a little along, so they slide
+// round it.
+fn round_obstacles(place: Point, step: F64) -> Point {
+  for obstacle in land.obstacles {
+    (center, radius) = (point_at(obstacle.center), F64(obstacle.radius))
+    gap = place - center
+    if gap.length() < radius {
+      angle = gap.y.atan2(gap.x) + 0.15 * step / radius
+      return center + Point { x: angle.cos(), y: angle.sin() } * radius
+    }
+  }
+
+  place
+}
+
+fn ahead_of(end: Point, side: F64) -> Point {
+  x = end.x + side * rope_length * perspective(end)
+  Point { x: x.clamp(14.0, ground.width - 14.0), y: end.y + 3.0 }
+}
+
+// Things shrink as they go off toward the hills.
+pub fn perspective(place: Point) -> F64 { (0.5 + (place.y - 124.0) / 120.0).clamp(0.5, 1.0) }
 
 // The rainbow arches toward the middle of the map, so that most of it shows.
 fn inward_from(end: Point) -> F64 {
   if end.x < ground.width / 2.0 { 1.0 } else { -1.0 }
-}
-
-pub fn Stage.advance(edit self, cue: Cue, seconds: F64) {
-  @time += seconds
-  @tow(point_at(cue.end), seconds)
-}
-
-fn Stage.tow(edit self, goal: Point, seconds: F64) {
-  gap = goal - @end
-  if gap.x.abs() > 4.0 { @towing_side = gap.x.sign() }
-  @end = @end + gap * easing(16.0, seconds)
-  @lean += (inward_from(@end) - @lean) * easing(5.0, seconds)
-
-  ahead = @end.shifted(@towing_side * rope_length, 4.0)
-  ahead_on_map = Point { ..ahead, x: ahead.x.clamp(14.0, ground.width - 14.0) }
-  @leprechaun.step_to(
-    @leprechaun.place + (ahead_on_map - @leprechaun.place) * easing(20.0, seconds)
-  )
 }
 
 // The part of a gap to close in one frame, so that it shrinks at the same rate on any screen.

@@ -16,6 +16,11 @@ pub fn handovers(before: Rota, after: Rota) -> List<Handover> {
   })
 }
 
+// For each stand-in, one of the duties that they've taken on.
+pub fn new_duties(before: Rota, after: Rota) -> Map<Villager, Duty> {
+  Map.of_pairs(handovers(before, after).filter_map(handover => (try handover.to, handover.duty)))
+}
+
 // Those who have found their talent are left out, since everyone knows that they're busy.
 fn passed_over(rota: Rota, duty: Duty) -> List<Villager> {
   to_beat = if rota.holder(duty) is some(holder) {

@@ -7,16 +7,37 @@ import ../paint/labels { Lettering }
 import ../paint/scene
 import ../paint/stage { Cue, Stage }
 import ../rules/sight { Spot }
+import ../story/cries
+import ../story/diary { day_title }
+import ../story/news { new_duties }
 
 // A tow remembers where it began, so that one that's called off can be put back.
 data Tow { pointer: Int, from: Spot }
 
 var tow: Tow? = none
 
-live cue = Cue { rota: game.village.rota, end: game.end, watchers: game.watchers }
+live rota = game.village.rota
+
+live cue = match (game.latest, game.phase) {
+  (some(chase), :away(day)) => Cue {
+    rota: @rota,
+    parked_at: none,
+    new_duties: new_duties(chase.before.rota, @rota),
+    cries: cries.on_day(chase, day),
+    day,
+    caption: day_title(day),
+  }
+  (some(chase), :homecoming) => Cue {
+    rota: @rota,
+    parked_at: none,
+    cries: cries.at_homecoming(chase),
+    caption: "Home again",
+  }
+  else => Cue { rota: @rota, parked_at: game.end, watchers: game.watchers }
+}
 
 pub view VillageMap() {
-  <div class="map" class.towing={@tow is not none}>
+  <div class="map" class.towable={game.phase == :planning} class.towing={@tow is not none}>
     <canvas
       width="2000"
       height="1320"
@@ -39,7 +60,7 @@ pub view VillageMap() {
 }
 
 fn take_hold(event: PointerEvent) {
-  if event.button != 0 or @tow is not none { return }
+  if event.button != 0 or @tow is not none or game.phase != :planning { return }
   @tow = Tow { pointer: event.id, from: game.end }
   park_under(event)
 }
@@ -86,7 +107,12 @@ fn animate(canvas: HTMLCanvasElement) {
 
     // A hidden tab gets no frames, so a long gap counts as a short one.
     now = await Window.next_frame()
-    stage.advance(@cue, min(now - last_frame, 250.0) / 1000.0)
+    if Window.matches_media("(prefers-reduced-motion: reduce)") {
+      stage = Stage(@cue)
+    } else {
+      stage.advance(@cue, min(now - last_frame, 250.0) / 1000.0)
+    }
+
     last_frame = now
   }
 }

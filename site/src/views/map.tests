@@ -69,3 +69,31 @@ test "the light falls on open ground, and not behind a house or out of range" {
     [(150.0, 350.0), (255.0, 470.0), (10.0, 350.0)].map(((x, y)) => color_on_map(tab, x, y).r > 200)
   expect is_lit == [true, false, false]
 }
+
+test "the rainbow can't be moved while it's being chased" {
+  tab = open_game()
+  tab.click("Let it shine")
+  park(tab, 100.0, 320.0)
+  tab.press_in(scene, "left")
+  for step in ["Skip ahead", "Welcome them home", "Carry on"] { tab.click(step) }
+  wait(2s)
+  crock = color_on_map(tab, 735.0, 201.0)
+  expect (crock.r, crock.g, crock.b) == (0x2c, 0x2c, 0x35)
+}
+
+test "a seeker leaves her doorstep, and a neglected duty's sign turns red" {
+  tab = open_game()
+  park(tab, 260.0, 560.0)
+  wait(1s)
+  apron = color_on_map(tab, 317.0, 416.0)
+  expect (apron.r, apron.g, apron.b) == (0xc9, 0x51, 0x3f)
+  expect color_on_map(tab, 121.0, 596.0).g > 240
+
+  tab.click("Let it shine")
+  wait(4s)
+  waistcoat = color_on_map(tab, 317.0, 416.0)
+  expect (waistcoat.r, waistcoat.g, waistcoat.b) == (0xe3, 0x9b, 0x2d)
+  expect color_on_map(tab, 167.0, 571.0).a == 0
+  sign = color_on_map(tab, 121.0, 596.0)
+  expect (sign.r, sign.g, sign.b) == (0xb3, 0x36, 0x2b)
+}

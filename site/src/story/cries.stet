@@ -1,0 +1,36 @@
+// The few words that appear over people's heads on the map.
+import ../rules/cast { Villager }
+import ../rules/chase { Chase }
+import ./diary { talents_found }
+import ./news { handovers }
+import ./reunions { Stance, exchanges }
+
+pub data Cry { who: Villager, words: Text }
+
+pub fn on_day(chase: Chase, day: Int) -> List<Cry> {
+  before = if day == 0 { chase.before.rota } else { chase.days[day - 1].rota }
+  today = chase.days[day].rota
+  leaders = if day == 0 { chase.seekers[..min(chase.seekers.size, 1)] } else { [] }
+  stand_ins = handovers(before, today).filter_map(handover => handover.to)
+  one_each(
+    leaders.map(who => Cry { who, words: "Gold!" })
+      + talents_found(before, today).map(who => Cry { who, words: "I'm good at this!" })
+      + stand_ins.map(who => Cry { who, words: "I'll do it." })
+  )
+}
+
+pub fn at_homecoming(chase: Chase) -> List<Cry> {
+  remarks = exchanges(chase).flat_map(exchange => exchange.remarks)
+  one_each(remarks.map(remark => Cry { who: remark.who, words: in_short(remark.stance) }))
+}
+
+table in_short(stance: Stance) -> Str {
+  :wants_it_back => "That's my job!"
+  :lets_it_go    => "I don't miss it."
+  :holds_on      => "It's mine now!"
+  :gives_way     => "I was only helping."
+}
+
+fn one_each(cries: [Cry]) -> List<Cry> {
+  Villager.all.filter_map(who => cries.first_where(cry => cry.who == who))
+}
