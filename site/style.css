@@ -107,3 +107,50 @@ body { min-height: 100dvh; background: radial-gradient(circle at 30% 0, #24543f,
 .remark .portrait { width: 38px; height: 38px }
 .remark q { position: relative; padding: 6px 11px; border-radius: 12px; background: #fffdf6; font: italic 1.03rem/1.25 var(--font-heading); quotes: none }
 .leaf .upshot { margin-top: 4px; color: var(--primary-text); font-size: .92rem; font-weight: 600 }
+
+.villagers { display: grid; grid-area: 2 / 1; grid-template-columns: repeat(10, minmax(0, 1fr)); gap: 6px; margin: 0; padding: 0; list-style: none }
+.villagers li { margin: 0 }
+.villagers button {
+  display: grid;
+  justify-items: center;
+  gap: 1px;
+  width: 100%;
+  padding: 7px 0 5px;
+  border-radius: 12px;
+  background: #ffffff14;
+  color: var(--paper);
+  font-size: .92rem;
+  line-height: 1.3;
+  cursor: pointer;
+  transition: background .3s, translate .2s;
+}
+.villagers button:hover { background: #ffffff30 }
+.villagers button:focus-visible { outline: 2px solid white }
+.villagers small { color: inherit; white-space: nowrap }
+.villagers .watching { translate: 0 -3px; box-shadow: inset 0 0 0 2px var(--gold) }
+.villagers .watching .portrait { background: #ffe89a }
+.villagers .away .portrait { opacity: .4 }
+.villagers .in-place, .villagers .in-place:hover { background: var(--gold); color: var(--ink) }
+.villagers .in-place.watching { box-shadow: inset 0 0 0 3px white }
+.in-place .portrait { background: #fff6d6 }
+
+dialog { background: var(--paper); color: var(--ink) }
+dialog h2 { margin: 0; font: 600 1.6rem/1.15 var(--font-heading) }
+.dossier header { display: flex; align-items: center; justify-content: start; gap: 16px }
+.dossier .portrait { width: 80px; height: 80px }
+.dossier p { margin: 0 }
+.dossier .sketch { margin-top: 14px; font: italic 1.12rem/1.4 var(--font-heading) }
+.dossier h3 { margin: 16px 0 6px; font-size: .95rem }
+.dossier footer { display: flex; flex-wrap: wrap; justify-content: end; gap: 8px; margin-top: 16px }
+.reading:not(:empty) { width: 100%; padding: 10px 12px; border-radius: 10px; background: #dcebcf }
+
+.hours { display: flex; gap: 3px }
+.hours span { width: 26px; height: 12px; border-radius: 4px; background: #9fd08a }
+.hours .busy { background: #8c7a5e }
+
+.abilities { margin: 0; padding: 0; list-style: none }
+.abilities li { display: flex; justify-content: space-between; gap: 8px; margin: 0; padding: 4px 8px; border-radius: 8px }
+.abilities .held { background: var(--paper-shade); font-weight: 600 }
+.abilities small, .feeling { color: var(--faint-ink); font-weight: normal }
+.hearts { margin-left: 8px; color: #cf4a55; letter-spacing: 1px }
+.hearts span { color: var(--rule) }

@@ -26,3 +26,30 @@ pub table on_the_road(who: Villager) -> Str {
   :nuala  => "Out on the hills, Nuala has eaten a whole meal sitting down."
   :oona   => "Out on the hills, Oona keeps running ahead to say hello to things."
 }
+
+pub table full_name(who: Villager) -> Str {
+  :gran   => "Gran Malone"
+  :tadhg  => "Old Tadhg Rooney"
+  :tom    => "Tom Doran"
+  :quill  => "Master Quill"
+  :bridie => "Bridie Keogh"
+  :declan => "Declan Fay"
+  :mossie => "Mossie Flynn"
+  :fergal => "Big Fergal Hanlon"
+  :nuala  => "Nuala Malone"
+  :oona   => "Oona Tierney"
+}
+
+// Each sketch has a clue to the villager's talent.
+pub table sketch(who: Villager) -> Str {
+  :gran   => "Has ruled the Malones since before most of them were born. Her one complaint is that people answer back, and she has been seen gazing at the hillside."
+  :tadhg  => "Has played the fiddle for sixty years, and is deaf enough to enjoy it. He only really has the one note, but it carries for miles."
+  :tom    => "Hears both sides of every quarrel, and agrees with each until he feels ill. He's wide awake by four, and kneads his cap while he listens."
+  :quill  => "Has taught long division for thirty years without any of it going in. His foot taps under the desk, and he holds the ruler beneath his chin."
+  :bridie => "Inherited the bakery, and beats the dough as though it owed her money. She likes the fire, and has bent three rolling pins."
+  :declan => "Loves having his name over the pub, though he can't abide chat. No fight has ever lasted past his looking at it."
+  :mossie => "Volunteers for everything, so as to be in on everything. He's worn out from going round to where the gossip is. If only it would come to him."
+  :fergal => "Was made smith for being large. He apologizes to the horses, and children sit on his wall to have things explained."
+  :nuala  => "Married into the Malones, and hasn't finished a sentence since. She keeps a small notebook of how things ought to be done."
+  :oona   => "Minds the sheep, alone, all day. She's the fastest thing on two legs in the parish, and longs for a reason to knock on doors."
+}

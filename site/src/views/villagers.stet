@@ -1,0 +1,125 @@
+// The row of villagers under the map, and the page about each one.
+import widgets/dialog
+import ../game
+import ../paint/figures { face_of }
+import ../rules/cast { Duty, Feeling, Villager, is_capable }
+import ../rules/rota { Rota }
+import ../story/duties { as_label, emblem, in_a_sentence }
+import ../story/people
+import ../story/tea_leaves
+import ../story/words { listed }
+import ./portrait { Portrait }
+
+pub view Villagers() {
+  var opened: Villager? = none
+  live now = game.village.rota
+
+  <ul class="villagers" aria-label="The villagers">
+    for who in Villager.all {
+      is_away = @now.away.has(who)
+      is_watching = game.watchers.has(who)
+      <li>
+        <button
+          class="plain"
+          class.away={is_away}
+          class.watching={is_watching}
+          class.in-place={@now.is_in_place(who)}
+          aria-label="{who.called}, {standing(@now, who)}"
+          on.click={@opened = who}
+        >
+          <Portrait
+            who={who}
+            face={if is_away or is_watching { :greedy } else { face_of(@now, who) }}
+          />
+          <strong>{who.called}</strong>
+          <small>{badges(@now, who)}</small>
+        </button>
+      </li>
+    }
+  </ul>
+  if @opened is some(who) {
+    <Dossier now={@now} who={who} on.close={@opened = none}/>
+  }
+}
+
+fn standing(now: Rota, who: Villager) -> Text {
+  if now.away.has(who) { return "away after the gold" }
+  if now.is_in_place(who) { return "{in_a_sentence(who.talent)}, and born to it" }
+  if now.awakened.has(who) { return "pining to be {in_a_sentence(who.talent)} again" }
+  held = now.duties_of(who)
+  if held.is_empty() { "at a loose end" } else { listed(held.map(in_a_sentence)) }
+}
+
+fn badges(now: Rota, who: Villager) -> Text {
+  held = now.duties_of(who)
+  if now.away.has(who) { return "away" }
+  if not held.is_empty() { return held.map(emblem).join(" ") }
+  if now.awakened.has(who) { "pining" } else { "idle" }
+}
+
+view Dossier(now: Rota, who: Villager, on.close) {
+  <dialog.Dialog class="light dossier" aria-label={people.full_name(who)} on.close={on.close()}>
+    <header>
+      <Portrait who={who} face={face_of(now, who)}/>
+      <div>
+        <h2>{people.full_name(who)}</h2>
+        <p class="aside standing">"Aged {who.age}, {standing(now, who)}"</p>
+      </div>
+    </header>
+    <p class="sketch">{people.sketch(who)}</p>
+    <WorkingDay now={now} who={who}/>
+    <Abilities now={now} who={who}/>
+    <footer>
+      if game.phase == :planning and not now.is_in_place(who) { <TeaLeaves now={now} who={who}/> }
+      <button class="primary" autofocus on.click={on.close()}>"Close"</button>
+    </footer>
+  </dialog.Dialog>
+}
+
+view WorkingDay(now: Rota, who: Villager) {
+  live busy = now.busy_hours(who)
+
+  if now.awakened.has(who) {
+    <h3>"Has no time now for anything but being {in_a_sentence(who.talent)}"</h3>
+  } else {
+    <h3>"Has {who.hours - @busy} of {who.hours} hours to spare"</h3>
+    <div class="hours" aria-hidden="true">
+      for hour in 0..who.hours { <span class.busy={hour < @busy}></span> }
+    </div>
+  }
+}
+
+view Abilities(now: Rota, who: Villager) {
+  live abilities = Duty.all
+    .filter(duty => is_capable(who, duty))
+    .sorted_by(duty => -now.feeling(who, duty).willingness)
+
+  <h3>"Is able to be"</h3>
+  <ul class="abilities">
+    for duty in @abilities {
+      feeling = now.feeling(who, duty)
+      <li class.held={now.holder(duty) == who}>
+        <span>{as_label(duty)} <small>" {duty.hours} hours"</small></span>
+        <span class="feeling">{feeling.words} <Hearts feeling={feeling}/></span>
+      </li>
+    }
+  </ul>
+}
+
+view Hearts(feeling: Feeling) {
+  <span class="hearts" aria-hidden="true">
+    {"♥".repeat(feeling.willingness)}
+    <span>{"♥".repeat(Feeling.devoted.willingness - feeling.willingness)}</span>
+  </span>
+}
+
+view TeaLeaves(now: Rota, who: Villager) {
+  var is_read = false
+
+  <p class="reading" role="status">
+    if @is_read { {tea_leaves.reading(now, who)} }
+  </p>
+  <button aria-expanded={@is_read} on.click={@is_read = not @is_read}>
+    "Read the tea leaves for a hint"
+  </button>
+}

@@ -1,0 +1,43 @@
+import test_tabs { css }
+import ../helpers { lure, open_game }
+
+with test_tabs
+
+test "the row of villagers shows each one's duties, and who is away" {
+  tab = open_game()
+  badges = css(".villagers small")
+  expect tab.texts(badges) == ["👑", "🎻", "🕊️", "📚", "🍞", "🍺", "🔔 ✉️", "🔨", "idle", "🐑"]
+  expect tab.texts(css(".watching strong")) == ["Gran"]
+  tab.click("Let it shine")
+  expect tab.texts(badges) == ["away", "🎻", "🕊️", "📚", "🍞", "🍺", "🔔 ✉️", "🔨", "👑", "🐑"]
+  expect tab.count(css(".in-place")) == 0
+  tab.click("Skip ahead")
+  expect tab.texts(css(".in-place strong")) == ["Nuala"]
+}
+
+test "a villager's page has their spare time and their feelings, and keeps their talent secret" {
+  tab = open_game()
+  tab.click("Tom, peacemaker")
+  expect tab.is_visible("Has 6 of 9 hours to spare")
+  expect tab.count(css(".hours span")) == 9 and tab.count(css(".hours .busy")) == 3
+  expect tab.texts(css(".abilities li > :first-child"))
+    == ["🍞 Baker 6 hours", "🔔 Bell-ringer 2 hours", "📚 Teacher 5 hours", "🕊️ Peacemaker 3 hours"]
+  expect tab.texts(css(".feeling")).map(text => text.replace("♥", ""))
+    == ["wouldn't mind", "wouldn't mind", "if needs must", "sick of it"]
+  expect not tab.has_text(css("dialog"), "born baker")
+  tab.click("Read the tea leaves for a hint")
+  expect tab.has_text(css("dialog"), "born baker")
+
+  tab.press("escape")
+  tab.click("Oona, shepherd")
+  expect not tab.has_text(css("dialog"), "is a born")
+}
+
+test "someone who was lured out of their right place pines for it" {
+  tab = open_game()
+  lure(tab, 722.0, 210.0, "A shower")
+  tab.click("Carry on")
+  lure(tab, 500.0, 330.0, "A soak")
+  tab.click("Nuala, pining to be family tyrant again")
+  expect tab.is_visible("Has no time now for anything but being family tyrant")
+}
