@@ -154,3 +154,15 @@ dialog h2 { margin: 0; font: 600 1.6rem/1.15 var(--font-heading) }
 .abilities small, .feeling { color: var(--faint-ink); font-weight: normal }
 .hearts { margin-left: 8px; color: #cf4a55; letter-spacing: 1px }
 .hearts span { color: var(--rule) }
+
+.notebook [role="tablist"] { flex: none; margin: 0; padding: 4px 18px 0; border-color: var(--rule) }
+.notebook [role="tabpanel"] { display: flex; flex: 1; flex-direction: column; min-height: 0; margin: 0; padding: 0 }
+
+.roster { --background: var(--paper); --card: var(--paper); --border: var(--rule); padding-top: 6px }
+.roster > * { flex: none }
+.roster table :is(td, th) { height: auto; padding: 6px; white-space: nowrap }
+.roster .aside { font-size: .88rem }
+.neglected { color: var(--alarm); font-weight: 600 }
+
+.leaf details { margin: 0 }
+.leaf summary small { display: block; color: var(--faint-ink); font-weight: normal }

@@ -18,6 +18,13 @@ pub var spell = Spell.soak
 pub live chases = replay(@plans)
 pub live latest = @chases.last()
 
+// A chase joins the chronicle once its seekers are home, so that nothing is given away.
+pub live finished_chases = if @phase is :away(_) {
+  @chases[..max(@chases.size - 1, 0)]
+} else {
+  @chases
+}
+
 // The village as the player sees it now.
 pub live village = match (@latest, @phase) {
   (none, _) => Village()

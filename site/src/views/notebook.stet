@@ -1,21 +1,51 @@
 // The leprechaun's notebook, beside the map.
+import widgets/tabs
 import ../game
+import ./chronicle { Chronicle }
 import ./days { Diary }
 import ./homecoming { Homecoming }
 import ./planner { Planner, SpellPicker }
+import ./roster { Roster }
+
+table Section | title: Str {
+  rainbow     | "Rainbow"
+  duties      | "Duties"
+  chronicle   | "Chronicle"
+}
 
 pub view Notebook() {
+  var section = Section.rainbow
+
   <aside class="notebook">
-    match (game.latest, game.phase) {
-      (some(chase), :away(day)) => <Diary chase={chase} today={day}/>
-      (some(chase), :homecoming) => <Homecoming chase={chase}/>
-      else => <Planner/>
-    }
+    <tabs.Tabs
+      id="notebook"
+      aria-label="Notebook"
+      items={Section.all}
+      selected={@section}
+      on.select={@section = value}
+    >
+      view label(item) { {item.title} }
+    </tabs.Tabs>
+    <tabs.Panel id="notebook">
+      match @section {
+        :rainbow => <ThisRainbow/>
+        :duties => <Roster/>
+        :chronicle => <Chronicle/>
+      }
+    </tabs.Panel>
     <footer>
       if game.phase == :planning { <SpellPicker/> }
-      <NextButton/>
+      <NextButton on.step={@section = :rainbow}/>
     </footer>
   </aside>
+}
+
+view ThisRainbow() {
+  match (game.latest, game.phase) {
+    (some(chase), :away(day)) => <Diary chase={chase} today={day}/>
+    (some(chase), :homecoming) => <Homecoming chase={chase}/>
+    else => <Planner/>
+  }
 }
 
 table Step | label: Str {
@@ -32,7 +62,7 @@ live next_step: Step = match game.phase {
 }
 
 // One button leads through the whole round, so the keyboard's focus can stay on it.
-view NextButton() {
+view NextButton(on.step) {
   <button
     class="next"
     class.primary={@next_step != :skip}
@@ -40,6 +70,7 @@ view NextButton() {
     on.click={
       // The second half of a double click would land on the step after this one.
       if event.click_count > 1 { return }
+      on.step()
       match @next_step {
         :shine => game.shine()
         :skip => game.skip_to_last_day()
