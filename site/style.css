@@ -166,3 +166,11 @@ dialog h2 { margin: 0; font: 600 1.6rem/1.15 var(--font-heading) }
 
 .leaf details { margin: 0 }
 .leaf summary small { display: block; color: var(--faint-ink); font-weight: normal }
+
+.score { display: flex; gap: 16px; margin: 0 auto 0 8px; white-space: nowrap }
+.score b { color: var(--gold) }
+.score > :last-child { opacity: .8 }
+.tools { display: flex; gap: 4px }
+.tools button { border: 0; background: none; box-shadow: none; color: inherit }
+.tools button:enabled:hover { background: #ffffff24 }
+.tools button:focus-visible { outline: 2px solid white }

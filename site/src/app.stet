@@ -1,14 +1,17 @@
+import widgets/dialog
 import ./views/map { VillageMap }
+import ./views/masthead { Masthead }
 import ./views/notebook { Notebook }
 import ./views/villagers { Villagers }
 
 view Page() {
   <div class="game light">
-    <header class="masthead"><h1>"While They Chased the Rainbow"</h1></header>
+    <Masthead/>
     <main>
       <VillageMap/>
       <Villagers/>
       <Notebook/>
     </main>
+    <dialog.ConfirmDialog/>
   </div>
 }

@@ -1,4 +1,6 @@
 // The state of the game, and all the ways to change it.
+import json { Json }
+import storage
 import ./rules/chase { Plan, Spell, replay, who_can_see }
 import ./rules/sight { Spot }
 import ./rules/village { Village }
@@ -10,12 +12,18 @@ const first_end = Spot { x: 722, y: 210 }
 // A chase is worked out as soon as its rainbow shines. The phase only says how much has been shown.
 pub type Phase = planning | away(day: Int) | homecoming
 
-var plans: List<Plan> = []
+// Only the plans are saved. The village is played again from them, so no save can break a rule.
+data Saved { plans: List<Plan> = [] }
+Saved is Json
+
+// If another tab moves the story on, this one stops showing a chase that may no longer exist.
+live saved = storage.slot("ballystill", Saved {}, on.outside_change: @phase = :planning)
+
 pub var phase = Phase.planning
 pub var end = first_end
 pub var spell = Spell.soak
 
-pub live chases = replay(@plans)
+pub live chases = replay(@saved.value.plans)
 pub live latest = @chases.last()
 
 // A chase joins the chronicle once its seekers are home, so that nothing is given away.
@@ -44,7 +52,8 @@ pub fn choose_spell(spell: Spell) { @spell = spell }
 
 pub fn shine() {
   if @watchers.is_empty() { return }
-  @plans.push(Plan { end: @end, spell: @spell })
+  plan = Plan { end: @end, spell: @spell }
+  @saved.change(it => it.plans.push(plan))
   @phase = :away(0)
 }
 
@@ -55,6 +64,20 @@ pub fn skip_to_last_day() {
 pub fn welcome_home() { @phase = :homecoming }
 
 pub fn carry_on() { @phase = :planning }
+
+// The rainbow goes back to where it was parked, ready to be tried a little differently.
+pub fn take_back() {
+  @phase = :planning
+  plan = @saved.change(it => it.plans.pop()) else return
+  park(plan.end.x, plan.end.y)
+  @spell = plan.spell
+}
+
+pub fn start_over() {
+  @phase = :planning
+  @saved.change(it => it.plans.clear())
+  @end = first_end
+}
 
 // A day with news in it lasts long enough to read. The last one waits for the player.
 task pass_days {

@@ -35,3 +35,5 @@ pub fn lure(tab: BrowserTab, x: F64, y: F64, spell: Str) {
   tab.click(css(".spells button", showing: spell))
   for step in ["Let it shine", "Skip ahead", "Welcome them home"] { tab.click(step) }
 }
+
+pub fn score(tab: BrowserTab) -> Text { tab.texts(css(".score > span")).join(", ") }

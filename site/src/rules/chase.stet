@@ -1,4 +1,5 @@
 // One rainbow, from the moment that it shines until the seekers are home again.
+import json { Json }
 import ./cast { Villager }
 import ./homecoming { Reunion, seekers_are_unchanged, welcome_home }
 import ./land { sees_rainbow }
@@ -11,8 +12,11 @@ pub table Spell | title: Str | days: Int {
   deluge        | "A deluge" | 6
 }
 
+pub Spell is Json
+
 // All that the leprechaun decides: where the rainbow ends, and how long it lasts.
 pub data Plan { end: Spot, spell: Spell }
+pub Plan is Json
 
 // `days[0]` is the village just after the seekers have left, and `days[n]` is the nth evening.
 pub data Chase {

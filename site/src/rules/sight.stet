@@ -1,4 +1,5 @@
 // Who can see the rainbow's end. It's all done in whole numbers, so the answers are exact.
+import json { Json }
 
 pub const map_width = 1000
 pub const map_height = 660
@@ -11,6 +12,7 @@ pub type Down = Int where 0 <= it <= map_height
 pub type Radius = Int where 0 <= it <= map_width
 
 pub data Spot { x: Across, y: Down }
+pub Spot is Json
 
 // A house or a tree, which nobody can see through.
 pub data Obstacle { center: Spot, radius: Radius }

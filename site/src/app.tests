@@ -1,0 +1,85 @@
+import test_tabs { css, wait }
+import ./helpers { heading, lure, open_game, park, score }
+
+with test_tabs
+
+test "the score counts rainbows, and doesn't run ahead of the diary" {
+  tab = open_game()
+  expect score(tab) == "0 of 10 in the right place, 0 rainbows"
+  park(tab, 730.0, 300.0)
+  tab.click("Let it shine")
+  expect score(tab) == "0 of 10 in the right place, 1 rainbow"
+  tab.click("Skip ahead")
+  expect score(tab) == "4 of 10 in the right place, 1 rainbow"
+}
+
+test "Undo takes back a rainbow, even halfway through, and parks it where it was" {
+  tab = open_game()
+  expect tab.is_disabled("Undo")
+  lure(tab, 730.0, 300.0, "A deluge")
+  tab.click("Carry on")
+  park(tab, 260.0, 560.0)
+  tab.click("A shower, 2 days")
+  tab.click("Let it shine")
+  tab.click("Undo")
+  wait(10s)
+  expect heading(tab) == "Bridie and Fergal can see it"
+  expect score(tab) == "5 of 10 in the right place, 1 rainbow"
+
+  tab.click("Undo")
+  expect heading(tab) == "Gran and Declan can see it"
+  expect tab.attribute("A deluge, 6 days", "aria-pressed") == "true"
+  expect score(tab) == "0 of 10 in the right place, 0 rainbows"
+}
+
+test "starting over asks first" {
+  tab = open_game()
+  lure(tab, 730.0, 300.0, "A soak")
+  tab.click("Start over")
+  tab.press("escape")
+  expect score(tab) == "4 of 10 in the right place, 1 rainbow"
+  tab.click("Start over")
+  tab.click("Wipe it")
+  expect score(tab) == "0 of 10 in the right place, 0 rainbows"
+  expect heading(tab) == "Gran can see it"
+}
+
+test "a reload in the middle of a chase finds everyone home, and the story in the chronicle" {
+  tab = open_game()
+  tab.click("Let it shine")
+  tab.reload()
+  expect score(tab) == "1 of 10 in the right place, 1 rainbow"
+  expect tab.count(css(".villagers .away")) == 0
+  tab.click("Chronicle")
+  expect tab.texts(css("summary strong")) == ["1. Gran, for 4 days"]
+}
+
+test "a chase that another tab undoes stops here too" {
+  (tab, other) = (open_game(), open_game())
+  tab.click("A shower, 2 days")
+  tab.click("Let it shine")
+  for step in [
+    "Skip ahead", "Welcome them home", "Carry on", "A deluge, 6 days", "Let it shine", "Skip ahead",
+  ] {
+    tab.click(step)
+  }
+
+  other.click("Undo")
+  wait(1s)
+  expect score(tab) == "1 of 10 in the right place, 1 rainbow"
+  expect tab.is_visible("Let it shine")
+}
+
+test "a damaged save starts a new game" {
+  tab = open_game()
+  tab.store(:local, "ballystill", `{"plans": [{"end": {"x": -5, "y": 9999}, "spell": "soak"}]}`)
+  tab.reload()
+  expect score(tab) == "0 of 10 in the right place, 0 rainbows"
+}
+
+test "the game goes on when the browser can't save it" {
+  tab = open_game()
+  tab.set_storage_full(true)
+  lure(tab, 722.0, 210.0, "A shower")
+  expect score(tab) == "1 of 10 in the right place, 1 rainbow"
+}
