@@ -1,6 +1,7 @@
 // The state of the game, and all the ways to change it.
 import json { Json }
 import storage
+import widgets/dialog
 import ./rules/chase { Plan, Spell, replay, who_can_see }
 import ./rules/sight { Spot }
 import ./rules/village { Village }
@@ -10,21 +11,29 @@ import ./story/diary
 const first_end = Spot { x: 722, y: 210 }
 
 // A chase is worked out as soon as its rainbow shines. The phase only says how much has been shown.
-pub type Phase = planning | away(day: Int) | homecoming
+pub type Phase = planning | away(day: Int) | homecoming | unstuck
 
 // Only the plans are saved. The village is played again from them, so no save can break a rule.
 data Saved { plans: List<Plan> = [] }
 Saved is Json
 
 // If another tab moves the story on, this one stops showing a chase that may no longer exist.
-live saved = storage.slot("ballystill", Saved {}, on.outside_change: @phase = :planning)
+live saved = storage.slot("ballystill", Saved {}, on.outside_change: @reached = :planning)
 
-pub var phase = Phase.planning
+var reached = Phase.planning
 pub var end = first_end
 pub var spell = Spell.soak
 
 pub live chases = replay(@saved.value.plans)
 pub live latest = @chases.last()
+
+pub live phase: Phase = if @reached == :planning
+    and @latest is some(chase)
+    and chase.after.is_unstuck() {
+  :unstuck
+} else {
+  @reached
+}
 
 // A chase joins the chronicle once its seekers are home, so that nothing is given away.
 pub live finished_chases = if @phase is :away(_) {
@@ -54,27 +63,33 @@ pub fn shine() {
   if @watchers.is_empty() { return }
   plan = Plan { end: @end, spell: @spell }
   @saved.change(it => it.plans.push(plan))
-  @phase = :away(0)
+  @reached = :away(0)
 }
 
 pub fn skip_to_last_day() {
-  if @phase is :away(_) and @latest is some(chase) { @phase = :away(chase.last_day()) }
+  if @phase is :away(_) and @latest is some(chase) { @reached = :away(chase.last_day()) }
 }
 
-pub fn welcome_home() { @phase = :homecoming }
+pub fn welcome_home() { @reached = :homecoming }
 
-pub fn carry_on() { @phase = :planning }
+pub fn carry_on() { @reached = :planning }
 
 // The rainbow goes back to where it was parked, ready to be tried a little differently.
 pub fn take_back() {
-  @phase = :planning
+  @reached = :planning
   plan = @saved.change(it => it.plans.pop()) else return
   park(plan.end.x, plan.end.y)
   @spell = plan.spell
 }
 
-pub fn start_over() {
-  @phase = :planning
+pub action start_over() {
+  skip if running
+
+  detail = "Ballystill goes back to how you found it, and the chronicle is wiped."
+  is_sure =
+    await dialog.confirm("Start over?", detail: detail, accept: "Wipe it", is_destructive: true)
+  if not is_sure { return }
+  @reached = :planning
   @saved.change(it => it.plans.clear())
   @end = first_end
 }
@@ -86,5 +101,5 @@ task pass_days {
 
   (some(chase), :away(day)) = (@latest, @phase) else return
   await sleep(3s + 1s * min(diary.entries(chase, day).size, 4) + if day == 0 { 1s } else { 0s })
-  @phase = :away(day + 1)
+  @reached = :away(day + 1)
 }

@@ -38,6 +38,7 @@ pub fn draw(lettering: Lettering, stage: Stage, cue: Cue) {
   }
 
   sky.night(brush, stage.night_left)
+  if cue.is_feast { sky.confetti(brush, stage.time) }
   signs(lettering, cue.rota)
   tags_and_cries(lettering, stage, cue)
   if cue.caption is some(caption) { lettering.caption(caption) }
@@ -68,7 +69,12 @@ fn villager(brush: Brush, who: Villager, stage: Stage, cue: Cue) {
   is_watching = cue.watchers.has(who)
   is_after_gold = is_watching or cue.rota.away.has(who)
   face = if is_after_gold { :greedy } else { figures.face_of(cue.rota, who) }
-  hop = if is_after_gold { (stage.time * 6.0 + F64(Int(who))).sin().abs() * 4.0 } else { 0.0 }
+  hop = if is_after_gold or cue.is_feast {
+    (stage.time * 6.0 + F64(Int(who))).sin().abs() * 4.0
+  } else {
+    0.0
+  }
+
   walker = stage.walker(who)
   pose = Pose { face, stride: walker.stride, gaze: walker.gaze }
   if is_watching { brush.oval(0.0, 0.0, 21.0, 8.0, "#ffd23f") }

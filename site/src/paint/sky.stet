@@ -21,3 +21,14 @@ pub fn night(brush: Brush, left: F64) {
   moon = "rgb(255 250 215 / {depth.to_fixed(3)})"
   brush.disc(ground.width * (0.7 - left * 0.4), 75.0 - depth * 45.0, 13.0, moon)
 }
+
+pub fn confetti(brush: Brush, time: F64) {
+  colors = ["#eb504b", "#f79637", "#ffd23f", "#fffdf2", "#46a5e6", "#a05fcd"]
+  for n in 0..90 {
+    x = scatter(n) * ground.width + (time + F64(n)).sin() * 14.0
+    y = (scatter(n + 100) * ground.height + time * (30.0 + scatter(n + 200) * 30.0)).floor_mod(
+      ground.height
+    )
+    brush.oval(x, y, 0.8 + (time * 3.0 + F64(n)).sin().abs() * 3.0, 3.5, colors[n % colors.size])
+  }
+}

@@ -1,5 +1,6 @@
 // Where everything has got to on the map. The rules say where things belong, and this walks them
 // there.
+import math { tau }
 import ../rules/cast { Duty, Villager }
 import ../rules/land
 import ../rules/rota { Rota }
@@ -17,6 +18,7 @@ pub data Cue {
   cries: List<Cry> = [],
   day: Int = 0,
   caption: Text? = none,
+  is_feast: Bool = false,
 }
 
 const rope_length = 42.0
@@ -25,6 +27,8 @@ const night_seconds = 1.4
 
 // The way out to the hills is through this gap in the hedge.
 const gate = Point { x: 478.0, y: 146.0 }
+
+const square = Point { x: 505.0, y: 418.0 }
 
 pub data Walker { place: Point, stride: F64 = 0.0, gaze: F64 = 0.0 }
 
@@ -48,7 +52,7 @@ pub type Stage {
 
 // Everything starts where it belongs.
 pub fn Stage.new(cue: Cue) -> Stage {
-  end = cue.parked_at.map(point_at) else on_the_hills(0.0)
+  end = resting_place(cue) else on_the_hills(0.0)
   Stage {
     end,
     lean: inward_from(end),
@@ -64,7 +68,7 @@ pub fn Stage.advance(edit self, cue: Cue, seconds: F64) {
   @time += seconds
   @night_left = if cue.day > @day { 1.0 } else { max(@night_left - seconds / night_seconds, 0.0) }
   @day = cue.day
-  @tow(cue.parked_at, seconds)
+  @tow(resting_place(cue), seconds)
   for who in Villager.all {
     goal = destination(cue, who, @time)
     edit walker = @walkers[Int(who)]
@@ -72,9 +76,9 @@ pub fn Stage.advance(edit self, cue: Cue, seconds: F64) {
   }
 }
 
-fn Stage.tow(edit self, parked_at: Spot?, seconds: F64) {
-  next = match parked_at {
-    some(spot) => @end + (point_at(spot) - @end) * easing(16.0, seconds)
+fn Stage.tow(edit self, rest: Point?, seconds: F64) {
+  next = match rest {
+    some(place) => @end + (place - @end) * easing(16.0, seconds)
     none => walk(@end, on_the_hills(@time), walking_speed * 1.25 * seconds)
   }
 
@@ -87,9 +91,20 @@ fn Stage.tow(edit self, parked_at: Spot?, seconds: F64) {
 
 // The seekers straggle along the hills, each a little further behind the gold.
 fn destination(cue: Cue, who: Villager, time: F64) -> Point {
+  if cue.is_feast { return in_the_dance(who, time) }
   if cue.new_duties.get(who) is some(duty) { return point_at(land.doorstep(duty)) }
   place_in_line = cue.rota.away.position(who) else return point_at(land.spot_of(cue.rota, who))
   on_the_hills(time - 1.5 - 0.55 * F64(place_in_line)).shifted(0.0, 4.0)
+}
+
+fn resting_place(cue: Cue) -> Point? {
+  if cue.is_feast { square.shifted(45.0, 8.0) } else { cue.parked_at.map(point_at) }
+}
+
+// At the feast, everyone dances in a ring round the well.
+fn in_the_dance(who: Villager, time: F64) -> Point {
+  angle = F64(Int(who)) * tau / F64(Villager.all.size) + time * 0.4
+  square.shifted(angle.cos() * 135.0, angle.sin() * 58.0)
 }
 
 fn on_the_hills(time: F64) -> Point { Point { x: gate.x + 300.0 * (time * 0.2).sin(), y: 124.0 } }

@@ -14,6 +14,9 @@ pub table Spell | title: Str | days: Int {
 
 pub Spell is Json
 
+// The village can be unstuck with this many rainbows, as a test shows.
+pub const fewest_known = 3
+
 // All that the leprechaun decides: where the rainbow ends, and how long it lasts.
 pub data Plan { end: Spot, spell: Spell }
 pub Plan is Json

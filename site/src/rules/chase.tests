@@ -7,6 +7,7 @@ test "three rainbows are enough to unstick the village" {
   expect chases.map(chase => chase.seekers) == [[:gran, :declan], [:bridie, :fergal], [:gran]]
   expect chases.map(chase => chase.after.count_in_place()) == [4, 8, 10]
   expect chases.map(chase => chase.after.is_unstuck()) == [false, false, true]
+  expect chases.size == fewest_known
 }
 
 test "a rainbow that nobody sees changes nothing" {

@@ -53,3 +53,16 @@ pub table sketch(who: Villager) -> Str {
   :nuala  => "Married into the Malones, and hasn't finished a sentence since. She keeps a small notebook of how things ought to be done."
   :oona   => "Minds the sheep, alone, all day. She's the fastest thing on two legs in the parish, and longs for a reason to knock on doors."
 }
+
+pub table ever_after(who: Villager) -> Str {
+  :gran   => "Her sheep walk in single file, and are said to have very good manners."
+  :tadhg  => "Three parishes now get up at six, whether they like it or not."
+  :tom    => "He takes no side but the crust, and sleeps all afternoon."
+  :quill  => "He plays until dawn, and has forgotten what seven eights are."
+  :bridie => "Every gate in the county shuts like the crack of doom."
+  :declan => "The matter of the ladder was settled in one word."
+  :mossie => "He knows everything, and hasn't taken a step since June."
+  :fergal => "The children have built him a bigger chair, and did the sums themselves."
+  :nuala  => "She's on her fourth notebook. Gran is secretly proud."
+  :oona   => "The letters sometimes arrive before they're finished."
+}

@@ -1,6 +1,5 @@
 // The title, the score, and the buttons that aren't part of a round.
 import icons { Icon }
-import widgets/dialog
 import ../game
 import ../rules/cast { Villager }
 
@@ -17,18 +16,9 @@ pub view Masthead() {
       <button disabled={game.chases.is_empty()} on.click={game.take_back()}>
         <Icon name={icons.undo_2}/>"Undo"
       </button>
-      <button disabled={game.chases.is_empty()} on.click={ask_to_start_over()}>
+      <button disabled={game.chases.is_empty()} on.click={game.start_over()}>
         <Icon name={icons.rotate_ccw}/>"Start over"
       </button>
     </div>
   </header>
-}
-
-action ask_to_start_over() {
-  skip if running
-
-  detail = "Ballystill goes back to how you found it, and the chronicle is wiped."
-  if await dialog.confirm("Start over?", detail: detail, accept: "Wipe it", is_destructive: true) {
-    game.start_over()
-  }
 }

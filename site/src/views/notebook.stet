@@ -3,6 +3,7 @@ import widgets/tabs
 import ../game
 import ./chronicle { Chronicle }
 import ./days { Diary }
+import ./ending { Ending }
 import ./homecoming { Homecoming }
 import ./planner { Planner, SpellPicker }
 import ./roster { Roster }
@@ -44,21 +45,24 @@ view ThisRainbow() {
   match (game.latest, game.phase) {
     (some(chase), :away(day)) => <Diary chase={chase} today={day}/>
     (some(chase), :homecoming) => <Homecoming chase={chase}/>
+    (_, :unstuck) => <Ending/>
     else => <Planner/>
   }
 }
 
-table Step | label: Str {
-  shine    | "Let it shine"
-  skip     | "Skip ahead"
-  welcome  | "Welcome them home"
-  carry_on | "Carry on"
+table Step   | label: Str {
+  shine      | "Let it shine"
+  skip       | "Skip ahead"
+  welcome    | "Welcome them home"
+  carry_on   | "Carry on"
+  play_again | "Play again"
 }
 
 live next_step: Step = match game.phase {
   :planning => :shine
   :away(_) => if game.is_last_day { :welcome } else { :skip }
   :homecoming => :carry_on
+  :unstuck => :play_again
 }
 
 // One button leads through the whole round, so the keyboard's focus can stay on it.
@@ -76,6 +80,7 @@ view NextButton(on.step) {
         :skip => game.skip_to_last_day()
         :welcome => game.welcome_home()
         :carry_on => game.carry_on()
+        :play_again => game.start_over()
       }
     }
   >
