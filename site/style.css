@@ -174,3 +174,12 @@ dialog h2 { margin: 0; font: 600 1.6rem/1.15 var(--font-heading) }
 .tools button { border: 0; background: none; box-shadow: none; color: inherit }
 .tools button:enabled:hover { background: #ffffff24 }
 .tools button:focus-visible { outline: 2px solid white }
+
+.leaf .welcome { padding-bottom: 12px; border-bottom: 1px solid var(--rule); font: 1.08rem/1.35 var(--font-heading) }
+.help { width: min(36rem, 100vw - 2rem) }
+.help h2 { outline: none }
+.help p { margin: 10px 0 }
+.help dl { display: block }
+.help dt { margin-top: 10px; color: var(--primary-text); font: italic 600 1.12rem var(--font-heading) }
+.help dd { margin: 2px 0 0 }
+.help footer { display: flex; justify-content: end }

@@ -2,8 +2,11 @@
 import icons { Icon }
 import ../game
 import ../rules/cast { Villager }
+import ./help { Help }
 
 pub view Masthead() {
+  var is_help_open = false
+
   <header class="masthead">
     <h1>"While They Chased the Rainbow"</h1>
     <p class="score">
@@ -19,6 +22,8 @@ pub view Masthead() {
       <button disabled={game.chases.is_empty()} on.click={game.start_over()}>
         <Icon name={icons.rotate_ccw}/>"Start over"
       </button>
+      <button on.click={@is_help_open = true}><Icon name={icons.book_open}/>"How it works"</button>
     </div>
   </header>
+  if @is_help_open { <Help on.close={@is_help_open = false}/> }
 }

@@ -4,11 +4,13 @@ import ../rules/chase { Spell }
 import ../story/diary
 import ../story/words { names }
 import ./cards { Cards }
+import ./help { Welcome }
 
 pub view Planner() {
   live forecast = diary.forecast(game.village, game.watchers)
 
   <div class="leaf">
+    if game.chases.is_empty() { <Welcome/> }
     <h2 role="status">
       if game.watchers.is_empty() {
         "Nobody can see it from here"

@@ -1,0 +1,43 @@
+import widgets/dialog
+import ../rules/homecoming { days_to_dig_in }
+import ../rules/rota { days_to_find_talent }
+
+// This opens the notebook, until the first rainbow has shone.
+pub view Welcome() {
+  <p class="welcome">
+    "You're a leprechaun, and you're fond of Ballystill, where everyone is stuck in the wrong life. "
+    <b>"Drag your rainbow"</b>
+    " to lure someone off after the gold. Whoever fills their place may find a talent for it."
+  </p>
+}
+
+pub view Help(on.close) {
+  <dialog.Dialog class="light help" aria-label="How it works" on.close={on.close()}>
+    <h2 tabindex="-1" autofocus>"How it works"</h2>
+    <p>
+      "Each villager has one hidden talent. Get them all into the right place, with as few rainbows as you can."
+    </p>
+    <dl>
+      <dt>"Park the rainbow"</dt>
+      <dd>
+        "Drag it, or use the arrow keys on the map. Everyone who stands in its light sets out. Houses and trees block the view."
+      </dd>
+      <dt>"Someone steps in"</dt>
+      <dd>
+        "An empty duty goes to the most willing person at home who is able to do it and has the hours. In a tie, it goes to the elder. If there's nobody, it's neglected."
+      </dd>
+      <dt>"A talent comes out"</dt>
+      <dd>
+        "After {days_to_find_talent} days at the right duty, a villager drops all their others for good, and those are offered round in turn."
+      </dd>
+      <dt>"The seekers come home"</dt>
+      <dd>
+        "They want back whatever they were keen on. But a stand-in won't hand over their talent, or a duty that they're keen on and have had for {days_to_dig_in} days. A duty that neither will fight for is offered round again."
+      </dd>
+    </dl>
+    <p>
+      "Choose a face under the map to see what that villager can do, and for clues to their talent."
+    </p>
+    <footer><button class="primary" on.click={on.close()}>"Close"</button></footer>
+  </dialog.Dialog>
+}
