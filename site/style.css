@@ -21,7 +21,7 @@ body { min-height: 100dvh; background: radial-gradient(circle at 30% 0, #24543f,
 
 /* The map is as large as the window's height allows, with the villagers under it. */
 .game {
-  --map-width: clamp(560px, min((100dvh - 180px) * 1000 / 660, 100vw - 410px), 1400px);
+  --map-width: clamp(440px, min((100dvh - 180px) * 1000 / 660, 100vw - 410px), 1400px);
   box-sizing: border-box;
   max-width: calc(var(--map-width) + 490px);
   margin: 0 auto;
@@ -32,7 +32,7 @@ body { min-height: 100dvh; background: radial-gradient(circle at 30% 0, #24543f,
 
 .game > main { display: grid; grid-template-columns: var(--map-width) minmax(0, 1fr); gap: 10px 14px }
 
-.masthead { display: flex; align-items: center; gap: 6px 16px; min-height: 56px; color: var(--paper) }
+.masthead { display: flex; flex-wrap: wrap; align-items: center; gap: 0 16px; min-height: 56px; color: var(--paper) }
 .masthead h1 { margin: 0; font-size: 1.65rem; font-style: italic; letter-spacing: 0 }
 
 .map { position: relative; aspect-ratio: 1000 / 660; border-radius: 14px; box-shadow: 0 6px 24px #0006 }
@@ -84,7 +84,7 @@ body { min-height: 100dvh; background: radial-gradient(circle at 30% 0, #24543f,
 .next { height: 44px; font: 600 1.15rem var(--font-heading) }
 
 .spells { display: grid; grid-template-columns: repeat(3, 1fr); gap: 6px }
-.spells button { flex-direction: column; gap: 0; height: auto; padding: 6px 4px; border-color: var(--rule); background: none; line-height: 1.25 }
+.spells button { flex-direction: column; gap: 0; height: auto; padding: 6px 4px; border: 1px solid var(--rule); background: none; line-height: 1.25 }
 .spells button[aria-pressed="true"] { border-color: #b98a1c; background: #fbe6a2; color: var(--ink) }
 .spells small { color: var(--faint-ink); font-weight: normal }
 
@@ -134,6 +134,7 @@ body { min-height: 100dvh; background: radial-gradient(circle at 30% 0, #24543f,
 .villagers .in-place.watching { box-shadow: inset 0 0 0 3px white }
 .in-place .portrait { background: #fff6d6 }
 
+dialog :is(button:not(.primary, .danger)), .next:not(.primary) { background: var(--paper-shade) }
 dialog { background: var(--paper); color: var(--ink) }
 dialog h2 { margin: 0; font: 600 1.6rem/1.15 var(--font-heading) }
 .dossier header { display: flex; align-items: center; justify-content: start; gap: 16px }
@@ -160,6 +161,8 @@ dialog h2 { margin: 0; font: 600 1.6rem/1.15 var(--font-heading) }
 
 .roster { --background: var(--paper); --card: var(--paper); --border: var(--rule); padding-top: 6px }
 .roster > * { flex: none }
+.roster :is(div, table, thead, tr, th, td) { background: none }
+.roster table { width: 100%; font-size: .94rem }
 .roster table :is(td, th) { height: auto; padding: 6px; white-space: nowrap }
 .roster .aside { font-size: .88rem }
 .neglected { color: var(--alarm); font-weight: 600 }

@@ -8,7 +8,7 @@ import ./rules/village { Village }
 import ./story/diary
 
 // The rainbow starts where only Gran can see it, which makes a good first story.
-const first_end = Spot { x: 722, y: 210 }
+const first_end = Spot { x: 714, y: 192 }
 
 // A chase is worked out as soon as its rainbow shines. The phase only says how much has been shown.
 pub type Phase = planning | away(day: Int) | homecoming | unstuck

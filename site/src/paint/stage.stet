@@ -28,7 +28,7 @@ const night_seconds = 1.4
 // The way out to the hills is through this gap in the hedge.
 const gate = Point { x: 478.0, y: 146.0 }
 
-const square = Point { x: 505.0, y: 418.0 }
+const square = Point { x: 508.0, y: 438.0 }
 
 pub data Walker { place: Point, stride: F64 = 0.0, gaze: F64 = 0.0 }
 
@@ -98,13 +98,13 @@ fn destination(cue: Cue, who: Villager, time: F64) -> Point {
 }
 
 fn resting_place(cue: Cue) -> Point? {
-  if cue.is_feast { square.shifted(45.0, 8.0) } else { cue.parked_at.map(point_at) }
+  if cue.is_feast { square.shifted(80.0, -22.0) } else { cue.parked_at.map(point_at) }
 }
 
 // At the feast, everyone dances in a ring round the well.
 fn in_the_dance(who: Villager, time: F64) -> Point {
   angle = F64(Int(who)) * tau / F64(Villager.all.size) + time * 0.4
-  square.shifted(angle.cos() * 135.0, angle.sin() * 58.0)
+  square.shifted(angle.cos() * 150.0, angle.sin() * 88.0)
 }
 
 fn on_the_hills(time: F64) -> Point { Point { x: gate.x + 300.0 * (time * 0.2).sin(), y: 124.0 } }

@@ -23,7 +23,7 @@ pub table workplace(duty: Duty) -> Obstacle {
 }
 
 pub const trees: List<Obstacle> = [
-  round(225, 190, 26), round(735, 175, 28), round(965, 185, 26), round(400, 335, 24),
+  round(225, 190, 26), round(800, 172, 24), round(965, 185, 26), round(400, 335, 24),
   round(635, 345, 24), round(865, 360, 26), round(45, 455, 26), round(255, 510, 24),
   round(745, 520, 24), round(965, 500, 24),
 ]

@@ -14,10 +14,12 @@ pub view Chronicle() {
     for i, chase in game.finished_chases key i {
       <details name="chronicle">
         <summary>
-          <strong>"{i + 1}. {names(chase.seekers)}, for {chase.last_day()} days"</strong>
-          <small>
-            "In the right place: {chase.before.count_in_place()} → {chase.after.count_in_place()}"
-          </small>
+          <span>
+            <strong>"{i + 1}. {names(chase.seekers)}, for {chase.last_day()} days"</strong>
+            <small>
+              "In the right place: {chase.before.count_in_place()} → {chase.after.count_in_place()}"
+            </small>
+          </span>
         </summary>
         <div class="days">
           <Days chase={chase} up_to={chase.last_day()}/>

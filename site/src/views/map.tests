@@ -77,7 +77,7 @@ test "the rainbow can't be moved while it's being chased" {
   tab.press_in(scene, "left")
   for step in ["Skip ahead", "Welcome them home", "Carry on"] { tab.click(step) }
   wait(2s)
-  crock = color_on_map(tab, 735.0, 201.0)
+  crock = color_on_map(tab, 727.0, 183.0)
   expect (crock.r, crock.g, crock.b) == (0x2c, 0x2c, 0x35)
 }
 

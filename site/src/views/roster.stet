@@ -31,10 +31,10 @@ fn next_in_line(now: Rota, duty: Duty) -> Villager? {
 
 pub view Roster() {
   live columns = [
-    data_table.column("duty", "Duty", sortable: false),
-    data_table.column("hours", "Hours", sortable: false, numeric: true),
-    data_table.column("holder", "Holder", sortable: false),
-    data_table.column("next", "Next", sortable: false),
+    data_table.column("duty", "Duty", sortable: false, width: 126),
+    data_table.column("hours", "Hours", sortable: false, width: 52, numeric: true),
+    data_table.column("holder", "Holder", sortable: false, width: 86),
+    data_table.column("next", "Next", sortable: false, width: 66),
   ]
   live lines = Duty.all.map(duty => line_for(game.village.rota, duty))
   live table = data_table.table(@lines, line => line.duty, @columns, is_paged: false)
