@@ -30,7 +30,7 @@ body { min-height: 100dvh; background: radial-gradient(circle at 30% 0, #24543f,
   color: var(--ink);
 }
 
-.game > main { display: grid; grid-template-columns: var(--map-width) minmax(0, 1fr); gap: 10px 14px }
+.game > main { display: grid; grid-template-rows: auto 1fr; grid-template-columns: var(--map-width) minmax(0, 1fr); gap: 10px 14px }
 
 .masthead { display: flex; flex-wrap: wrap; align-items: center; gap: 0 16px; min-height: 56px; color: var(--paper) }
 .masthead h1 { margin: 0; font-size: 1.65rem; font-style: italic; letter-spacing: 0 }
@@ -136,7 +136,7 @@ body { min-height: 100dvh; background: radial-gradient(circle at 30% 0, #24543f,
 
 dialog :is(button:not(.primary, .danger)), .next:not(.primary) { background: var(--paper-shade) }
 dialog { background: var(--paper); color: var(--ink) }
-dialog h2 { margin: 0; font: 600 1.6rem/1.15 var(--font-heading) }
+dialog h2 { margin: 0 0 4px; font: 600 1.6rem/1.15 var(--font-heading) }
 .dossier header { display: flex; align-items: center; justify-content: start; gap: 16px }
 .dossier .portrait { width: 80px; height: 80px }
 .dossier p { margin: 0 }
@@ -186,3 +186,34 @@ dialog h2 { margin: 0; font: 600 1.6rem/1.15 var(--font-heading) }
 .help dt { margin-top: 10px; color: var(--primary-text); font: italic 600 1.12rem var(--font-heading) }
 .help dd { margin: 2px 0 0 }
 .help footer { display: flex; justify-content: end }
+
+/* Where the map is small, so are the faces under it. */
+@media (max-width: 1000px), (max-height: 570px) {
+  .masthead h1 { font-size: 1.3rem }
+  .tools { gap: 0 }
+  .tools button { padding-inline: 7px }
+  .tools span { position: absolute; overflow: hidden; width: 1px; clip-path: inset(50%) }
+  .villagers { gap: 3px }
+  .villagers button { font-size: .75rem }
+  .villagers .portrait { width: 34px; height: 34px }
+  .leaf, .notebook > footer { padding: 10px 12px }
+  .notebook [role="tablist"] { padding-inline: 12px }
+  .notebook { min-height: 440px }
+}
+
+/* On a phone, the notebook goes under the map and takes what's left of the screen. */
+@media (max-width: 799px), (max-width: 1100px) and (orientation: portrait) {
+  .game { --map-width: min(100vw - 16px, 80dvh * 1000 / 660); max-width: calc(var(--map-width) + 16px); padding-inline: 8px }
+  .game > main { grid-template: none / minmax(0, 1fr); gap: 8px }
+  .masthead { gap: 0 8px; padding-top: 8px }
+  .masthead h1 { width: 100% }
+  .score { gap: 10px; margin-left: 0; font-size: .92rem }
+  .notebook { grid-area: 2 / 1; height: calc(100dvh - var(--map-width) * .66 - 92px); min-height: 400px }
+  .notebook h2 { font-size: 1.2rem }
+  .villagers { grid-area: 3 / 1; grid-template-columns: repeat(5, minmax(0, 1fr)) }
+  .villagers button { font-size: .9rem }
+}
+
+@media (max-width: 599px) {
+  .leaf .welcome { padding-bottom: 8px; font-size: 1rem; line-height: 1.25 }
+}

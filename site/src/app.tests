@@ -83,3 +83,20 @@ test "the game goes on when the browser can't save it" {
   lure(tab, 722.0, 210.0, "A shower")
   expect score(tab) == "1 of 10 in the right place, 1 rainbow"
 }
+
+test "the page fits a phone, with the map and the next step both on the screen" {
+  tab = open_game()
+  tab.resize(390, 800)
+  tab.click("Duties")
+  expect not tab.overflows_horizontally(css("html"))
+  button = tab.bounding_box("Let it shine")
+  expect tab.bounding_box(css(".map")).y >= 0.0 and button.y + button.height <= 800.0
+  park(tab, 260.0, 560.0)
+  expect tab.texts(css(".watching strong")) == ["Bridie", "Fergal"]
+}
+
+test "random clicks and keys never break the page" {
+  set_time_limit(120s)
+  tab = open_game()
+  tab.run_random_steps(80)
+}

@@ -17,12 +17,14 @@ pub view Masthead() {
     </p>
     <div class="tools">
       <button disabled={game.chases.is_empty()} on.click={game.take_back()}>
-        <Icon name={icons.undo_2}/>"Undo"
+        <Icon name={icons.undo_2}/><span>"Undo"</span>
       </button>
       <button disabled={game.chases.is_empty()} on.click={game.start_over()}>
-        <Icon name={icons.rotate_ccw}/>"Start over"
+        <Icon name={icons.rotate_ccw}/><span>"Start over"</span>
       </button>
-      <button on.click={@is_help_open = true}><Icon name={icons.book_open}/>"How it works"</button>
+      <button on.click={@is_help_open = true}>
+        <Icon name={icons.book_open}/><span>"How it works"</span>
+      </button>
     </div>
   </header>
   if @is_help_open { <Help on.close={@is_help_open = false}/> }
