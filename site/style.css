@@ -174,8 +174,8 @@ dialog h2 { margin: 0 0 4px; font: 600 1.6rem/1.15 var(--font-heading) }
 .score b { color: var(--gold) }
 .score > :last-child { opacity: .8 }
 .tools { display: flex; gap: 4px }
-.tools button { border: 0; background: none; box-shadow: none; color: inherit }
-.tools button:enabled:hover { background: #ffffff24 }
+.masthead .tools button { border: 0; background: none; box-shadow: none; color: inherit }
+.masthead .tools button:enabled:hover { background: #ffffff24 }
 .tools button:focus-visible { outline: 2px solid white }
 
 .leaf .welcome { padding-bottom: 12px; border-bottom: 1px solid var(--rule); font: 1.08rem/1.35 var(--font-heading) }

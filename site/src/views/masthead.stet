@@ -2,6 +2,7 @@
 import icons { Icon }
 import ../game
 import ../rules/cast { Villager }
+import ./harp { Harp }
 import ./help { Help }
 
 pub view Masthead() {
@@ -22,6 +23,7 @@ pub view Masthead() {
       <button disabled={game.chases.is_empty()} on.click={game.start_over()}>
         <Icon name={icons.rotate_ccw}/><span>"Start over"</span>
       </button>
+      <Harp/>
       <button on.click={@is_help_open = true}>
         <Icon name={icons.book_open}/><span>"How it works"</span>
       </button>
