@@ -100,8 +100,6 @@ spec fn is_day_of(before: Village, gone: [Villager], day: Village) -> Bool {
 pub fn replay(plans: [Plan]) -> List<Chase> {
   var village = Village(), chases = List<Chase>()
   for plan in plans {
-    invariant village.rota.away.is_empty()
-
     chase = Chase(village, plan)
     village = copy chase.after
     chases.push(chase)

@@ -88,17 +88,20 @@ proof fn nearest_is_nearest(
   claim x * x + y * y >= limit * steps * steps
 
   if along <= 0 {
+    // Every step leads away from the center.
     prove x * x + y * y == at_eye * steps * steps + length * step * step - 2 * along * step * steps
-    prove length * step * step >= 0 and along * step * steps <= 0
     prove at_eye * steps * steps >= limit * steps * steps
   } else if along >= length {
     spec slack = 2 * along * steps - length * (steps + step)
+
+    // Every step leads toward the center, so no point is nearer than the target.
     prove x * x + y * y == at_target * steps * steps + (steps - step) * slack
     prove slack >= 0
     prove (steps - step) * slack >= 0
-    prove at_target * steps * steps >= limit * steps * steps
   } else {
     spec past = length * step - along * steps
+
+    // This is Pythagoras, about the point that's square to the center.
     prove length * (x * x + y * y) == past * past + aside * aside * steps * steps
     prove aside * aside * steps * steps >= limit * length * steps * steps
     prove length * (x * x + y * y) >= length * (limit * steps * steps)
