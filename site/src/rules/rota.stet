@@ -55,6 +55,9 @@ pub fn Rota.could_take(self, who: Villager, duty: Duty) -> Bool {
 // Whether `who` has a better right to the duty than `other`. If they're equally willing, the elder
 // has.
 pub fn Rota.outranks(self, who: Villager, other: Villager, duty: Duty) -> Bool {
+  spec lead = @feeling(who, duty).willingness - @feeling(other, duty).willingness
+  claim result == (lead > 0 or (lead == 0 and who.age > other.age))
+
   (@feeling(who, duty).willingness, who.age) > (@feeling(other, duty).willingness, other.age)
 }
 

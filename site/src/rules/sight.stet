@@ -48,8 +48,23 @@ spec fn is_inside(obstacle: Obstacle, eye: Spot, target: Spot, step: Int, steps:
   x * x + y * y < obstacle.radius * obstacle.radius * steps * steps
 }
 
-// Nobody sees through anything: a line that isn't blocked has no point inside the obstacle.
-pub proof fn clear_line_misses(obstacle: Obstacle, eye: Spot, target: Spot, step: Int, steps: Int) {
+// Nobody sees through anything: no point on a line of sight is inside any obstacle.
+pub proof fn nothing_is_seen_through(
+  eye: Spot,
+  target: Spot,
+  obstacles: [Obstacle],
+  step: Int,
+  steps: Int,
+) {
+  require 0 <= step <= steps and can_see(eye, target, obstacles)
+  claim every obstacle in obstacles { not is_inside(obstacle, eye, target, step, steps) }
+
+  prove every obstacle in obstacles { not is_inside(obstacle, eye, target, step, steps) } by {
+    clear_line_misses(obstacle, eye, target, step, steps)
+  }
+}
+
+proof fn clear_line_misses(obstacle: Obstacle, eye: Spot, target: Spot, step: Int, steps: Int) {
   require 0 <= step <= steps and not obstacle.blocks(eye, target)
   claim not is_inside(obstacle, eye, target, step, steps)
 
