@@ -16,6 +16,12 @@ pub fn point_on_map(tab: BrowserTab, x: F64, y: F64) {
   tab.point_at(scene, x * scale, y * scale)
 }
 
+// Gives a color as it's written in the drawing code, or "clear" where only the backdrop shows.
+pub fn paint_at(tab: BrowserTab, x: F64, y: F64) -> Text {
+  color = color_on_map(tab, x, y)
+  if color.a == 0 { "clear" } else { "#{color.r.hex(2)}{color.g.hex(2)}{color.b.hex(2)}" }
+}
+
 pub fn color_on_map(tab: BrowserTab, x: F64, y: F64) -> TestColor {
   scale = tab.bounding_box(scene).width / 1000.0
   tab.color_at(scene, x * scale, y * scale)

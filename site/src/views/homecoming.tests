@@ -22,6 +22,7 @@ test "a duty can be passed on gladly, or offered round again" {
     == ["Bridie doesn't miss it, and Mossie wouldn't part with it", "Fergal doesn't miss it"]
   expect tab.texts(css(".upshot"))
     == ["Mossie keeps it.", "It's offered round, and falls to Bridie."]
+  expect tab.has_text(css(".leaf"), "you couldn't take the oven off me now")
 }
 
 test "a duty can be handed back, and then the next rainbow can be planned" {
@@ -31,6 +32,16 @@ test "a duty can be handed back, and then the next rainbow can be planned" {
   expect tab.texts(css(".upshot")) == ["Tadhg has it again."]
   tab.click("Carry on")
   expect heading(tab) == "Tadhg can see it"
+}
+
+test "a gap that opened during the chase is filled by a seeker who comes home" {
+  tab = open_game()
+  lure(tab, 730.0, 300.0, "A soak")
+  expect tab.count(css(".entries li")) == 0
+  tab.click("Carry on")
+  lure(tab, 260.0, 560.0, "A soak")
+  expect tab.texts(css(".entries small")) == ["📚 Teacher"]
+  expect tab.texts(css(".entries strong")) == ["Fergal steps in"]
 }
 
 test "a seeker who had no duty has nothing to settle" {

@@ -1,7 +1,18 @@
 import test_tabs { css, wait }
-import ../helpers { color_on_map, heading, open_game, park, point_on_map, scene }
+import ../helpers { color_on_map, heading, open_game, paint_at, park, point_on_map, scene }
 
 with test_tabs
+
+const crock = "#2c2c35"
+const gold = "#ffd23f"
+const flame = "#f0782d"
+const soot = "#2b2420"
+const plain_sign = "#fdf8e9"
+const red_sign = "#b3362b"
+const gold_sign = "#ffd75e"
+const bridies_coat = "#c9513f"
+const mossies_coat = "#e39b2d"
+const oonas_coat = "#d8678f"
 
 test "the map shows a meadow under a sky" {
   tab = open_game()
@@ -77,23 +88,44 @@ test "the rainbow can't be moved while it's being chased" {
   tab.press_in(scene, "left")
   for step in ["Skip ahead", "Welcome them home", "Carry on"] { tab.click(step) }
   wait(2s)
-  crock = color_on_map(tab, 727.0, 183.0)
-  expect (crock.r, crock.g, crock.b) == (0x2c, 0x2c, 0x35)
+  expect paint_at(tab, 727.0, 183.0) == crock
 }
 
-test "a seeker leaves her doorstep, and a neglected duty's sign turns red" {
+test "a seeker leaves her doorstep, her stand-in takes it, and a neglected forge goes out" {
   tab = open_game()
   park(tab, 260.0, 560.0)
   wait(1s)
-  apron = color_on_map(tab, 317.0, 416.0)
-  expect (apron.r, apron.g, apron.b) == (0xc9, 0x51, 0x3f)
-  expect color_on_map(tab, 121.0, 596.0).g > 240
+  expect paint_at(tab, 317.0, 416.0) == bridies_coat
+  expect paint_at(tab, 102.0, 563.0) == flame and paint_at(tab, 121.0, 596.0) == plain_sign
 
   tab.click("Let it shine")
   wait(4s)
-  waistcoat = color_on_map(tab, 317.0, 416.0)
-  expect (waistcoat.r, waistcoat.g, waistcoat.b) == (0xe3, 0x9b, 0x2d)
-  expect color_on_map(tab, 167.0, 571.0).a == 0
-  sign = color_on_map(tab, 121.0, 596.0)
-  expect (sign.r, sign.g, sign.b) == (0xb3, 0x36, 0x2b)
+  expect paint_at(tab, 317.0, 416.0) == mossies_coat
+  expect paint_at(tab, 167.0, 571.0) == "clear"
+  expect paint_at(tab, 102.0, 563.0) == soot and paint_at(tab, 121.0, 596.0) == red_sign
+}
+
+test "only those who can see the rainbow stand on gold" {
+  tab = open_game()
+  wait(1s)
+  expect paint_at(tab, 644.0, 246.0) == gold and paint_at(tab, 149.0, 256.0) != gold
+  park(tab, 100.0, 320.0)
+  wait(1s)
+  expect paint_at(tab, 644.0, 246.0) != gold and paint_at(tab, 149.0, 256.0) == gold
+}
+
+test "with reduced motion, the map jumps to each day, and a sign turns gold only once a talent is found" {
+  tab = open_game()
+  tab.set_reduced_motion(true)
+  park(tab, 730.0, 300.0)
+  tab.click("A shower, 2 days")
+  tab.click("Let it shine")
+  wait(600ms)
+  expect paint_at(tab, 616.0, 256.0) == plain_sign
+  tab.click("Skip ahead")
+  wait(600ms)
+  expect paint_at(tab, 616.0, 256.0) == gold_sign
+
+  // Oona is still the shepherd, but she's shown at the post office, where she has just stepped in.
+  expect paint_at(tab, 437.0, 591.0) == oonas_coat
 }

@@ -24,6 +24,8 @@ test "a villager's page has their spare time and their feelings, and keeps their
     == ["🍞 Baker 6 hours", "🔔 Bell-ringer 2 hours", "📚 Teacher 5 hours", "🕊️ Peacemaker 3 hours"]
   expect tab.texts(css(".feeling")).map(text => text.replace("♥", ""))
     == ["wouldn't mind", "wouldn't mind", "if needs must", "sick of it"]
+  expect tab.texts(css(".hearts")).all(hearts => hearts.char_count() == 5)
+  expect tab.texts(css(".hearts span")).map(unlit => unlit.char_count()) == [2, 2, 3, 4]
   expect not tab.has_text(css("dialog"), "born baker")
   tab.click("Read the tea leaves for a hint")
   expect tab.has_text(css("dialog"), "born baker")
