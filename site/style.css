@@ -17,7 +17,10 @@
 }
 
 html { background: var(--bottle) }
-body { min-height: 100dvh; background: radial-gradient(circle at 30% 0, #24543f, var(--bottle) 70%) }
+body {
+  min-height: 100dvh;
+  background: radial-gradient(circle at 30% 0, #24543f, var(--bottle) 70%);
+}
 
 /* The map is as large as the window's height allows, with the villagers under it. */
 .game {
@@ -30,12 +33,29 @@ body { min-height: 100dvh; background: radial-gradient(circle at 30% 0, #24543f,
   color: var(--ink);
 }
 
-.game > main { display: grid; grid-template-rows: auto 1fr; grid-template-columns: var(--map-width) minmax(0, 1fr); gap: 10px 14px }
+.game > main {
+  display: grid;
+  grid-template-rows: auto 1fr;
+  grid-template-columns: var(--map-width) minmax(0, 1fr);
+  gap: 10px 14px;
+}
 
-.masthead { display: flex; flex-wrap: wrap; align-items: center; gap: 0 16px; min-height: 56px; color: var(--paper) }
+.masthead {
+  display: flex;
+  flex-wrap: wrap;
+  align-items: center;
+  gap: 0 16px;
+  min-height: 56px;
+  color: var(--paper);
+}
 .masthead h1 { margin: 0; font-size: 1.65rem; font-style: italic; letter-spacing: 0 }
 
-.map { position: relative; aspect-ratio: 1000 / 660; border-radius: 14px; box-shadow: 0 6px 24px #0006 }
+.map {
+  position: relative;
+  aspect-ratio: 1000 / 660;
+  border-radius: 14px;
+  box-shadow: 0 6px 24px #0006;
+}
 .map canvas { position: absolute; inset: 0; width: 100%; height: 100%; border-radius: inherit }
 .towable #scene { cursor: grab; touch-action: none }
 .towing #scene { cursor: grabbing }
@@ -54,10 +74,19 @@ body { min-height: 100dvh; background: radial-gradient(circle at 30% 0, #24543f,
 
 .notebook h2, .notebook h3 { margin: 0; font-family: var(--font-heading); line-height: 1.2 }
 .notebook h2 { font-size: 1.4rem }
-.leaf { display: flex; flex: 1; flex-direction: column; gap: 10px; min-height: 0; padding: 16px 18px; overflow-y: auto }
+.leaf {
+  display: flex;
+  flex: 1;
+  flex-direction: column;
+  gap: 10px;
+  min-height: 0;
+  padding: 16px 18px;
+  overflow-y: auto;
+}
 .leaf p { margin: 0 }
 .aside { color: var(--faint-ink) }
 
+/* Faces, and the cards that they're on. */
 .portrait {
   display: grid;
   flex: none;
@@ -70,7 +99,14 @@ body { min-height: 100dvh; background: radial-gradient(circle at 30% 0, #24543f,
 }
 
 .entries { display: grid; gap: 8px; margin: 0; padding: 0; list-style: none }
-.entries > li { display: flex; gap: 12px; margin: 0; padding: 9px 12px; border-radius: 10px; background: var(--paper-shade) }
+.entries > li {
+  display: flex;
+  gap: 12px;
+  margin: 0;
+  padding: 9px 12px;
+  border-radius: 10px;
+  background: var(--paper-shade);
+}
 .entries > li > div { display: grid; align-content: center; gap: 1px; line-height: 1.35 }
 .entries small, .entries p { color: var(--faint-ink); font-size: .88rem }
 .entries .alarming { background: #f8ded3 }
@@ -79,15 +115,34 @@ body { min-height: 100dvh; background: radial-gradient(circle at 30% 0, #24543f,
 .entries .golden { background: #fbe6a2 }
 .golden .portrait { background: #fff6d6 }
 
-.notebook > footer { display: grid; gap: 8px; padding: 12px 18px 16px; border-top: 1px solid var(--rule) }
+/* The foot of the notebook, where the next step is taken. */
+.notebook > footer {
+  display: grid;
+  gap: 8px;
+  padding: 12px 18px 16px;
+  border-top: 1px solid var(--rule);
+}
 .notebook > footer p { margin: 0; font-size: .88rem; text-align: center }
 .next { height: 44px; font: 600 1.15rem var(--font-heading) }
 
 .spells { display: grid; grid-template-columns: repeat(3, 1fr); gap: 6px }
-.spells button { flex-direction: column; gap: 0; height: auto; padding: 6px 4px; border: 1px solid var(--rule); background: none; line-height: 1.25 }
-.spells button[aria-pressed="true"] { border-color: #b98a1c; background: #fbe6a2; color: var(--ink) }
+.spells button {
+  flex-direction: column;
+  gap: 0;
+  height: auto;
+  padding: 6px 4px;
+  border: 1px solid var(--rule);
+  background: none;
+  line-height: 1.25;
+}
+.spells button[aria-pressed="true"] {
+  border-color: #b98a1c;
+  background: #fbe6a2;
+  color: var(--ink);
+}
 .spells small { color: var(--faint-ink); font-weight: normal }
 
+/* The diary and the homecoming. */
 .days, .day { display: grid; gap: 6px }
 .days { gap: 14px }
 .day h3 { color: var(--primary-text); font-size: 1.05rem; font-style: italic }
@@ -99,16 +154,39 @@ body { min-height: 100dvh; background: radial-gradient(circle at 30% 0, #24543f,
 
 @keyframes appear { from { opacity: 0; translate: 0 8px } }
 
-.reunion { display: grid; gap: 4px; padding: 10px 12px; border-radius: 10px; background: var(--paper-shade); line-height: 1.3 }
+.reunion {
+  display: grid;
+  gap: 4px;
+  padding: 10px 12px;
+  border-radius: 10px;
+  background: var(--paper-shade);
+  line-height: 1.3;
+}
 .reunion.quarrel { background: #f8e0c8 }
 .reunion small { color: var(--faint-ink); font-size: .88rem }
 .remark { display: flex; align-items: center; gap: 8px; margin-top: 2px }
 .remark + .remark { flex-direction: row-reverse }
 .remark .portrait { width: 38px; height: 38px }
-.remark q { position: relative; padding: 6px 11px; border-radius: 12px; background: #fffdf6; font: italic 1.03rem/1.25 var(--font-heading); quotes: none }
+.remark q {
+  position: relative;
+  padding: 6px 11px;
+  border-radius: 12px;
+  background: #fffdf6;
+  font: italic 1.03rem/1.25 var(--font-heading);
+  quotes: none;
+}
 .leaf .upshot { margin-top: 4px; color: var(--primary-text); font-size: .92rem; font-weight: 600 }
 
-.villagers { display: grid; grid-area: 2 / 1; grid-template-columns: repeat(10, minmax(0, 1fr)); gap: 6px; margin: 0; padding: 0; list-style: none }
+/* The row of villagers. */
+.villagers {
+  display: grid;
+  grid-area: 2 / 1;
+  grid-template-columns: repeat(10, minmax(0, 1fr));
+  gap: 6px;
+  margin: 0;
+  padding: 0;
+  list-style: none;
+}
 .villagers li { margin: 0 }
 .villagers button {
   display: grid;
@@ -134,6 +212,7 @@ body { min-height: 100dvh; background: radial-gradient(circle at 30% 0, #24543f,
 .villagers .in-place.watching { box-shadow: inset 0 0 0 3px white }
 .in-place .portrait { background: #fff6d6 }
 
+/* Dialogs, and the page about a villager. */
 dialog :is(button:not(.primary, .danger)), .next:not(.primary) { background: var(--paper-shade) }
 dialog { background: var(--paper); color: var(--ink) }
 dialog h2 { margin: 0 0 4px; font: 600 1.6rem/1.15 var(--font-heading) }
@@ -150,16 +229,36 @@ dialog h2 { margin: 0 0 4px; font: 600 1.6rem/1.15 var(--font-heading) }
 .hours .busy { background: #8c7a5e }
 
 .abilities { margin: 0; padding: 0; list-style: none }
-.abilities li { display: flex; justify-content: space-between; gap: 8px; margin: 0; padding: 4px 8px; border-radius: 8px }
+.abilities li {
+  display: flex;
+  justify-content: space-between;
+  gap: 8px;
+  margin: 0;
+  padding: 4px 8px;
+  border-radius: 8px;
+}
 .abilities .held { background: var(--paper-shade); font-weight: 600 }
 .abilities small, .feeling { color: var(--faint-ink); font-weight: normal }
 .hearts { margin-left: 8px; color: #cf4a55; letter-spacing: 1px }
 .hearts span { color: var(--rule) }
 
+/* The tabs, the table of duties and the chronicle. */
 .notebook [role="tablist"] { flex: none; margin: 0; padding: 4px 18px 0; border-color: var(--rule) }
-.notebook [role="tabpanel"] { display: flex; flex: 1; flex-direction: column; min-height: 0; margin: 0; padding: 0 }
+.notebook [role="tabpanel"] {
+  display: flex;
+  flex: 1;
+  flex-direction: column;
+  min-height: 0;
+  margin: 0;
+  padding: 0;
+}
 
-.roster { --background: var(--paper); --card: var(--paper); --border: var(--rule); padding-top: 6px }
+.roster {
+  --background: var(--paper);
+  --card: var(--paper);
+  --border: var(--rule);
+  padding-top: 6px;
+}
 .roster > * { flex: none }
 .roster :is(div, table, thead, tr, th, td) { background: none }
 .roster table { width: 100%; font-size: .94rem }
@@ -170,6 +269,7 @@ dialog h2 { margin: 0 0 4px; font: 600 1.6rem/1.15 var(--font-heading) }
 .leaf details { margin: 0 }
 .leaf summary small { display: block; color: var(--faint-ink); font-weight: normal }
 
+/* The score and the buttons in the masthead. */
 .score { display: flex; gap: 16px; margin: 0 auto 0 8px; white-space: nowrap }
 .score b { color: var(--gold) }
 .score > :last-child { opacity: .8 }
@@ -178,12 +278,21 @@ dialog h2 { margin: 0 0 4px; font: 600 1.6rem/1.15 var(--font-heading) }
 .masthead .tools button:enabled:hover { background: #ffffff24 }
 .tools button:focus-visible { outline: 2px solid white }
 
-.leaf .welcome { padding-bottom: 12px; border-bottom: 1px solid var(--rule); font: 1.08rem/1.35 var(--font-heading) }
+/* The welcome and the rules. */
+.leaf .welcome {
+  padding-bottom: 12px;
+  border-bottom: 1px solid var(--rule);
+  font: 1.08rem/1.35 var(--font-heading);
+}
 .help { width: min(36rem, 100vw - 2rem) }
 .help h2 { outline: none }
 .help p { margin: 10px 0 }
 .help dl { display: block }
-.help dt { margin-top: 10px; color: var(--primary-text); font: italic 600 1.12rem var(--font-heading) }
+.help dt {
+  margin-top: 10px;
+  color: var(--primary-text);
+  font: italic 600 1.12rem var(--font-heading);
+}
 .help dd { margin: 2px 0 0 }
 .help footer { display: flex; justify-content: end }
 
@@ -203,12 +312,20 @@ dialog h2 { margin: 0 0 4px; font: 600 1.6rem/1.15 var(--font-heading) }
 
 /* On a phone, the notebook goes under the map and takes what's left of the screen. */
 @media (max-width: 799px), (max-width: 1100px) and (orientation: portrait) {
-  .game { --map-width: min(100vw - 16px, 80dvh * 1000 / 660); max-width: calc(var(--map-width) + 16px); padding-inline: 8px }
+  .game {
+    --map-width: min(100vw - 16px, 80dvh * 1000 / 660);
+    max-width: calc(var(--map-width) + 16px);
+    padding-inline: 8px;
+  }
   .game > main { grid-template: none / minmax(0, 1fr); gap: 8px }
   .masthead { gap: 0 8px; padding-top: 8px }
   .masthead h1 { width: 100% }
   .score { gap: 10px; margin-left: 0; font-size: .92rem }
-  .notebook { grid-area: 2 / 1; height: calc(100dvh - var(--map-width) * .66 - 92px); min-height: 400px }
+  .notebook {
+    grid-area: 2 / 1;
+    height: calc(100dvh - var(--map-width) * .66 - 92px);
+    min-height: 400px;
+  }
   .notebook h2 { font-size: 1.2rem }
   .villagers { grid-area: 3 / 1; grid-template-columns: repeat(5, minmax(0, 1fr)) }
   .villagers button { font-size: .9rem }

@@ -6,6 +6,7 @@ import ./land { sees_rainbow }
 import ./sight { Spot }
 import ./village { Village, changes_hands_fairly }
 
+// A rainbow lasts for one spell of weather.
 pub table Spell | title: Str | days: Int {
   shower        | "A shower" | 2
   soak          | "A soak"   | 4
