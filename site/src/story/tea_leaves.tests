@@ -1,5 +1,37 @@
-import ../rules/chase { Plan, replay }
+import ../rules/chase { Plan, replay, who_can_see }
+import ../rules/sight { Spot }
 import ../rules/village { Village }
+
+// Reads the words as a player would: these are the names that come straight after "lure".
+fn told_to_lure(words: Str) -> List<Villager> {
+  (_, some(rest)) = words.replace("Lure", "lure").cut_text("lure") else return []
+  var named = List<Villager>()
+  for word in rest.replace(",", "").words() {
+    if word is "away" | "just" | "and" { continue }
+    named.push(Villager.all.first_where(who => who.called == word) else break)
+  }
+
+  named
+}
+
+// Tows the rainbow all over the meadow, in long steps and then to every spot that there is.
+fn spot_seen_by(village: Village, seekers: [Villager]) -> Spot? {
+  for step in [13, 3, 1] {
+    for x in 20..=980 by step {
+      for y in 150..=645 by step {
+        if who_can_see(village, Spot { x, y }) == seekers { return Spot { x, y } }
+      }
+    }
+  }
+
+  none
+}
+
+test "in a new game, those whom Quill's and Fergal's readings name can be lured together" {
+  seekers = told_to_lure(reading(Rota(), each(Villager.quill, :fergal)))
+  expect not seekers.is_empty()
+  expect spot_seen_by(Village(), seekers) is not none
+}
 
 test "a reading names the talent, and what's in the way" {
   expect reading(Rota(), :tom)
