@@ -1,4 +1,5 @@
-import ../rules/chase { Plan, replay, who_can_see }
+import random
+import ../rules/chase { Plan, Spell, replay, who_can_see }
 import ../rules/sight { Spot }
 import ../rules/village { Village }
 
@@ -51,4 +52,27 @@ test "in any game, luring those whom a reading names clears the way" (
   var cleared = copy rota
   cleared.send_away(in_the_way(rota, who))
   expect cleared.holder(who.talent) is none and cleared.successor(who.talent) == who
+}
+
+type Rainbows = Int where 0 <= it <= 8
+
+// Generated plans lean toward the map's corners, where nobody sees them, so these come from a seed.
+fn some_village(seed: u32, rainbows: Rainbows) -> Village {
+  var rng = random.new(seed), plans = List<Plan>()
+  for _ in 0..rainbows {
+    end = Spot { x: 20 + rng.below(961), y: 150 + rng.below(496) }
+    plans.push(Plan { end, spell: Spell.all[rng.below(Spell.all.size)] })
+  }
+
+  replay(plans).last()?.after else Village()
+}
+
+test "in any game, the rainbow can be parked where just those whom a reading names see it" (
+  seed: u32,
+  rainbows: Rainbows,
+  who: Villager,
+) {
+  village = some_village(seed, rainbows)
+  seekers = told_to_lure(reading(village.rota, who))
+  if not seekers.is_empty() { expect spot_seen_by(village, seekers) is not none }
 }
