@@ -3,6 +3,7 @@ import json { Json }
 import storage
 import widgets/dialog
 import ./rules/chase { Plan, Spell, replay, who_can_see }
+import ./rules/land { nearest_on_meadow }
 import ./rules/sight { Spot }
 import ./rules/village { Village }
 import ./story/diary
@@ -54,7 +55,7 @@ pub live is_last_day = @latest is some(chase) and @phase == :away(chase.last_day
 
 // The rainbow's end stays on the meadow, wherever it's pulled.
 pub fn park(x: Int, y: Int) {
-  if @phase == :planning { @end = Spot { x: x.clamp(20, 980), y: y.clamp(150, 645) } }
+  if @phase == :planning { @end = nearest_on_meadow(x, y) }
 }
 
 pub fn choose_spell(spell: Spell) { @spell = spell }

@@ -7,6 +7,23 @@ fn at(x: Across, y: Down) -> Spot { Spot { x, y } }
 
 fn round(x: Across, y: Down, radius: Radius) -> Obstacle { Obstacle { center: at(x, y), radius } }
 
+// The meadow is where the rainbow's end can be parked. These are two of its corners.
+pub const meadow_start = at(20, 150)
+pub const meadow_end = at(980, 645)
+
+pub spec fn is_on_meadow(spot: Spot) -> Bool {
+  meadow_start.x <= spot.x <= meadow_end.x and meadow_start.y <= spot.y <= meadow_end.y
+}
+
+pub fn nearest_on_meadow(x: Int, y: Int) -> Spot {
+  claim is_on_meadow(result)
+  claim every spot: Spot {
+    if is_on_meadow(spot) and spot.x == x and spot.y == y { result == spot }
+  }
+
+  at(x.clamp(meadow_start.x, meadow_end.x), y.clamp(meadow_start.y, meadow_end.y))
+}
+
 // The place where a duty is done. The fold, the well and the crossroads are too low to hide
 // anything.
 pub table workplace(duty: Duty) -> Obstacle {

@@ -22,3 +22,9 @@ test "the big house hides from Nuala what Gran can see" {
   expect distance_squared(haunt(:nuala), end) < 230 * 230
   expect Villager.all.filter(who => sees_rainbow(Rota(), who, end)) == [:gran]
 }
+
+test nearest_on_meadow {
+  0, 0       => at(20, 150)
+  730, 300   => at(730, 300)
+  2000, 2000 => at(980, 645)
+}
