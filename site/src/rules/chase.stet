@@ -69,6 +69,14 @@ pub fn Chase.new(before: Village, plan: Plan) -> Chase {
   }
 }
 
+// The village after the homecoming, for when it's known who would go but not where they'd look.
+pub fn after_luring(before: Village, seekers: [Villager], spell: Spell) -> Village {
+  require before.rota.away.is_empty()
+
+  days = days_away(before, seekers, spell.days)
+  welcome_home(before.rota, days[days.size - 1].rota)
+}
+
 fn days_away(before: Village, gone: [Villager], length: Size) -> List<Village> {
   proved require before.rota.away.is_empty()
   claim result.size == length + 1

@@ -1,33 +1,36 @@
-// A hint for a player who is stuck: what someone's talent is, and what stands in its way.
+// A hint for a player who is stuck: what someone's talent is, and what to do about it.
 import ../rules/cast { Villager }
-import ../rules/rota { Rota }
+import ../rules/hints { hint_for }
+import ../rules/lures { Lure }
+import ../rules/village { Village }
 import ./duties { in_a_sentence }
 import ./words { listed, names }
 
-pub fn reading(rota: Rota, who: Villager) -> Text {
-  "{who.called} is a born {in_a_sentence(who.talent)}. {advice(rota, who)}"
+pub fn reading(village: Village, who: Villager) -> Text {
+  "{who.called} is a born {in_a_sentence(who.talent)}. {advice(village, who)}"
 }
 
-fn advice(rota: Rota, who: Villager) -> Text {
-  duty = who.talent
-  if rota.holder(duty) == who {
-    return "It only needs two days to show, so park any rainbow out of {who.called}'s sight."
+fn advice(village: Village, who: Villager) -> Text {
+  spare = who.hours - village.rota.busy_hours(who)
+  match hint_for(village, who) {
+    :holds_duty =>
+      "It only needs two days to show, so park any rainbow out of {who.called}'s sight."
+    :lure(lure) => "One rainbow would do it: {directions(lure)}."
+    :lacks_time => {
+      burdens = listed(village.rota.duties_of(who).map(in_a_sentence))
+      "That takes {who.talent.hours} hours, with only {spare} to spare. First lure {who.called} away, so that someone else takes over as {burdens}."
+    }
+    :blocked(people) => no_rainbow_yet(
+      who,
+      "{names(people)} {if people.size == 1 { "is" } else { "are" }} in the way",
+    )
   }
-
-  if not rota.has_time(who, duty) {
-    spare = who.hours - rota.busy_hours(who)
-    burdens = listed(rota.duties_of(who).map(in_a_sentence))
-    return "That takes {duty.hours} hours, with only {spare} to spare. First lure {who.called} away, so that someone else takes over as {burdens}."
-  }
-
-  "Lure away {names(in_the_way(rota, who))}, and keep the rainbow out of {who.called}'s sight."
 }
 
-// The duty's holder, and everyone who would be offered it first.
-fn in_the_way(rota: Rota, who: Villager) -> List<Villager> {
-  duty = who.talent
-  Villager.all.filter(
-    other => rota.holder(duty) == other
-      or (rota.could_take(other, duty) and rota.outranks(other, who, duty))
-  )
+fn directions(lure: Lure) -> Text {
+  "lure just {names(lure.seekers)}, for {lure.spell.title.lower_ascii()}"
+}
+
+fn no_rainbow_yet(who: Villager, reason: Str) -> Text {
+  "The leaves see no single rainbow that would do it yet. {reason}. Lure nobody for {who.called}'s sake just now."
 }

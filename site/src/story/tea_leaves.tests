@@ -1,7 +1,7 @@
 import random
-import ../rules/chase { Plan, Spell, replay, who_can_see }
-import ../rules/sight { Spot }
-import ../rules/village { Village }
+import ../rules/chase { Chase, Plan, Spell, replay, who_can_see }
+import ../rules/rota { Rota }
+import ../rules/sight { Across, Down, Spot }
 
 // Reads the words as a player would: these are the names that come straight after "lure".
 fn told_to_lure(words: Str) -> List<Villager> {
@@ -29,29 +29,54 @@ fn spot_seen_by(village: Village, seekers: [Villager]) -> Spot? {
 }
 
 test "in a new game, those whom Quill's and Fergal's readings name can be lured together" {
-  seekers = told_to_lure(reading(Rota(), each(Villager.quill, :fergal)))
+  seekers = told_to_lure(reading(Village(), each(Villager.quill, :fergal)))
   expect not seekers.is_empty()
   expect spot_seen_by(Village(), seekers) is not none
 }
 
-test "a reading names the talent, and what's in the way" {
-  expect reading(Rota(), :tom)
-    == "Tom is a born baker. Lure away Bridie and Mossie, and keep the rainbow out of Tom's sight."
-  expect reading(Rota(), :gran)
-    == "Gran is a born shepherd. That takes 5 hours, with only 4 to spare. First lure Gran away, so that someone else takes over as family tyrant."
-  expect reading(Village().after_setting_out([:gran]).rota, :nuala).contains("only needs two days")
+fn plan(x: Across, y: Down, spell: Spell) -> Plan { Plan { end: Spot { x, y }, spell } }
+
+// Shines a rainbow on a new game, and checks that it lures just those whom the reading named.
+fn follow(words: Str, rainbow: Plan) -> Rota {
+  chase = Chase(Village(), rainbow)
+  expect chase.seekers == told_to_lure(words)
+  chase.after.rota
 }
 
-test "in any game, luring those whom a reading names clears the way" (
-  plans: List<Plan>,
-  who: Villager,
-) {
-  rota = (replay(plans).last()?.after else Village()).rota
-  if rota.holder(who.talent) == who or not rota.has_time(who, who.talent) { return }
+test "Quill's reading leads to the fiddle" {
+  words = reading(Village(), :quill)
+  expect words
+    == "Quill is a born fiddler. One rainbow would do it: lure just Gran and Declan, for a deluge."
+  expect follow(words, plan(730, 300, :deluge)).is_in_place(:quill)
+}
 
-  var cleared = copy rota
-  cleared.send_away(in_the_way(rota, who))
-  expect cleared.holder(who.talent) is none and cleared.successor(who.talent) == who
+test "Fergal's reading leads to the school" {
+  words = reading(Village(), :fergal)
+  expect words
+    == "Fergal is a born teacher. One rainbow would do it: lure just Gran, Tom and Quill, for a shower."
+  expect follow(words, plan(728, 334, :shower)).is_in_place(:fergal)
+}
+
+test "Mossie's reading leads to the pub, though he hasn't the hours for it yet" {
+  words = reading(Village(), :mossie)
+  expect words
+    == "Mossie is a born publican. One rainbow would do it: lure just Declan, for a shower."
+  expect follow(words, plan(826, 440, :shower)).is_in_place(:mossie)
+}
+
+test "someone who lacks the hours is told so" {
+  expect reading(Village(), :gran)
+    == "Gran is a born shepherd. That takes 5 hours, with only 4 to spare. First lure Gran away, so that someone else takes over as family tyrant."
+}
+
+test "when no rainbow would do it, a reading says who is in the way" {
+  expect reading(Chase(Village(), plan(299, 489, :shower)).after, :nuala)
+    == "Nuala is a born family tyrant. The leaves see no single rainbow that would do it yet. Gran and Bridie are in the way. Lure nobody for Nuala's sake just now."
+}
+
+test "someone who holds their duty only has to stay at home" {
+  expect reading(Chase(Village(), plan(730, 300, :soak)).after, :quill)
+    == "Quill is a born fiddler. It only needs two days to show, so park any rainbow out of Quill's sight."
 }
 
 type Rainbows = Int where 0 <= it <= 8
@@ -73,6 +98,6 @@ test "in any game, the rainbow can be parked where just those whom a reading nam
   who: Villager,
 ) {
   village = some_village(seed, rainbows)
-  seekers = told_to_lure(reading(village.rota, who))
+  seekers = told_to_lure(reading(village, who))
   if not seekers.is_empty() { expect spot_seen_by(village, seekers) is not none }
 }

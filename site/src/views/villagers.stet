@@ -70,7 +70,7 @@ view Dossier(now: Rota, who: Villager, on.close) {
     <WorkingDay now={now} who={who}/>
     <Abilities now={now} who={who}/>
     <footer>
-      if game.phase == :planning and not now.is_in_place(who) { <TeaLeaves now={now} who={who}/> }
+      if game.phase == :planning and not now.is_in_place(who) { <TeaLeaves who={who}/> }
       <button class="primary" autofocus on.click={on.close()}>"Close"</button>
     </footer>
   </dialog.Dialog>
@@ -113,11 +113,11 @@ view Hearts(feeling: Feeling) {
   </span>
 }
 
-view TeaLeaves(now: Rota, who: Villager) {
+view TeaLeaves(who: Villager) {
   var is_read = false
 
   <p class="reading" role="status">
-    if @is_read { {tea_leaves.reading(now, who)} }
+    if @is_read { {tea_leaves.reading(game.village, who)} }
   </p>
   <button aria-expanded={@is_read} on.click={@is_read = not @is_read}>
     "Read the tea leaves for a hint"

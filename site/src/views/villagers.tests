@@ -1,5 +1,5 @@
 import test_tabs { css }
-import ../helpers { lure, open_game }
+import ../helpers { heading, lure, open_game }
 
 with test_tabs
 
@@ -33,6 +33,21 @@ test "a villager's page has their spare time and their feelings, and keeps their
   tab.press("escape")
   tab.click("Oona, shepherd")
   expect not tab.has_text(css("dialog"), "is a born")
+}
+
+test "a reading leaves the rainbow where it is, and comes true when it's followed" {
+  tab = open_game()
+  tab.click("Quill, teacher")
+  tab.click("Read the tea leaves for a hint")
+  expect tab.texts(css(".reading")) == [
+    "Quill is a born fiddler. One rainbow would do it: lure just Gran and Declan, for a deluge.",
+  ]
+  tab.click("Close")
+  expect heading(tab) == "Gran can see it"
+  expect tab.attribute("A soak, 4 days", "aria-pressed") == "true"
+
+  lure(tab, 730.0, 300.0, "A deluge")
+  expect tab.is_visible("Quill, fiddler, and born to it")
 }
 
 test "someone who was lured out of their right place pines for it" {

@@ -1,0 +1,39 @@
+// What a stuck player should do next for one villager.
+import ./cast { Villager }
+import ./chase { after_luring }
+import ./lures { Lure, lures_by_ease }
+import ./rota { Rota }
+import ./village { Village }
+
+// A villager gets the first of these that applies.
+pub type Hint =
+  | holds_duty               // They already have the duty that they're born to.
+  | lure(Lure)               // This leaves them in their right place.
+  | lacks_time               // No one rainbow would do it, and they haven't the hours.
+  | blocked(List<Villager>)  // No one rainbow would do it, and these people are in the way.
+
+pub fn hint_for(village: Village, who: Villager) -> Hint {
+  require village.rota.away.is_empty()
+
+  if village.rota.holder(who.talent) == who { return :holds_duty }
+  lures = lures_by_ease(village)
+  if lures.first_where(lure => outcome(village, lure).is_in_place(who)) is some(lure) {
+    return :lure(lure)
+  }
+
+  if village.rota.has_time(who, who.talent) { return :blocked(in_the_way(village.rota, who)) }
+  :lacks_time
+}
+
+fn outcome(village: Village, lure: Lure) -> Rota {
+  after_luring(village, lure.seekers, lure.spell).rota
+}
+
+// The duty's holder, and everyone who would be offered it first.
+fn in_the_way(rota: Rota, who: Villager) -> List<Villager> {
+  duty = who.talent
+  Villager.all.filter(
+    other => rota.holder(duty) == other
+      or (rota.could_take(other, duty) and rota.outranks(other, who, duty))
+  )
+}
