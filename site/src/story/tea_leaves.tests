@@ -69,6 +69,11 @@ test "someone who lacks the hours is told so" {
     == "Gran is a born shepherd. That takes 5 hours, with only 4 to spare. First lure Gran away, so that someone else takes over as family tyrant."
 }
 
+test "Gran isn't sent away when she'd only be tyrant again" {
+  village = Chase(Village(), plan(299, 489, :shower)).after
+  expect told_to_lure(reading(village, :gran)).is_empty()
+}
+
 test "when no rainbow would do it, a reading says who is in the way" {
   expect reading(Chase(Village(), plan(299, 489, :shower)).after, :nuala)
     == "Nuala is a born family tyrant. The leaves see no single rainbow that would do it yet. Gran and Bridie are in the way. Lure nobody for Nuala's sake just now."
