@@ -106,3 +106,32 @@ test "in any game, the rainbow can be parked where just those whom a reading nam
   seekers = told_to_lure(reading(village, who))
   if not seekers.is_empty() { expect spot_seen_by(village, seekers) is not none }
 }
+
+fn spell_in(words: Str) -> Spell? { Spell.all.first_where(spell => words.contains(spell.name)) }
+
+fn spare_hours(rota: Rota, who: Villager) -> Int {
+  who.hours - rota.duties_of(who).sum(duty => duty.hours)
+}
+
+test "in any game, what a reading promises comes true for a player who follows it" (
+  seed: u32,
+  rainbows: Rainbows,
+  who: Villager,
+) {
+  village = some_village(seed, rainbows)
+  words = reading(village, who)
+  seekers = told_to_lure(words)
+  if seekers.is_empty() { return }
+
+  end = spot_seen_by(village, seekers) else panic("no spot is seen by just those people")
+  for spell in Spell.all {
+    if spell_in(words) is some(named) and named != spell { continue }
+    after = Chase(village, Plan { end, spell }).after.rota
+    if words.lower_ascii().contains("first") {
+      expect spare_hours(village.rota, who) < who.talent.hours
+      expect spare_hours(after, who) >= who.talent.hours or after.holder(who.talent) == who
+    } else {
+      expect after.is_in_place(who)
+    }
+  }
+}
