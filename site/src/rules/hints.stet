@@ -9,6 +9,7 @@ import ./village { Village }
 pub type Hint =
   | holds_duty               // They already have the duty that they're born to.
   | lure(Lure)               // This leaves them in their right place.
+  | first_step(Lure)         // They haven't the hours, and this gives them the hours or the duty.
   | lacks_time               // No one rainbow would do it, and they haven't the hours.
   | blocked(List<Villager>)  // No one rainbow would do it, and these people are in the way.
 
@@ -22,7 +23,15 @@ pub fn hint_for(village: Village, who: Villager) -> Hint {
   }
 
   if village.rota.has_time(who, who.talent) { return :blocked(in_the_way(village.rota, who)) }
+  if lures.first_where(lure => has_time_or_duty(outcome(village, lure), who)) is some(lure) {
+    return :first_step(lure)
+  }
+
   :lacks_time
+}
+
+fn has_time_or_duty(rota: Rota, who: Villager) -> Bool {
+  rota.has_time(who, who.talent) or rota.holder(who.talent) == who
 }
 
 fn outcome(village: Village, lure: Lure) -> Rota {

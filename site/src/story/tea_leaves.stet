@@ -11,14 +11,16 @@ pub fn reading(village: Village, who: Villager) -> Text {
 }
 
 fn advice(village: Village, who: Villager) -> Text {
-  spare = who.hours - village.rota.busy_hours(who)
+  (hours, spare) = (who.talent.hours, who.hours - village.rota.busy_hours(who))
   match hint_for(village, who) {
     :holds_duty =>
       "It only needs two days to show, so park any rainbow out of {who.called}'s sight."
     :lure(lure) => "One rainbow would do it: {directions(lure)}."
+    :first_step(lure) =>
+      "That takes {hours} hours, with {spare} to spare. As a first step, {directions(lure)}."
     :lacks_time => {
       burdens = listed(village.rota.duties_of(who).map(in_a_sentence))
-      "That takes {who.talent.hours} hours, with only {spare} to spare. First lure {who.called} away, so that someone else takes over as {burdens}."
+      no_rainbow_yet(who, "It takes {hours} hours, and being {burdens} leaves {spare} to spare")
     }
     :blocked(people) => no_rainbow_yet(
       who,

@@ -64,14 +64,19 @@ test "Mossie's reading leads to the pub, though he hasn't the hours for it yet" 
   expect follow(words, plan(826, 440, :shower)).is_in_place(:mossie)
 }
 
-test "someone who lacks the hours is told so" {
-  expect reading(Village(), :gran)
-    == "Gran is a born shepherd. That takes 5 hours, with only 4 to spare. First lure Gran away, so that someone else takes over as family tyrant."
+test "Gran's reading is a first step, which frees her whole day" {
+  words = reading(Village(), :gran)
+  expect words
+    == "Gran is a born shepherd. That takes 5 hours, with 4 to spare. As a first step, lure just Gran, for a shower."
+  expect spare_hours(follow(words, plan(714, 192, :shower)), :gran) == 8
 }
 
 test "Gran isn't sent away when she'd only be tyrant again" {
   village = Chase(Village(), plan(299, 489, :shower)).after
-  expect told_to_lure(reading(village, :gran)).is_empty()
+  words = reading(village, :gran)
+  expect told_to_lure(words).is_empty()
+  expect words
+    == "Gran is a born shepherd. The leaves see no single rainbow that would do it yet. It takes 5 hours, and being family tyrant leaves 4 to spare. Lure nobody for Gran's sake just now."
 }
 
 test "when no rainbow would do it, a reading says who is in the way" {
@@ -124,14 +129,12 @@ test "in any game, what a reading promises comes true for a player who follows i
   if seekers.is_empty() { return }
 
   end = spot_seen_by(village, seekers) else panic("no spot is seen by just those people")
-  for spell in Spell.all {
-    if spell_in(words) is some(named) and named != spell { continue }
-    after = Chase(village, Plan { end, spell }).after.rota
-    if words.lower_ascii().contains("first") {
-      expect spare_hours(village.rota, who) < who.talent.hours
-      expect spare_hours(after, who) >= who.talent.hours or after.holder(who.talent) == who
-    } else {
-      expect after.is_in_place(who)
-    }
+  spell = spell_in(words) else panic("the reading names no spell")
+  after = Chase(village, Plan { end, spell }).after.rota
+  if words.contains("first step") {
+    expect spare_hours(village.rota, who) < who.talent.hours
+    expect spare_hours(after, who) >= who.talent.hours or after.holder(who.talent) == who
+  } else {
+    expect after.is_in_place(who)
   }
 }
