@@ -79,6 +79,20 @@ test "Gran isn't sent away when she'd only be tyrant again" {
     == "Gran is a born shepherd. The leaves see no single rainbow that would do it yet. It takes 5 hours, and being family tyrant leaves 4 to spare. Lure nobody for Gran's sake just now."
 }
 
+test "a reading lists every duty that takes up the hours" {
+  words = reading(Chase(Village(), plan(338, 486, :soak)).after, :gran)
+  expect words.contains("5 hours, and being peacemaker and family tyrant leaves 1 to spare.")
+}
+
+test "a first step may bring the duty itself, with no hours left over" {
+  village = Chase(Village(), plan(847, 320, :shower)).after
+  words = reading(village, :gran)
+  expect words.contains("first step")
+  after = after_following(village, words)
+  expect after.holder(:shepherd) == :gran and not after.is_in_place(:gran)
+  expect spare_hours(after, :gran) < 5
+}
+
 test "when no rainbow would do it, a reading says who is in the way" {
   expect reading(Chase(Village(), plan(299, 489, :shower)).after, :nuala)
     == "Nuala is a born family tyrant. The leaves see no single rainbow that would do it yet. Gran and Bridie are in the way. Lure nobody for Nuala's sake just now."
@@ -114,6 +128,13 @@ test "in any game, the rainbow can be parked where just those whom a reading nam
 
 fn spell_in(words: Str) -> Spell? { Spell.all.first_where(spell => words.contains(spell.name)) }
 
+fn after_following(village: Village, words: Str) -> Rota {
+  end = spot_seen_by(village, told_to_lure(words))
+    else panic("no spot is seen by just those people")
+  spell = spell_in(words) else panic("the reading names no spell")
+  Chase(village, Plan { end, spell }).after.rota
+}
+
 fn spare_hours(rota: Rota, who: Villager) -> Int {
   who.hours - rota.duties_of(who).sum(duty => duty.hours)
 }
@@ -125,16 +146,62 @@ test "in any game, what a reading promises comes true for a player who follows i
 ) {
   village = some_village(seed, rainbows)
   words = reading(village, who)
-  seekers = told_to_lure(words)
-  if seekers.is_empty() { return }
+  if told_to_lure(words).is_empty() { return }
 
-  end = spot_seen_by(village, seekers) else panic("no spot is seen by just those people")
-  spell = spell_in(words) else panic("the reading names no spell")
-  after = Chase(village, Plan { end, spell }).after.rota
+  after = after_following(village, words)
   if words.contains("first step") {
     expect spare_hours(village.rota, who) < who.talent.hours
     expect spare_hours(after, who) >= who.talent.hours or after.holder(who.talent) == who
   } else {
     expect after.is_in_place(who)
+  }
+}
+
+// One spot for each group that has a whole square of meadow to itself, 10 units wide.
+fn roomy_spots(village: Village) -> List<Spot> {
+  var found = Map<List<Villager>, Spot>()
+  for x in 20..=971 by 3 {
+    for y in 150..=636 by 3 {
+      seekers = who_can_see(village, Spot { x, y })
+      if seekers.is_empty() or found.has(seekers) { continue }
+      square = List.filled_by(100, n => Spot { x: x + n % 10, y: y + n / 10 })
+      if square.all(spot => who_can_see(village, spot) == seekers) { found[seekers] = square[0] }
+    }
+  }
+
+  found.values()
+}
+
+// A rank is the kind of reading, then the number of seekers, then the days.
+test "in any game, no roomy rainbow would have made a better reading" (
+  seed: u32,
+  rainbows: Rainbows,
+) {
+  set_time_limit(120s)
+  village = some_village(seed, rainbows)
+  chases = roomy_spots(village)
+    .flat_map(end => Spell.all.map(spell => Chase(village, Plan { end, spell })))
+
+  for who in Villager.all.filter(who => village.rota.holder(who.talent) != who) {
+    words = reading(village, who)
+    kind = if words.contains("no single") {
+      3
+    } else if words.contains("first step") {
+      2
+    } else {
+      1
+    }
+
+    rank = (kind, told_to_lure(words).size, spell_in(words)?.days else 0)
+    expect (kind == 3) == told_to_lure(words).is_empty()
+
+    for chase in chases {
+      after = chase.after.rota
+      if after.is_in_place(who) { expect rank <= (1, chase.seekers.size, chase.last_day()) }
+      if spare_hours(village.rota, who) < who.talent.hours
+          and (spare_hours(after, who) >= who.talent.hours or after.holder(who.talent) == who) {
+        expect rank <= (2, chase.seekers.size, chase.last_day())
+      }
+    }
   }
 }
