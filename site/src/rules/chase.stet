@@ -57,6 +57,9 @@ pub fn Chase.new(before: Village, plan: Plan) -> Chase {
   claim result.after.rota.away.is_empty()
   claim every who in before.rota.awakened { result.after.rota.awakened.has(who) }
 
+  // Where the rainbow is parked matters only through who sees it.
+  claim identical(result.after, after_luring(before, who_can_see(before, plan.end), plan.spell))
+
   gone = who_can_see(before, plan.end)
   days = days_away(before, gone, plan.spell.days)
   last_day = days[days.size - 1].rota

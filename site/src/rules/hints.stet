@@ -1,8 +1,9 @@
 // What a stuck player should do next for one villager.
 import ./cast { Villager }
-import ./chase { after_luring }
-import ./lures { Lure, lures_by_ease }
+import ./chase { Chase, Plan, after_luring, who_can_see }
+import ./lures { Lure, can_lure, lures_by_ease }
 import ./rota { Rota }
+import ./sight { Spot }
 import ./village { Village }
 
 // A villager gets the first of these that applies.
@@ -15,6 +16,23 @@ pub type Hint =
 
 pub fn hint_for(village: Village, who: Villager) -> Hint {
   require village.rota.away.is_empty()
+  claim (result == :holds_duty) == (village.rota.holder(who.talent) == who)
+  claim if result is :first_step(_) | :lacks_time { not village.rota.has_time(who, who.talent) }
+  claim if result is :blocked(_) { village.rota.has_time(who, who.talent) }
+
+  // A hint can be followed.
+  claim if result is :lure(lure) | :first_step(lure) { can_lure(village, lure.seekers) }
+
+  // It comes true, wherever the player finds to park.
+  claim every end: Spot {
+    match result {
+      :lure(lure) if who_can_see(village, end) == lure.seekers =>
+        Chase(village, Plan { end, spell: lure.spell }).after.rota.is_in_place(who)
+      :first_step(lure) if who_can_see(village, end) == lure.seekers =>
+        has_time_or_duty(Chase(village, Plan { end, spell: lure.spell }).after.rota, who)
+      else => true
+    }
+  }
 
   if village.rota.holder(who.talent) == who { return :holds_duty }
   lures = lures_by_ease(village)
