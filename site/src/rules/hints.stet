@@ -1,7 +1,7 @@
 // What a stuck player should do next for one villager.
 import ./cast { Villager }
-import ./chase { Chase, Plan, after_luring, who_can_see }
-import ./lures { Lure, can_lure, lures_by_ease }
+import ./chase { Chase, Plan, Spell, after_luring, who_can_see }
+import ./lures { Lure, can_lure, is_surveyed, lures_by_ease }
 import ./rota { Rota }
 import ./sight { Spot }
 import ./village { Village }
@@ -31,6 +31,24 @@ pub fn hint_for(village: Village, who: Villager) -> Hint {
       :first_step(lure) if who_can_see(village, end) == lure.seekers =>
         has_time_or_duty(Chase(village, Plan { end, spell: lure.spell }).after.rota, who)
       else => true
+    }
+  }
+
+  // No surveyed rainbow would have made a better hint.
+  claim every end: Spot {
+    every spell: Spell {
+      rival = Lure { seekers: who_can_see(village, end), spell }
+      after = Chase(village, Plan { end, spell }).after.rota
+      if is_surveyed(end) and not rival.seekers.is_empty() {
+        match result {
+          :holds_duty => true
+          :lure(lure) => not after.is_in_place(who) or lure.is_no_harder_than(rival)
+          :first_step(lure) => not after.is_in_place(who)
+            and (not has_time_or_duty(after, who) or lure.is_no_harder_than(rival))
+          :lacks_time => not has_time_or_duty(after, who)
+          :blocked(_) => not after.is_in_place(who)
+        }
+      }
     }
   }
 
