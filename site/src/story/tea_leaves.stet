@@ -22,10 +22,7 @@ fn advice(village: Village, who: Villager) -> Text {
       burdens = listed(village.rota.duties_of(who).map(in_a_sentence))
       no_rainbow_yet(who, "It takes {hours} hours, and being {burdens} leaves {spare} to spare")
     }
-    :blocked(people) => no_rainbow_yet(
-      who,
-      "{names(people)} {if people.size == 1 { "is" } else { "are" }} in the way",
-    )
+    :blocked(people) => no_rainbow_yet(who, "The way is blocked by {names(people)}")
   }
 }
 

@@ -8,12 +8,14 @@ fn told_to_lure(words: Str) -> List<Villager> {
   (_, some(rest)) = words.replace("Lure", "lure").cut_text("lure") else return []
   var named = List<Villager>()
   for word in rest.replace(",", "").words() {
-    if word is "away" | "just" | "and" { continue }
+    if word is "just" | "and" { continue }
     named.push(Villager.all.first_where(who => who.called == word) else break)
   }
 
   named
 }
+
+fn spell_in(words: Str) -> Spell? { Spell.all.first_where(spell => words.contains(spell.name)) }
 
 // Tows the rainbow all over the meadow, in long steps and then to every spot that there is.
 fn spot_seen_by(village: Village, seekers: [Villager]) -> Spot? {
@@ -28,10 +30,15 @@ fn spot_seen_by(village: Village, seekers: [Villager]) -> Spot? {
   none
 }
 
-test "in a new game, those whom Quill's and Fergal's readings name can be lured together" {
-  seekers = told_to_lure(reading(Village(), each(Villager.quill, :fergal)))
-  expect not seekers.is_empty()
-  expect spot_seen_by(Village(), seekers) is not none
+fn after_following(village: Village, words: Str) -> Rota {
+  end = spot_seen_by(village, told_to_lure(words))
+    else panic("no spot is seen by just those people")
+  spell = spell_in(words) else panic("the reading names no spell")
+  Chase(village, Plan { end, spell }).after.rota
+}
+
+fn spare_hours(rota: Rota, who: Villager) -> Int {
+  who.hours - rota.duties_of(who).sum(duty => duty.hours)
 }
 
 fn plan(x: Across, y: Down, spell: Spell) -> Plan { Plan { end: Spot { x, y }, spell } }
@@ -62,6 +69,12 @@ test "Mossie's reading leads to the pub, though he hasn't the hours for it yet" 
   expect words
     == "Mossie is a born publican. One rainbow would do it: lure just Declan, for a shower."
   expect follow(words, plan(826, 440, :shower)).is_in_place(:mossie)
+}
+
+// Gran, Tom, Mossie and Nuala would do as well, but only a sliver of meadow is seen by just them.
+test "of two rainbows that are as good, a reading names the one with more room to park" {
+  words = reading(Village(), :declan)
+  expect told_to_lure(words) == [:gran, :tom, :bridie, :nuala] and spell_in(words) == :shower
 }
 
 test "Gran's reading is a first step, which frees her whole day" {
@@ -95,7 +108,7 @@ test "a first step may bring the duty itself, with no hours left over" {
 
 test "when no rainbow would do it, a reading says who is in the way" {
   expect reading(Chase(Village(), plan(299, 489, :shower)).after, :nuala)
-    == "Nuala is a born family tyrant. The leaves see no single rainbow that would do it yet. Gran and Bridie are in the way. Lure nobody for Nuala's sake just now."
+    == "Nuala is a born family tyrant. The leaves see no single rainbow that would do it yet. The way is blocked by Gran and Bridie. Lure nobody for Nuala's sake just now."
 }
 
 test "someone who holds their duty only has to stay at home" {
@@ -124,19 +137,6 @@ test "in any game, the rainbow can be parked where just those whom a reading nam
   village = some_village(seed, rainbows)
   seekers = told_to_lure(reading(village, who))
   if not seekers.is_empty() { expect spot_seen_by(village, seekers) is not none }
-}
-
-fn spell_in(words: Str) -> Spell? { Spell.all.first_where(spell => words.contains(spell.name)) }
-
-fn after_following(village: Village, words: Str) -> Rota {
-  end = spot_seen_by(village, told_to_lure(words))
-    else panic("no spot is seen by just those people")
-  spell = spell_in(words) else panic("the reading names no spell")
-  Chase(village, Plan { end, spell }).after.rota
-}
-
-fn spare_hours(rota: Rota, who: Villager) -> Int {
-  who.hours - rota.duties_of(who).sum(duty => duty.hours)
 }
 
 test "in any game, what a reading promises comes true for a player who follows it" (
