@@ -18,7 +18,8 @@ It's written in Stet, whose pages are experimental. It has only been tried in Ch
   small steps. Everyone who stands in its light will set out, and the notebook says who would step in.
 - Choose 2, 4 or 6 days, and **let it shine.**
 - **Choose a face** under the map to see what someone can do, how they feel about it and how much
-  time they have. Their sketch is a clue to their talent, and the tea leaves spell it out.
+  time they have. Their sketch is a clue to their talent, and the tea leaves spell it out and say
+  what to do next.
 - **Undo** takes back a rainbow. The game is saved in the browser. After a reload in the middle of a
   chase, everyone is home and the story is in the Chronicle.
 
@@ -50,6 +51,36 @@ forecast, diary, table, homecoming and score, and check the map's colors at chos
 test compares the drawn light with the rule for sight. No test reads the lettering on the canvas, or
 listens to the sound.
 
+## The tea leaves
+
+A reading names the villager's talent. Someone who already holds that duty only has to stay at home
+for it to show. For anyone else, it gives the first of these that applies:
+
+1. Whom to lure, and for which spell, so that they're in their right place after the homecoming.
+2. If they lack the hours, whom to lure and for which spell as a first step, after which they have
+   the hours or the duty.
+3. That no single rainbow would do it yet, and to lure nobody. It gives their hours and duties if
+   they lack the time, or else the holder and whoever would be offered the duty first.
+
+It takes the fewest seekers, then the shortest spell, and then the most room to park in. The same
+village always gets the same reading, and a reading doesn't move the rainbow. It looks no further
+than one homecoming and one villager, so its rainbow may turn someone else out of their place.
+
+**A reading may overlook a patch of meadow that's too small to hold a square 10 map units wide,**
+since it tries a spot every 10 units. The map is 1000 units wide. It may also name such a patch, and
+Shift with the arrow keys helps to get into one.
+
+These are proved, of the hint that a reading puts into words:
+
+- **Whenever it says to lure people, there's a spot on the meadow that just those people see.**
+- **What it promises comes true,** for the spell that it names, from any spot that just they see.
+- No rainbow at a spot that it tries would have made an earlier kind of reading, or the same kind
+  with fewer seekers, or with as many and a shorter spell. Every such square has one of those spots.
+
+The proofs take as given what it is to be in one's right place, and to have the hours. The words are
+only tested, by reading them back in random games and following them. So are the hours that it gives,
+who is said to be in the way, and the choice by room to park.
+
 ## What was decided where the brief is silent
 
 - Seeing the rainbow means seeing its end, from near enough and with nothing in the way. Someone with
@@ -66,7 +97,7 @@ listens to the sound.
 
 | In site/src | |
 |-|-|
-| rules/ | The cast, the rota, sight and the chase, with their claims. It has no vars or views. |
+| rules/ | The cast, the rota, sight, the chase and the hints, with their claims. It has no vars or views. |
 | story/ | Turns what happened into words and tunes. |
 | paint/ | Draws the map and the faces. |
 | game.stet | The state. Only the player's plans are saved, and the village is played again from them. |
