@@ -39,9 +39,33 @@ pub fn who_can_see(village: Village, end: Spot) -> List<Villager> {
   Villager.all.filter(who => sees_rainbow(village.rota, who, end))
 }
 
+// The seekers set out, and then each day follows from the one before, for as long as the spell
+// lasts.
+pub spec fn are_days_of(
+  before: Village,
+  seekers: [Villager],
+  length: Int,
+  days: [Village],
+) -> Bool {
+  days.size == length + 1
+    and length >= 0
+    and identical(days[0], before.after_setting_out(seekers))
+    and every n in 1..days.size { identical(days[n], days[n - 1].after_a_day()) }
+}
+
+// The homecoming is held on the last of those days.
+pub spec fn is_chase_of(before: Village, plan: Plan, chase: Chase) -> Bool {
+  identical(chase.before, before)
+    and chase.seekers == who_can_see(before, plan.end)
+    and are_days_of(before, chase.seekers, plan.spell.days, chase.days)
+    and chase.reunions == homecoming.reunions(before.rota, chase.days[plan.spell.days].rota)
+    and seekers_are_unchanged(before.rota, chase.days[plan.spell.days].rota)
+    and identical(chase.after, welcome_home(before.rota, chase.days[plan.spell.days].rota))
+}
+
 pub fn Chase.new(before: Village, plan: Plan) -> Chase {
   require before.rota.away.is_empty()
-  claim result.days.size == plan.spell.days + 1
+  claim is_chase_of(before, plan, result)
 
   // Those who can see the rainbow are away for the whole chase, and nobody else ever is.
   claim every day in result.days {
@@ -75,6 +99,12 @@ pub fn Chase.new(before: Village, plan: Plan) -> Chase {
 // The village after the homecoming, for when it's known who would go but not where they'd look.
 pub fn after_luring(before: Village, seekers: [Villager], spell: Spell) -> Village {
   require before.rota.away.is_empty()
+  claim result.rota.away.is_empty()
+  claim any days: List<Village> {
+    are_days_of(before, seekers, spell.days, days)
+      and seekers_are_unchanged(before.rota, days[spell.days].rota)
+      and identical(result, welcome_home(before.rota, days[spell.days].rota))
+  }
 
   days = days_away(before, seekers, spell.days)
   welcome_home(before.rota, days[days.size - 1].rota)
@@ -82,14 +112,14 @@ pub fn after_luring(before: Village, seekers: [Villager], spell: Spell) -> Villa
 
 fn days_away(before: Village, gone: [Villager], length: Size) -> List<Village> {
   proved require before.rota.away.is_empty()
-  claim result.size == length + 1
+  claim are_days_of(before, gone, length, result)
   claim every day in result { is_day_of(before, gone, day) }
   claim changes_hands_fairly(before, result[0])
   claim every n in 1..result.size { changes_hands_fairly(result[n - 1], result[n]) }
 
   var days: List<Village> = [before.after_setting_out(gone)]
   for today in 0..length {
-    invariant days.size == today + 1 and changes_hands_fairly(before, days[0])
+    invariant are_days_of(before, gone, today, days) and changes_hands_fairly(before, days[0])
     invariant every day in days { is_day_of(before, gone, day) }
     invariant every n in 1..days.size { changes_hands_fairly(days[n - 1], days[n]) }
 
@@ -110,8 +140,19 @@ spec fn is_day_of(before: Village, gone: [Villager], day: Village) -> Bool {
 
 // The whole story so far follows from the plans, so they're all that has to be kept.
 pub fn replay(plans: [Plan]) -> List<Chase> {
+  claim result.size == plans.size
+  claim every n, plan in plans {
+    is_chase_of(if n == 0 { Village() } else { result[n - 1].after }, plan, result[n])
+  }
+
   var village = Village(), chases = List<Chase>()
-  for plan in plans {
+  for at, plan in plans {
+    invariant chases.size == at and village.rota.away.is_empty()
+    invariant identical(village, if at == 0 { Village() } else { chases[at - 1].after })
+    invariant every n in 0..at {
+      is_chase_of(if n == 0 { Village() } else { chases[n - 1].after }, plans[n], chases[n])
+    }
+
     chase = Chase(village, plan)
     village = copy chase.after
     chases.push(chase)
