@@ -77,6 +77,8 @@ pub fn Chase.new(before: Village, plan: Plan) -> Chase {
   claim changes_hands_fairly(before, result.days[0])
   claim every n in 1..result.days.size { changes_hands_fairly(result.days[n - 1], result.days[n]) }
 
+  claim every reunion in result.reunions { reunion.is_honored_in(result.after.rota) }
+
   // Nobody is lost on the road, and no talent is forgotten.
   claim result.after.rota.away.is_empty()
   claim every who in before.rota.awakened { result.after.rota.awakened.has(who) }

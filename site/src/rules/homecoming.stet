@@ -1,6 +1,6 @@
 // When the seekers return, each duty that they left is settled between them and its stand-in.
-import ./cast { Duty, Villager }
-import ./rota { Rota, hours_among, is_fairly_filled }
+import ./cast { Duty, Villager, first_feeling }
+import ./rota { Post, Rota, hours_among, is_fairly_filled }
 import ./village { Village }
 
 // A keen stand-in who has had a duty for this many days won't give it up.
@@ -45,8 +45,47 @@ fn outcome(last_day: Rota, seeker: Villager, duty: Duty) -> Outcome {
   )
 }
 
-// There's a reunion for each duty that a seeker held before setting out.
+// These two are the README's rule again, with none of the code above.
+spec fn would_claim(rota: Rota, seeker: Villager, duty: Duty) -> Bool {
+  first_feeling(seeker, duty) == :keen or (rota.awakened.has(seeker) and seeker.talent == duty)
+}
+
+spec fn would_keep(rota: Rota, post: Post, duty: Duty) -> Bool {
+  (rota.awakened.has(post.holder) and post.holder.talent == duty)
+    or (first_feeling(post.holder, duty) == :keen and post.days >= 3)
+}
+
+pub spec fn Reunion.is_true_of(self, before: Rota, last_day: Rota) -> Bool {
+  is_claimed = would_claim(last_day, @seeker, @duty)
+  before.holder(@duty) == @seeker
+    and last_day.away.has(@seeker)
+    and @stand_in == last_day.holder(@duty)
+    and @outcome == match last_day.posts.get(@duty) {
+      none => Outcome.neglected
+      some(post) if would_keep(last_day, post, @duty) => if is_claimed {
+        :refused
+      } else {
+        :passed_on
+      }
+      some(_) => if is_claimed { :handed_back } else { :unclaimed }
+    }
+}
+
+// What the player is told is what happens.
+pub spec fn Reunion.is_honored_in(self, after: Rota) -> Bool {
+  match @outcome {
+    :handed_back => after.holder(@duty) == @seeker
+    :refused | :passed_on => @stand_in is not none and after.holder(@duty) == @stand_in
+    :unclaimed | :neglected => is_fairly_filled(after, @duty)
+  }
+}
+
+// There's one reunion for each duty that a seeker held before setting out, and no other.
 pub fn reunions(before: Rota, last_day: Rota) -> List<Reunion> {
+  claim every reunion in result { reunion.is_true_of(before, last_day) }
+  claim result.map(reunion => reunion.duty)
+    == Duty.all.filter(duty => before.holder(duty) is some(who) and last_day.away.has(who))
+
   Duty.all.filter_map(duty => {
     seeker = try before.holder(duty)
     if not last_day.away.has(seeker) { return none }
@@ -86,6 +125,8 @@ pub fn welcome_home(before: Rota, last_day: Rota) -> Village {
       none => is_fairly_filled(result.rota, duty)
     }
   }
+
+  claim every reunion in reunions(before, last_day) { reunion.is_honored_in(result.rota) }
 
   // Someone who stayed at home in their right place is never turned out of it.
   claim every who: Villager {

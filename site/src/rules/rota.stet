@@ -77,7 +77,8 @@ pub fn Rota.successor(self, duty: Duty) -> Villager? {
 
 pub fn Rota.appoint(edit self, who: Villager, duty: Duty) {
   proved require @could_take(who, duty)
-  claim only_changes_post(old self, self, duty) and @holder(duty) == who
+  claim only_changes_post(old self, self, duty)
+  claim @posts.get(duty) == Post { holder: who, days: 0 }
   claim every other: Villager {
     @busy_hours(other) <= (old self).busy_hours(other) + if other == who { duty.hours } else { 0 }
   }
@@ -132,8 +133,12 @@ pub fn Rota.is_in_place(self, who: Villager) -> Bool {
 pub fn Rota.work_a_day(edit self) {
   claim identical(@away, old @away)
   claim every who: Villager {
-    @awakened.has(who) == ((old @awakened).has(who) or (old self).is_about_to_awaken(who))
+    has_had_two_days =
+      (old @posts).get(who.talent) is some(post) and post.holder == who and post.days + 1 >= 2
+    @awakened.has(who) == ((old @awakened).has(who) or has_had_two_days)
   }
+
+  claim every duty, post in @posts { (old @posts).get(duty)?.days == post.days - 1 }
 
   claim every duty: Duty {
     @holder(duty)
@@ -185,7 +190,8 @@ fn Rota.fill(edit self, duty: Duty) {
 pub spec fn only_gains_posts(before: Rota, after: Rota) -> Bool {
   identical(after.away, before.away)
     and identical(after.awakened, before.awakened)
-    and every duty, post in before.posts { after.posts.get(duty) == post }
+    and (every duty, post in before.posts { after.posts.get(duty) == post })
+    and every duty, post in after.posts { before.posts.has(duty) or post.days == 0 }
 }
 
 // Nobody who could still take the duty has a better right to it than its holder. If it has no
