@@ -1,7 +1,7 @@
 // When the seekers return, each duty that they left is settled between them and its stand-in.
 import ./cast { Duty, Villager, first_feeling }
 import ./rota { Post, Rota, hours_among, is_fairly_filled }
-import ./village { Village }
+import ./village { Village, is_refilled }
 
 // A keen stand-in who has had a duty for this many days won't give it up.
 pub const days_to_dig_in = 3
@@ -126,6 +126,7 @@ pub fn welcome_home(before: Rota, last_day: Rota) -> Village {
     }
   }
 
+  claim is_refilled(settle(before, last_day), result)
   claim every reunion in reunions(before, last_day) { reunion.is_honored_in(result.rota) }
 
   // Someone who stayed at home in their right place is never turned out of it.

@@ -1,6 +1,8 @@
 // The rota says who holds each duty, and keeps the rule by which a vacancy is filled.
 import ./cast { Duty, Feeling, Villager, first_feeling, first_holder, is_capable }
 
+part proofs/rota
+
 // This many days at a duty shows someone that it's their talent.
 pub const days_to_find_talent = 2
 
@@ -125,6 +127,12 @@ pub fn Rota.send_away(edit self, seekers: [Villager]) {
   @away.extend(seekers)
 }
 
+pub fn Rota.without(self, seekers: [Villager]) -> Rota {
+  var rota = copy self
+  rota.send_away(seekers)
+  rota
+}
+
 pub fn Rota.is_in_place(self, who: Villager) -> Bool {
   @awakened.has(who) and @holder(who.talent) == who
 }
@@ -156,6 +164,12 @@ pub fn Rota.work_a_day(edit self) {
   for _, edit post in @posts { post.days += 1 }
 }
 
+pub fn Rota.after_work(self) -> Rota {
+  var rota = copy self
+  rota.work_a_day()
+  rota
+}
+
 fn Rota.is_about_to_awaken(self, who: Villager) -> Bool {
   @posts.get(who.talent) is some(post)
     and post.holder == who
@@ -165,6 +179,7 @@ fn Rota.is_about_to_awaken(self, who: Villager) -> Bool {
 // Offers each vacant duty in turn. One that nobody can take stays neglected.
 pub fn Rota.fill_vacancies(edit self) {
   claim only_gains_posts(old self, self)
+  claim is_offered_in_order(old self, self)
   claim every duty: Duty { (old @posts).has(duty) or is_fairly_filled(self, duty) }
 
   for at, offered in Duty.all {
@@ -174,13 +189,21 @@ pub fn Rota.fill_vacancies(edit self) {
         or if Int(duty) < at { is_fairly_filled(self, duty) } else { not @posts.has(duty) }
     }
 
-    if not @posts.has(offered) { @fill(offered) }
+    invariant every duty: Duty {
+      (old @posts).has(duty) or Int(duty) >= at or went_to_most_willing(old self, self, duty)
+    }
+
+    if @posts.has(offered) { continue }
+    spec so_far = self
+    @fill(offered)
+    proof one_more_offer(old self, so_far, self, offered)
   }
 }
 
 fn Rota.fill(edit self, duty: Duty) {
   proved require not @posts.has(duty)
   claim @holder(duty) == (old self).successor(duty)
+  claim if @posts.get(duty) is some(post) { post.days == 0 }
   claim only_changes_post(old self, self, duty) and is_fairly_filled(self, duty)
   claim every who: Villager { @busy_hours(who) >= (old self).busy_hours(who) }
 
@@ -191,7 +214,9 @@ pub spec fn only_gains_posts(before: Rota, after: Rota) -> Bool {
   identical(after.away, before.away)
     and identical(after.awakened, before.awakened)
     and (every duty, post in before.posts { after.posts.get(duty) == post })
-    and every duty, post in after.posts { before.posts.has(duty) or post.days == 0 }
+    and every duty: Duty {
+      if after.posts.get(duty) is some(post) { before.posts.has(duty) or post.days == 0 }
+    }
 }
 
 // Nobody who could still take the duty has a better right to it than its holder. If it has no
@@ -202,4 +227,42 @@ pub spec fn is_fairly_filled(rota: Rota, duty: Duty) -> Bool {
       rota.holder(duty) is some(holder) and not rota.outranks(who, holder, duty)
     }
   }
+}
+
+// Vacancies are offered one at a time, in the order of the table. Each goes to the most willing of
+// those who had time for it when its turn came.
+pub spec fn is_offered_in_order(before: Rota, after: Rota) -> Bool {
+  every duty: Duty {
+    before.posts.has(duty) or went_to_most_willing(before, after, duty)
+  }
+}
+
+spec fn went_to_most_willing(before: Rota, after: Rota, duty: Duty) -> Bool {
+  match after.holder(duty) {
+    none => every who: Villager { not was_free_for(before, after, who, duty) }
+    some(holder) => was_free_for(before, after, holder, duty) and every who: Villager {
+      if was_free_for(before, after, who, duty) { not before.outranks(who, holder, duty) }
+    }
+  }
+}
+
+spec fn was_free_for(before: Rota, after: Rota, who: Villager, duty: Duty) -> Bool {
+  not before.away.has(who)
+    and first_feeling(who, duty) != :unable
+    and (duty == who.talent or not before.awakened.has(who))
+    and hours_when_offered(before, after, who, duty) + duty.hours <= who.hours
+}
+
+// The duties that someone already had, and the vacancies further up the table that fell to them.
+spec fn hours_when_offered(before: Rota, after: Rota, who: Villager, offered: Duty) -> Int {
+  opaque
+  Duty.all.sum(duty => if before.posts.has(duty) or Int(duty) < Int(offered) {
+    hours_at(after, who, duty)
+  } else {
+    0
+  })
+}
+
+spec fn hours_at(rota: Rota, who: Villager, duty: Duty) -> Int {
+  if rota.holder(duty) == who { duty.hours } else { 0 }
 }

@@ -1,7 +1,7 @@
 // A village is a rota in which every vacancy has been offered round. The page only ever shows
 // these.
 import ./cast { Duty, Villager }
-import ./rota { Rota, is_fairly_filled, only_gains_posts }
+import ./rota { Rota, is_fairly_filled, is_offered_in_order, only_gains_posts }
 
 pub type Village { pub readonly rota: Rota }
   // A duty is neglected only if nobody at home is capable of it and has the time.
@@ -11,9 +11,14 @@ pub type Village { pub readonly rota: Rota }
 
 pub fn Village.new() -> Village { Village { rota: Rota() } }
 
+// The village is that rota with its vacancies offered in order, and with nothing else changed.
+pub spec fn is_refilled(rota: Rota, village: Village) -> Bool {
+  only_gains_posts(rota, village.rota) and is_offered_in_order(rota, village.rota)
+}
+
 // Fills whatever vacancies the rota has.
 pub fn Village.from_rota(take rota: Rota) -> Village {
-  claim only_gains_posts(rota, result.rota)
+  claim is_refilled(rota, result)
   claim every duty: Duty { rota.posts.has(duty) or is_fairly_filled(result.rota, duty) }
 
   var filled = rota
@@ -26,6 +31,7 @@ pub fn Village.after_setting_out(self, seekers: [Villager]) -> Village {
     result.rota.away.has(who) == (@rota.away.has(who) or seekers.has(who))
   }
 
+  claim is_refilled(@rota.without(seekers), result)
   claim changes_hands_fairly(self, result)
 
   // Those who stay at home keep their duties.
@@ -33,13 +39,12 @@ pub fn Village.after_setting_out(self, seekers: [Villager]) -> Village {
     seekers.has(post.holder) or result.rota.holder(duty) == post.holder
   }
 
-  var next = copy @rota
-  next.send_away(seekers)
-  Village.from_rota(next)
+  Village.from_rota(@rota.without(seekers))
 }
 
 pub fn Village.after_a_day(self) -> Village {
   claim identical(result.rota.away, @rota.away)
+  claim is_refilled(@rota.after_work(), result)
   claim changes_hands_fairly(self, result)
 
   // Nobody loses a duty during the day, unless they've found their talent in another.
@@ -48,8 +53,7 @@ pub fn Village.after_a_day(self) -> Village {
       or (result.rota.awakened.has(post.holder) and duty != post.holder.talent)
   }
 
-  var next = copy @rota
-  next.work_a_day()
+  next = @rota.after_work()
   prove every duty, post in @rota.posts {
     next.holder(duty) == post.holder
       or (next.awakened.has(post.holder) and duty != post.holder.talent)
