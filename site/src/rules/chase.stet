@@ -1,10 +1,10 @@
 // One rainbow, from the moment that it shines until the seekers are home again.
 import json { Json }
-import ./cast { Villager }
+import ./cast { Duty, Villager }
 import ./homecoming { Reunion, seekers_are_unchanged, welcome_home }
 import ./land { sees_rainbow }
 import ./sight { Spot }
-import ./village { Village, changes_hands_fairly }
+import ./village { Village, changes_hands_fairly, has_practised }
 
 // A rainbow lasts for one spell of weather.
 pub table Spell | title: Str | days: Int {
@@ -83,6 +83,16 @@ pub fn Chase.new(before: Village, plan: Plan) -> Chase {
   claim result.after.rota.away.is_empty()
   claim every who in before.rota.awakened { result.after.rota.awakened.has(who) }
 
+  // Someone who stays at home loses none of their duties, unless they find their talent in another.
+  claim keeps_duties(before, result.seekers, result.after)
+
+  // If they hold the duty that they're born to, they end up in their right place, or stay in it.
+  claim every who: Villager {
+    if before.rota.holder(who.talent) == who and not result.seekers.has(who) {
+      result.after.rota.is_in_place(who)
+    }
+  }
+
   // Where the rainbow is parked matters only through who sees it.
   claim identical(result.after, after_luring(before, who_can_see(before, plan.end), plan.spell))
 
@@ -116,6 +126,7 @@ fn days_away(before: Village, gone: [Villager], length: Size) -> List<Village> {
   proved require before.rota.away.is_empty()
   claim are_days_of(before, gone, length, result)
   claim every day in result { is_day_of(before, gone, day) }
+  claim talents_show(before, gone, length, result[length])
   claim changes_hands_fairly(before, result[0])
   claim every n in 1..result.size { changes_hands_fairly(result[n - 1], result[n]) }
 
@@ -123,11 +134,14 @@ fn days_away(before: Village, gone: [Villager], length: Size) -> List<Village> {
   for today in 0..length {
     invariant are_days_of(before, gone, today, days) and changes_hands_fairly(before, days[0])
     invariant every day in days { is_day_of(before, gone, day) }
+    invariant talents_show(before, gone, today, days[today])
     invariant every n in 1..days.size { changes_hands_fairly(days[n - 1], days[n]) }
 
     tomorrow = days[today].after_a_day()
     prove is_day_of(before, gone, days[today])
+    prove keeps_duties(before, gone, tomorrow)
     prove is_day_of(before, gone, tomorrow)
+    prove talents_show(before, gone, today + 1, tomorrow)
     days.push(tomorrow)
   }
 
@@ -136,8 +150,28 @@ fn days_away(before: Village, gone: [Villager], length: Size) -> List<Village> {
 
 spec fn is_day_of(before: Village, gone: [Villager], day: Village) -> Bool {
   seekers_are_unchanged(before.rota, day.rota)
+    and keeps_duties(before, gone, day)
     and (every who: Villager { day.rota.away.has(who) == gone.has(who) })
     and every who in before.rota.awakened { day.rota.awakened.has(who) }
+}
+
+spec fn keeps_duties(before: Village, gone: [Villager], later: Village) -> Bool {
+  every duty: Duty {
+    if before.rota.holder(duty) is some(who) and not gone.has(who) {
+      later.rota.holder(duty) == who or (later.rota.awakened.has(who) and duty != who.talent)
+    }
+  }
+}
+
+// Those who began at their talent and stayed at home have found it, or have had a day at it.
+spec fn talents_show(before: Village, gone: [Villager], days_past: Int, day: Village) -> Bool {
+  every who: Villager {
+    if before.rota.holder(who.talent) == who and not gone.has(who) {
+      days_past == 0
+        or day.rota.awakened.has(who)
+        or (days_past == 1 and has_practised(day.rota, who))
+    }
+  }
 }
 
 // The whole story so far follows from the plans, so they're all that has to be kept.

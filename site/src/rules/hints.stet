@@ -26,6 +26,9 @@ pub fn hint_for(village: Village, who: Villager) -> Hint {
   // It comes true, wherever the player finds to park.
   claim every end: Spot {
     match result {
+      :holds_duty if not who_can_see(village, end).has(who) => every spell: Spell {
+        Chase(village, Plan { end, spell }).after.rota.is_in_place(who)
+      }
       :lure(lure) if who_can_see(village, end) == lure.seekers =>
         Chase(village, Plan { end, spell: lure.spell }).after.rota.is_in_place(who)
       :first_step(lure) if who_can_see(village, end) == lure.seekers =>

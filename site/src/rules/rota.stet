@@ -21,6 +21,7 @@ pub type Rota {
   claim every duty, post in @posts {
     if @awakened.has(post.holder) { duty == post.holder.talent }
   }
+  claim every _, post in @posts { post.days >= 0 }
   // Nobody has more to do than fits in their day.
   claim every who: Villager { hours_among(@posts.entry_list(), who) <= who.hours }
 

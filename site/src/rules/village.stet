@@ -53,6 +53,19 @@ pub fn Village.after_a_day(self) -> Village {
       or (result.rota.awakened.has(post.holder) and duty != post.holder.talent)
   }
 
+  // A second day at the right duty reveals a talent, and nothing else does. None is forgotten.
+  claim every who: Villager {
+    result.rota.awakened.has(who) == (@rota.awakened.has(who) or has_practised(@rota, who))
+  }
+
+  // Whoever keeps a duty has had it for one day more.
+  claim every duty, post in @rota.posts {
+    (result.rota.posts.get(duty) is some(kept)
+        and kept.holder == post.holder
+        and kept.days == post.days + 1)
+      or (result.rota.awakened.has(post.holder) and duty != post.holder.talent)
+  }
+
   next = @rota.after_work()
   prove every duty, post in @rota.posts {
     next.holder(duty) == post.holder
@@ -60,6 +73,10 @@ pub fn Village.after_a_day(self) -> Village {
   }
 
   Village.from_rota(next)
+}
+
+pub spec fn has_practised(rota: Rota, who: Villager) -> Bool {
+  rota.posts.get(who.talent) is some(post) and post.holder == who and post.days >= 1
 }
 
 // No duty has gone to someone new while a more willing, capable person was left with time for it.
