@@ -19,6 +19,7 @@ pub fn hint_for(village: Village, who: Villager) -> Hint {
   claim (result == :holds_duty) == (village.rota.holder(who.talent) == who)
   claim if result is :first_step(_) | :lacks_time { not village.rota.has_time(who, who.talent) }
   claim if result is :blocked(_) { village.rota.has_time(who, who.talent) }
+  claim if result is :blocked(people) { people == in_the_way(village.rota, who) }
 
   // A hint can be followed.
   claim if result is :lure(lure) | :first_step(lure) { can_lure(village, lure.seekers) }
@@ -77,11 +78,63 @@ fn outcome(village: Village, lure: Lure) -> Rota {
   after_luring(village, lure.seekers, lure.spell).rota
 }
 
+// `who` is first in line for their talent, in what's `left`, just when all the `people` have gone.
+spec fn hangs_on(people: [Villager], gone: [Villager], left: Rota, who: Villager) -> Bool {
+  opaque
+  is_first_in_line = left.holder(who.talent) is none and left.successor(who.talent) == who
+  gone.has(who) or is_first_in_line == people.all(other => gone.has(other))
+}
+
 // The duty's holder, and everyone who would be offered it first.
 fn in_the_way(rota: Rota, who: Villager) -> List<Villager> {
+  proved require rota.could_take(who, who.talent)
+  proved require rota.holder(who.talent) is some(holder) and holder != who
+  claim not result.is_empty() and not result.has(who)
+
+  // Whoever else goes, the way is clear if all of these go, and not if one of them stays.
+  claim every gone: List<Villager> { hangs_on(result, gone, rota.without(gone), who) }
+
   duty = who.talent
-  Villager.all.filter(
+  people = Villager.all.filter(
     other => rota.holder(duty) == other
       or (rota.could_take(other, duty) and rota.outranks(other, who, duty))
   )
+
+  prove every gone: List<Villager> { hangs_on(people, gone, rota.without(gone), who) } by {
+    only_those_ahead_matter(rota, who, people, gone)
+  }
+
+  prove rota.holder(duty) is some(holder) and people.has(holder)
+  people
+}
+
+proof fn only_those_ahead_matter(rota: Rota, who: Villager, people: [Villager], gone: [Villager]) {
+  spec duty = who.talent
+
+  require rota.could_take(who, duty)
+  require every other: Villager {
+    people.has(other)
+      == (rota.holder(duty) == other
+        or (rota.could_take(other, duty) and rota.outranks(other, who, duty)))
+  }
+
+  claim hangs_on(people, gone, rota.without(gone), who)
+
+  if gone.has(who) { return }
+  left = rota.without(gone)
+  prove every other: Villager {
+    left.could_take(other, duty) == (rota.could_take(other, duty) and not gone.has(other))
+  }
+
+  prove every other: Villager {
+    left.outranks(other, who, duty) == rota.outranks(other, who, duty)
+  }
+
+  prove every other: Villager {
+    other == who or left.outranks(other, who, duty) or left.outranks(who, other, duty)
+  }
+
+  prove (left.successor(duty) == who) == every other: Villager {
+    not (left.could_take(other, duty) and left.outranks(other, who, duty))
+  }
 }

@@ -1,18 +1,26 @@
 import ./chase { replay }
 import ./helpers { drawn_game }
 
-test "in any game, the way is clear once those who are in it have gone" (
+fn expect_just_those_in_the_way(rota: Rota, who: Villager) {
+  (duty, people) = (who.talent, in_the_way(rota, who))
+  cleared = rota.without(people)
+  expect cleared.holder(duty) is none and cleared.successor(duty) == who
+
+  for stayer in people {
+    left = rota.without(people.filter(other => other != stayer))
+    expect stayer != who and (left.holder(duty) else left.successor(duty)) == stayer
+  }
+}
+
+test "in any game, the way is clear once those who are in it have gone, and not if one of them stays" (
   seed: u32,
   plans: List<Plan>,
 ) {
   for village in [Village()] + (drawn_game(seed) + replay(plans)).map(chase => chase.after) {
-    rota = village.rota
     for who in Villager.all {
-      if rota.holder(who.talent) == who or not rota.has_time(who, who.talent) { continue }
-
-      var cleared = copy rota
-      cleared.send_away(in_the_way(rota, who))
-      expect cleared.holder(who.talent) is none and cleared.successor(who.talent) == who
+      if village.rota.holder(who.talent) != who and village.rota.has_time(who, who.talent) {
+        expect_just_those_in_the_way(village.rota, who)
+      }
     }
   }
 }

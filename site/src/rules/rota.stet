@@ -115,6 +115,10 @@ pub fn Rota.call_home(edit self) {
 pub fn Rota.send_away(edit self, seekers: [Villager]) {
   claim every who: Villager { @away.has(who) == ((old @away).has(who) or seekers.has(who)) }
   claim identical(@awakened, old @awakened)
+  claim every who: Villager {
+    seekers.has(who) or @busy_hours(who) == (old self).busy_hours(who)
+  }
+
   claim every duty: Duty {
     @posts.get(duty)
       == if (old @posts).get(duty) is some(post) and not seekers.has(post.holder) {

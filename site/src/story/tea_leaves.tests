@@ -1,4 +1,5 @@
 import random
+import ../rules/cast { first_feeling }
 import ../rules/chase { Chase, Plan, Spell, replay, who_can_see }
 import ../rules/rota { Rota }
 import ../rules/sight { Across, Down, Spot }
@@ -154,6 +155,38 @@ test "in any game, what a reading promises comes true for a player who follows i
     expect spare_hours(after, who) >= who.talent.hours or after.holder(who.talent) == who
   } else {
     expect after.is_in_place(who)
+  }
+}
+
+// These are the holder, and those with the time who are keener, or as keen and older.
+fn plainly_in_the_way(rota: Rota, who: Villager) -> List<Villager> {
+  duty = who.talent
+  to_beat = (first_feeling(who, duty).willingness, who.age)
+  Villager.all.filter(other => {
+    is_free = not rota.awakened.has(other) and spare_hours(rota, other) >= duty.hours
+    is_ahead =
+      not rota.awakened.has(who) and (first_feeling(other, duty).willingness, other.age) > to_beat
+    rota.holder(duty) == other or (is_free and is_ahead)
+  })
+}
+
+test "in any game, a reading gives the true hours, and names just those who are in the way" (
+  seed: u32,
+  rainbows: Rainbows,
+) {
+  set_time_limit(120s)
+  village = some_village(seed, rainbows)
+  for who in Villager.all.filter(who => village.rota.holder(who.talent) != who) {
+    words = reading(village, who)
+    (hours, spare) = (who.talent.hours, spare_hours(village.rota, who))
+    if words.contains("first step") {
+      expect words.contains("takes {hours} hours, with {spare} to spare.")
+    } else if words.contains("no single") and spare < hours {
+      burdens = listed(village.rota.duties_of(who).map(duty => duty.title.lower_ascii()))
+      expect words.contains("takes {hours} hours, and being {burdens} leaves {spare} to spare.")
+    } else if words.contains("no single") {
+      expect words.contains("blocked by {names(plainly_in_the_way(village.rota, who))}.")
+    }
   }
 }
 
