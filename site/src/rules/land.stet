@@ -69,6 +69,14 @@ pub fn doorstep(duty: Duty) -> Spot {
 
 // Someone with several duties is found at the one that takes longest.
 pub fn spot_of(rota: Rota, who: Villager) -> Spot {
+  claim if every duty: Duty { rota.holder(duty) != who } {
+    result == haunt(who)
+  } else {
+    any duty: Duty {
+      is_longest_duty(rota, who, duty) and result == doorstep(duty)
+    }
+  }
+
   if rota.duties_of(who).max_by(duty => duty.hours) is some(duty) {
     doorstep(duty)
   } else {
@@ -76,6 +84,16 @@ pub fn spot_of(rota: Rota, who: Villager) -> Spot {
   }
 }
 
+spec fn is_longest_duty(rota: Rota, who: Villager, duty: Duty) -> Bool {
+  rota.holder(duty) == who
+    and every other: Duty { rota.holder(other) != who or other.hours <= duty.hours }
+}
+
+// Nothing counts but where someone stands, how far off the end is, and what lies between.
 pub fn sees_rainbow(rota: Rota, who: Villager, end: Spot) -> Bool {
+  spec eye = spot_of(rota, who)
+  spec is_near = (end.x - eye.x) * (end.x - eye.x) + (end.y - eye.y) * (end.y - eye.y) <= 230 * 230
+  claim result == (is_near and every obstacle in obstacles { not obstacle.blocks(eye, end) })
+
   can_see(spot_of(rota, who), end, obstacles)
 }

@@ -28,3 +28,22 @@ test nearest_on_meadow {
   730, 300   => at(730, 300)
   2000, 2000 => at(980, 645)
 }
+
+test "of two duties that take as long, someone stands at the one that's higher in the table" {
+  var rota = Rota().without([:bridie, :declan])
+  for duty in [Duty.ringer, :postie] { rota.vacate(duty) }
+  for duty in [Duty.publican, :baker] {
+    if rota.could_take(:mossie, duty) { rota.appoint(:mossie, duty) }
+  }
+
+  expect rota.duties_of(:mossie) == [:baker, :publican]
+  expect spot_of(rota, :mossie) == doorstep(:baker)
+}
+
+test "every house and every tree hides what's behind it" {
+  houses = [Duty.baker, :tyrant, :publican, :teacher, :ringer, :postie, :smith].map(workplace)
+  for solid in houses + trees {
+    (x, y) = (solid.center.x, solid.center.y)
+    expect not can_see(at(x, y - 50), at(x, y + 50), obstacles)
+  }
+}
