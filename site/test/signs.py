@@ -1,0 +1,126 @@
+#!/usr/bin/env python3
+"""Plays a whole game on the built page, and reads every sign on the map at every step.
+
+A page test can only read a canvas's pixels, so this script watches what the page writes on it.
+"""
+import itertools
+import pathlib
+import sys
+
+sys.dont_write_bytecode = True
+from support.chromium import open_site
+
+WATCH_CANVAS = (pathlib.Path(__file__).parent / "support/watch_canvas.js").read_text()
+
+# Each duty's emblem, and where on the map it's done.
+DUTIES = {
+    "Baker": ("🍞", 255, 405),
+    "Peacemaker": ("🕊️", 495, 405),
+    "Family tyrant": ("👑", 600, 220),
+    "Publican": ("🍺", 735, 405),
+    "Shepherd": ("🐑", 105, 230),
+    "Teacher": ("📚", 860, 240),
+    "Bell-ringer": ("🔔", 345, 220),
+    "Fiddler": ("🎻", 630, 580),
+    "Postie": ("✉️", 375, 580),
+    "Smith": ("🔨", 105, 560),
+}
+
+# The colors of a plate and of its letters.
+PLAIN, GOLD, RED = ("#fdf8e9", "#33291f"), ("#ffd75e", "#33291f"), ("#b3362b", "#ffffff")
+
+# Each step, and then the signs in the order above, worked out by hand from the README's rules.
+# A star is a gold sign, and a dash is a neglected duty.
+GAME = """
+park 730 300      | Bridie Tom     Gran   Declan  Oona   Quill   Mossie Tadhg  Mossie Fergal
+Let it shine      | Bridie Tom     Nuala  Mossie  Oona   Quill   Mossie Tadhg  Mossie Fergal
+Day 1             | Bridie Tom     Nuala  Mossie  Oona   Quill   Mossie Tadhg  Mossie Fergal
+Day 2             | Bridie Tom     Nuala* Mossie* Oona   Quill   Tadhg  Tadhg  Oona   Fergal
+Day 3             | Bridie Tom     Nuala* Mossie* Oona   Quill   Tadhg  Tadhg  Oona   Fergal
+Day 4             | Bridie Tom     Nuala* Mossie* Fergal Quill   Tadhg* Quill  Oona*  Fergal
+Welcome them home | Bridie Tom     Nuala* Mossie* Fergal Quill   Tadhg* Quill  Oona*  Fergal
+Carry on          | Bridie Tom     Nuala* Mossie* Fergal Quill   Tadhg* Quill  Oona*  Fergal
+park 260 560      | Bridie Tom     Nuala* Mossie* Fergal Quill   Tadhg* Quill  Oona*  Fergal
+Let it shine      | Tom    Tom     Nuala* Mossie* Gran   Quill   Tadhg* Quill  Oona*  Declan
+Day 1             | Tom    Tom     Nuala* Mossie* Gran   Quill   Tadhg* Quill  Oona*  Declan
+Day 2             | Tom*   Declan  Nuala* Mossie* Gran*  -       Tadhg* Quill* Oona*  Declan
+Skip ahead        | Tom*   Declan* Nuala* Mossie* Gran*  -       Tadhg* Quill* Oona*  -
+Welcome them home | Tom*   Declan* Nuala* Mossie* Gran*  Fergal  Tadhg* Quill* Oona*  Bridie
+Carry on          | Tom*   Declan* Nuala* Mossie* Gran*  Fergal  Tadhg* Quill* Oona*  Bridie
+park 150 210      | Tom*   Declan* Nuala* Mossie* Gran*  Fergal  Tadhg* Quill* Oona*  Bridie
+Let it shine      | Tom*   Declan* Nuala* Mossie* Fergal Fergal  Tadhg* Quill* Oona*  Bridie
+Skip ahead        | Tom*   Declan* Nuala* Mossie* -      Fergal* Tadhg* Quill* Oona*  Bridie*
+Welcome them home | Tom*   Declan* Nuala* Mossie* Gran*  Fergal* Tadhg* Quill* Oona*  Bridie*
+Carry on          | Tom*   Declan* Nuala* Mossie* Gran*  Fergal* Tadhg* Quill* Oona*  Bridie*
+Undo              | Tom*   Declan* Nuala* Mossie* Gran*  Fergal  Tadhg* Quill* Oona*  Bridie
+"""
+
+
+def click(tab, element, across=0.5, down=0.5):
+    box = tab.run(f"{element}.getBoundingClientRect().toJSON()")
+    place = dict(x=box["x"] + box["width"] * across, y=box["y"] + box["height"] * down)
+    for kind in ["mousePressed", "mouseReleased"]:
+        tab.call("Input.dispatchMouseEvent", type=kind, button="left", clickCount=1, **place)
+
+
+def take(tab, step):
+    match step.split():
+        case ["park", x, y]:
+            click(tab, "document.querySelector('#scene')", int(x) / 1000, int(y) / 660)
+        case ["Day", _]:
+            tab.run("endTheDay()")
+        case _:
+            buttons = "[...document.querySelectorAll('button')]"
+            click(tab, f"{buttons}.find(button => button.textContent == {step!r})")
+
+
+# A box is its left, top, right and bottom, in the map's units.
+def holds(outer, inner):
+    return all(outer[i] <= inner[i] and inner[i + 2] <= outer[i + 2] for i in (0, 1))
+
+
+def overlap(a, b):
+    return all(a[i] < b[i + 2] and b[i] < a[i + 2] for i in (0, 1))
+
+
+def check_signs(written, holders, is_phone):
+    for (title, (emblem, x, y)), holder in zip(DUTIES.items(), holders, strict=True):
+        signs = [words for words in written if words["text"].startswith(emblem)]
+        assert len(signs) == 1, f"{title} has {len(signs)} signs"
+        sign, plate = signs[0], signs[0]["plate"]
+
+        name = "neglected" if holder == "-" else holder.rstrip("*")
+        text = f"{emblem} {name}" if is_phone else f"{emblem} {title} · {name}"
+        assert sign["text"] == text, f"a sign says {sign['text']!r}, and not {text!r}"
+        colors = RED if holder == "-" else GOLD if holder.endswith("*") else PLAIN
+        assert (plate["color"], sign["ink"]) == colors, f"the wrong colors: {sign}"
+
+        left, top, right, _ = plate["outline"]
+        assert left < x < right and y < top < y + 50, f"not below its workplace: {sign}"
+        assert holds(plate["outline"], sign["bounds"]), f"off its plate: {sign}"
+        assert holds([0, 0, 1000, 660], plate["outline"]), f"off the map: {sign}"
+        for later in written[written.index(sign) + 1 :]:
+            is_covered = overlap(later["plate"]["outline"], sign["bounds"])
+            assert not is_covered, f"{later['text']!r} covers {text!r}"
+
+
+def play(width, is_phone):
+    with open_site(WATCH_CANVAS, width, 900) as tab:
+        # Everyone is then drawn where they belong, and not wherever they've walked to so far.
+        stillness = {"name": "prefers-reduced-motion", "value": "reduce"}
+        tab.call("Emulation.setEmulatedMedia", features=[stillness])
+        tab.run("readTheMap()")
+        for number, line in enumerate(GAME.strip().splitlines(), 1):
+            step, holders = (part.strip() for part in line.split("|"))
+            take(tab, step)
+            written = tab.run("readTheMap()")
+            try:
+                check_signs(written, holders.split(), is_phone)
+                if step.startswith("Day"):
+                    assert step in [words["text"] for words in written], "it's another day"
+            except AssertionError as error:
+                sys.exit(f"{width} pixels wide, after step {number} ({step}): {error}")
+
+
+play(1280, is_phone=False)
+play(390, is_phone=True)

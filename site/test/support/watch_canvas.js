@@ -1,0 +1,54 @@
+// Runs before the page does. It notes what's written on the map, and holds back the end of each day.
+(() => {
+  const pens = CanvasRenderingContext2D.prototype;
+  let frame = [], lastFrame = [], frames = 0, outline, plate;
+
+  function watch(method, note) {
+    const real = pens[method];
+    pens[method] = function (...args) {
+      if (this.canvas.id === "scene") note(this, ...args);
+      return real.apply(this, args);
+    };
+  }
+
+  function onMap(pen, x, y) {
+    const pixel = pen.getTransform().transformPoint({ x, y });
+    return [pixel.x, pixel.y].map((n) => (n * 1000) / pen.canvas.width);
+  }
+
+  watch("clearRect", () => ([lastFrame, frame, frames] = [frame, [], frames + 1]));
+  watch("roundRect", (pen, x, y, w, h) => (outline = [...onMap(pen, x, y), ...onMap(pen, x + w, y + h)]));
+  watch("fill", (pen) => (plate = { outline, color: pen.fillStyle }));
+  watch("fillText", (pen, text, x, y) => {
+    const { actualBoundingBoxLeft: left, actualBoundingBoxRight: right } = pen.measureText(text);
+    const { actualBoundingBoxAscent: up, actualBoundingBoxDescent: down } = pen.measureText(text);
+    const bounds = [...onMap(pen, x - left, y - up), ...onMap(pen, x + right, y + down)];
+    frame.push({ text, bounds, ink: pen.fillStyle, plate });
+  });
+
+  // A day lasts for seconds. Its timer waits here, so that a slow machine can't miss the day.
+  const [realSetTimeout, realNow] = [setTimeout.bind(window), performance.now.bind(performance)];
+  const realClearTimeout = clearTimeout.bind(window);
+  const held = new Map();
+  let skipped = 0, lastId = 1e9;
+  performance.now = () => realNow() + skipped;
+  window.clearTimeout = (id) => held.delete(id) || realClearTimeout(id);
+  window.setTimeout = (ring, delay, ...args) => {
+    if (!(delay >= 2000)) return realSetTimeout(ring, delay, ...args);
+    held.set(++lastId, ring);
+    return lastId;
+  };
+
+  window.endTheDay = () => {
+    const timers = [...held.values()];
+    held.clear();
+    skipped += 10000;
+    for (const ring of timers) ring();
+  };
+
+  // Everything that's written in a whole frame that began after this call, in the order of drawing.
+  window.readTheMap = async () => {
+    for (const start = frames; frames < start + 3; ) await new Promise(requestAnimationFrame);
+    return lastFrame;
+  };
+})();
