@@ -31,7 +31,7 @@ PLAIN, GOLD, RED = ("#fdf8e9", "#33291f"), ("#ffd75e", "#33291f"), ("#b3362b", "
 
 # Each step, and then the signs in the order above, worked out by hand from the README's rules.
 # A star is a gold sign, and a dash is a neglected duty.
-GAME = """
+WINNING_GAME = """
 park 730 300      | Bridie Tom     Gran   Declan  Oona   Quill   Mossie Tadhg  Mossie Fergal
 Let it shine      | Bridie Tom     Nuala  Mossie  Oona   Quill   Mossie Tadhg  Mossie Fergal
 Day 1             | Bridie Tom     Nuala  Mossie  Oona   Quill   Mossie Tadhg  Mossie Fergal
@@ -53,6 +53,14 @@ Skip ahead        | Tom*   Declan* Nuala* Mossie* -      Fergal* Tadhg* Quill* O
 Welcome them home | Tom*   Declan* Nuala* Mossie* Gran*  Fergal* Tadhg* Quill* Oona*  Bridie*
 Carry on          | Tom*   Declan* Nuala* Mossie* Gran*  Fergal* Tadhg* Quill* Oona*  Bridie*
 Undo              | Tom*   Declan* Nuala* Mossie* Gran*  Fergal  Tadhg* Quill* Oona*  Bridie
+"""
+
+# Quill comes home idle, and on a phone his speech bubble is just where the school's sign is.
+CROWDED_HOMECOMING = """
+park 728 334      | Bridie Tom     Gran   Declan  Oona   Quill   Mossie Tadhg  Mossie Fergal
+Let it shine      | Bridie Mossie  Nuala  Declan  Oona   Fergal  Mossie Tadhg  Mossie Fergal
+Skip ahead        | Bridie Mossie  Nuala* Declan  Oona   Fergal* Mossie Tadhg  Mossie -
+Welcome them home | Bridie Mossie  Nuala* Declan  Oona   Fergal* Mossie Tadhg  Mossie -
 """
 
 
@@ -104,13 +112,13 @@ def check_signs(written, holders, is_phone):
             assert not is_covered, f"{later['text']!r} covers {text!r}"
 
 
-def play(width, is_phone):
+def play(game, width, is_phone):
     with open_site(WATCH_CANVAS, width, 900) as tab:
         # Everyone is then drawn where they belong, and not wherever they've walked to so far.
         stillness = {"name": "prefers-reduced-motion", "value": "reduce"}
         tab.call("Emulation.setEmulatedMedia", features=[stillness])
         tab.run("readTheMap()")
-        for number, line in enumerate(GAME.strip().splitlines(), 1):
+        for number, line in enumerate(game.strip().splitlines(), 1):
             step, holders = (part.strip() for part in line.split("|"))
             take(tab, step)
             written = tab.run("readTheMap()")
@@ -122,5 +130,6 @@ def play(width, is_phone):
                 sys.exit(f"{width} pixels wide, after step {number} ({step}): {error}")
 
 
-play(1280, is_phone=False)
-play(390, is_phone=True)
+for game in [WINNING_GAME, CROWDED_HOMECOMING]:
+    play(game, 1280, is_phone=False)
+    play(game, 390, is_phone=True)

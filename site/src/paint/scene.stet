@@ -39,9 +39,11 @@ pub fn draw(lettering: Lettering, stage: Stage, cue: Cue) {
 
   sky.night(brush, stage.night_left)
   if cue.is_feast { sky.confetti(brush, stage.time) }
-  signs(lettering, cue.rota)
   tags_and_cries(lettering, stage, cue)
   if cue.caption is some(caption) { lettering.caption(caption) }
+
+  // The signs come last, so that nothing can hide who holds a duty.
+  signs(lettering, cue.rota)
 }
 
 fn pieces(stage: Stage) -> List<(Point, Piece)> {
