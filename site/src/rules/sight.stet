@@ -105,6 +105,8 @@ proof fn nearest_is_nearest(
   if along <= 0 {
     // Every step leads away from the center.
     prove x * x + y * y == at_eye * steps * steps + length * step * step - 2 * along * step * steps
+
+    // The eye is outside the circle, and the other two terms are never negative.
     prove at_eye * steps * steps >= limit * steps * steps
   } else if along >= length {
     spec slack = 2 * along * steps - length * (steps + step)

@@ -99,19 +99,12 @@ proof fn hours_add_up(rota: Rota, who: Villager, count: Int) {
   if count == 0 { return }
   hours_add_up(rota, who, count - 1)
   last = rota.posts.entry_list()[count - 1]
-  prove rota.posts.position(last.key) == count - 1
-  prove Duty.all[Int(last.key)] == last.key
-  prove every duty: Duty { duty == last.key or rota.posts.position(duty) != count - 1 }
   sum_differs_at(
     Duty.all,
     Int(last.key),
     duty => hours_if_among(rota, who, count, duty),
     duty => hours_if_among(rota, who, count - 1, duty),
   )
-  prove hours_if_among(rota, who, count - 1, last.key) == 0
-  prove hours_among(rota.posts.entry_list()[..count], who)
-    == hours_among(rota.posts.entry_list()[..count - 1], who)
-      + hours_if_among(rota, who, count, last.key)
 }
 
 spec fn hours_if_among(rota: Rota, who: Villager, count: Int, duty: Duty) -> Int {
