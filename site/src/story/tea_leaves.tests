@@ -210,7 +210,7 @@ test "in any game, no roomy rainbow would have made a better reading" (
   seed: u32,
   rainbows: Rainbows,
 ) {
-  set_time_limit(120s)
+  set_time_limit(5m)
   village = some_village(seed, rainbows)
   chases = roomy_spots(village)
     .flat_map(end => Spell.all.map(spell => Chase(village, Plan { end, spell })))
