@@ -4,11 +4,12 @@ A small puzzle in a web page. You're a leprechaun, and all ten villagers of Ball
 the wrong life. Your only tool is a rainbow. Lure some of them off after the gold, and their duties
 fall to others, who may find a talent and leave gaps of their own. When the seekers come home, you
 read who wants their old life back and who won't hand it over. Get everyone into the right place.
-It can be done with three rainbows.
+It takes three rainbows at best, and no mistake makes it impossible.
 
-    stet run --watch    # serves it at http://127.0.0.1:8080
-    stet prove          # proves the rules
-    stet test           # needs Node 22.15 or later, and Chromium
+    stet run --watch       # serves it at http://127.0.0.1:8080
+    stet prove             # proves the rules
+    stet test              # needs Node 22.15 or later, and Chromium
+    stet test --scripts    # reads the signs on the map too, which needs Python 3.10 or later
 
 It's written in Stet, whose pages are experimental. It has only been tried in Chromium.
 
@@ -31,25 +32,44 @@ and the homecoming.
 - **Each duty has one holder or is neglected.** It's neglected only if nobody at home is capable of
   it and has the time. Nobody holds a duty that they can't do, or more than fits in their day.
 - **A vacancy goes to the most willing capable person who has time for it,** and in a tie to the
-  elder. No vacancy is filled while someone with a better right to it is left at home with time for it.
-- **Only those who can see the rainbow set out,** and all of them do. No line of sight passes through
-  the circle that a house or a tree stands on.
+  elder. Vacancies are offered in the order of the Duties table, and each goes to the best of those
+  who had the time when its turn came.
+- **Only those who can see the rainbow set out,** and all of them do. They look from their longest
+  duty, or else their haunt, and see for 230 units. No line of sight passes through the circle that a
+  house or a tree stands on.
 - **Nobody performs a duty while away.** Everyone comes home at the end.
+- Each day follows from the one before, for as long as the spell lasts, and the homecoming is held on
+  the last. Each chase of a saved game begins where the one before it ended.
+- A talent is found on the second day at it, in no other way, and is never forgotten.
 - Someone who stays at home loses a duty only by finding their talent in another, or at the
-  homecoming, if it was a seeker's. A talent is never forgotten, and someone who stays at home in
-  their right place is never turned out of it.
-- A seeker whose stand-in hands a duty back does get it, and a stand-in who won't hand it over does
-  keep it.
+  homecoming, if it was a seeker's. If they hold the duty that they're born to when the rainbow
+  shines, they're in their right place afterward.
+- There's one reunion for each duty that a seeker left. Who wants it back and who won't hand it over
+  are as "What was decided" says below, and the duty does end up as its reunion tells.
 
-The proofs take some definitions as given, and those are only tested: how willing someone is, who
-counts as having time, how far people see, where they stand, and who wants a duty back or digs in.
-The order in which vacancies are offered is only tested too, against a plain model, and so is that a
-chase runs its days in order and holds its homecoming on the last one.
+**Where the proofs stop.** They take the cast's tables and the map as given, along with how willing
+someone is, and what it is to be in one's right place. They don't say that a line which is called
+blocked really meets a house or a tree, or that a call never panics. Nor do they reach game.stet,
+which picks the day to show, or anything that's drawn or put into words. That nobody is still away
+when a chase begins is proved for a saved game, and otherwise checked at run time.
 
-So is everything that the page shows. Page tests play it by pointer, touch and keys, read back the
-forecast, diary, table, homecoming and score, and check the map's colors at chosen points. A generated
-test compares the drawn light with the rule for sight. No test reads the lettering on the canvas, or
-listens to the sound.
+### What's only tested
+
+- **Every position can still be won, and two rainbows can't win.** A test plays every spell for every
+  group that any spot on the meadow lures, from all 27,431 positions that a player can reach. From
+  each of them, six rainbows are enough, with at least 1,000 square units to park each one in. It
+  counts two villages as one position if the same people hold the same duties and know their talents.
+  That nothing else matters is tested by the plain model.
+- **A plain model,** which shares only the cast's tables with the rules, gives the same holders and
+  talents on every day, and the same reunions and homecoming. It's told who set out. It plays a
+  thousand games of twelve rainbows that somebody sees, and generated ones as well.
+- **The signs on the map.** site/test/signs.py plays the built page to a win, at a desktop's width and
+  a phone's. At each step it reads what's written on the canvas, and checks each sign's words, colors
+  and place, and that no other lettering covers it. A sign may cover a speech bubble.
+- **The rest of the page.** Page tests play it by pointer, touch and keys, read back the forecast,
+  diary, table, homecoming and score, and check the map's colors at chosen points. A generated test
+  compares the drawn light with the rule for sight, and another that a blocked line does meet its
+  tree. No test checks the name tags or the speech bubbles on the canvas, or listens to the sound.
 
 ## The tea leaves
 
@@ -76,15 +96,23 @@ These are proved, of the hint that a reading puts into words:
 - **What it promises comes true,** for the spell that it names, from any spot that just they see.
 - No rainbow at a spot that it tries would have made an earlier kind of reading, or the same kind
   with fewer seekers, or with as many and a shorter spell. Every such square has one of those spots.
+- Someone who holds their duty is in their right place after any rainbow that they don't see.
+- **It names just those who are in the way.** With all of them gone, the duty is vacant and the
+  villager is first in line for it. If any one of them stays, that isn't so, whoever else goes.
+
+That last is about the one duty, with everyone's hours as they stand. Those who go leave other
+vacancies too, and one that's offered sooner can use up a rival's hours, or the villager's own. So
+the names explain the obstacle, and aren't a list of people to lure.
 
 The proofs take as given what it is to be in one's right place, and to have the hours. The words are
 only tested, by reading them back in random games and following them. So are the hours that it gives,
-who is said to be in the way, and the choice by room to park.
+and the choice by room to park.
 
 ## What was decided where the brief is silent
 
 - Seeing the rainbow means seeing its end, from near enough and with nothing in the way. Someone with
   several duties looks from the one that takes longest, and someone with none from their own haunt.
+  Of two duties that take as long, it's the one that's higher in the Duties table.
 - Vacancies that open together are offered one at a time, in the order of the Duties table.
 - Two days at the right duty reveal a talent. Its finder drops every other duty, and has no time for
   any other again, even if they later lose their place.
@@ -98,6 +126,7 @@ who is said to be in the way, and the choice by room to park.
 | In site/src | |
 |-|-|
 | rules/ | The cast, the rota, sight, the chase and the hints, with their claims. It has no vars or views. |
+| rules/proofs/ | The lemmas behind the order in which vacancies are offered. |
 | story/ | Turns what happened into words and tunes. |
 | paint/ | Draws the map and the faces. |
 | game.stet | The state. Only the player's plans are saved, and the village is played again from them. |
