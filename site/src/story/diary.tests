@@ -1,4 +1,5 @@
 import ../rules/chase { Plan, replay }
+import ../rules/helpers { a_thousand_games }
 import ../rules/sight { Spot }
 
 test "the diary doesn't promise that Quill keeps the big chair, the day before he hands it over" {
@@ -9,4 +10,63 @@ test "the diary doesn't promise that Quill keeps the big chair, the day before h
   expect entries(chase, 4).any(entry => entry.caption == "👑 Family tyrant, left by Quill")
   expect entries(chase, 3).first_where(entry => entry.headline == "Quill digs in")?.detail
     == "It won't be handed over now, unless Quill finds a talent for something else."
+}
+
+// Reads a card as a player would, and says whether the village bears it out.
+fn is_true(entry: Entry, chase: Chase, day: Int) -> Bool {
+  duty = duty_on(entry)
+  (today, at_last) = (chase.days[day].rota, chase.after.rota)
+  who = entry.who else return entry.headline == "Neglected" and today.holder(duty) is none
+  if today.holder(duty) != who { return false }
+
+  match entry.headline.strip_prefix("{who.called} ") else "" {
+    "steps in" => true
+    "finds a talent!" => duty == who.talent and at_last.is_in_place(who)
+    "digs in" => at_last.holder(duty) == who
+      or (says(entry, "unless {who.called} finds a talent") and at_last.is_in_place(who))
+    news => news == "is no born {duty.title.lower_ascii()}" and duty != who.talent
+  }
+}
+
+fn duty_on(entry: Entry) -> Duty {
+  Duty.all.first_where(duty => entry.caption.contains(duty.title)) else panic("it names no duty")
+}
+
+fn says(entry: Entry, words: Str) -> Bool {
+  entry.detail is some(detail) and detail.contains(words)
+}
+
+test "in a thousand games, every card in the diary is true, and what it promises comes true" {
+  for chase in a_thousand_games() {
+    for day in 0..=chase.last_day() {
+      expect entries(chase, day).filter(entry => not is_true(entry, chase, day)) == []
+    }
+  }
+}
+
+test "in a thousand games, a quiet morning says that no duty is empty only if none is" {
+  for chase in a_thousand_games().filter(chase => entries(chase, 0).is_empty()) {
+    words = small_news(chase, 0)
+    expect chase.seekers.all(who => chase.before.rota.duties_of(who).is_empty())
+    if words.contains("empty") {
+      expect Duty.all.filter(duty => chase.days[0].rota.holder(duty) is none) == []
+    }
+  }
+}
+
+test "in a thousand games, the forecast is the morning that follows, and its reasons are true" {
+  for chase in a_thousand_games() {
+    (cards, morning) = (forecast(chase.before, chase.seekers), chase.days[0].rota)
+    expect cards.map(card => (card.caption[..], card.who))
+      == entries(chase, 0).map(entry => (entry.caption[..], entry.who))
+
+    for card in cards {
+      duty = duty_on(card)
+      to_beat = card.who.map(holder => morning.feeling(holder, duty).willingness) else 0
+      for who in Villager.all.filter(who => says(card, who.called)) {
+        expect not chase.seekers.has(who) and morning.feeling(who, duty).willingness > to_beat
+        expect morning.busy_hours(who) + duty.hours > who.hours
+      }
+    }
+  }
 }
