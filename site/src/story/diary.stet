@@ -76,7 +76,7 @@ fn stand_in_entry(before: Rota, today: Rota, duty: Duty) -> Entry? {
   }
 
   if post.days != homecoming.days_to_dig_in or not is_dug_in(today, duty) { return none }
-  detail = "Talent or no talent, it won't be handed over now."
+  detail = "It won't be handed over now, unless {who.called} finds a talent for something else."
   Entry { who, caption: as_label(duty), headline: "{who.called} digs in", detail }
 }
 
@@ -88,7 +88,7 @@ const quiet_days = [
 
 // Something to say of a day on which nothing changes. Each seeker gets a turn.
 pub fn small_news(chase: Chase, day: Int) -> Str {
-  if day == 0 { return "No duty is left empty." }
+  if day == 0 { return "No duty is left behind." }
   quiet_days_so_far =
     List.filled_by(day - 1, n => entries(chase, n + 1)).count(told => told.is_empty())
   if chase.seekers.get(quiet_days_so_far) is some(who) { return people.on_the_road(who) }

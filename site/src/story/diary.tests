@@ -46,11 +46,9 @@ test "in a thousand games, every card in the diary is true, and what it promises
 
 test "in a thousand games, a quiet morning says that no duty is empty only if none is" {
   for chase in a_thousand_games().filter(chase => entries(chase, 0).is_empty()) {
-    words = small_news(chase, 0)
+    is_any_empty = Duty.all.any(duty => chase.days[0].rota.holder(duty) is none)
+    expect not (is_any_empty and small_news(chase, 0).contains("empty"))
     expect chase.seekers.all(who => chase.before.rota.duties_of(who).is_empty())
-    if words.contains("empty") {
-      expect Duty.all.filter(duty => chase.days[0].rota.holder(duty) is none) == []
-    }
   }
 }
 

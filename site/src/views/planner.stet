@@ -23,7 +23,7 @@ pub view Planner() {
         "Tow it until its light falls at someone's feet. Houses and trees get in the way."
       </p>
     } else if @forecast.is_empty() {
-      <p class="aside">"No duty would be left empty, so nobody would step in."</p>
+      <p class="aside">"No duty would be left behind, so nobody would step in."</p>
     } else {
       <p class="aside">"On the first morning, this is who would step in."</p>
       <Cards entries={@forecast}/>

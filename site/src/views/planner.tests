@@ -23,5 +23,5 @@ test "luring someone who has no duty leaves nothing to forecast" {
   tab = open_game()
   park(tab, 470.0, 160.0)
   expect tab.is_visible("Nuala can see it")
-  expect tab.is_visible("No duty would be left empty, so nobody would step in.")
+  expect tab.is_visible("No duty would be left behind, so nobody would step in.")
 }
