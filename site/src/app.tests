@@ -70,6 +70,16 @@ test "a chase that another tab undoes stops here too" {
   expect tab.is_visible("Let it shine")
 }
 
+test "a tab that slept while the game was won doesn't spoil it with a rainbow" {
+  tab = open_game()
+  won = `{"plans":[{"end":{"x":730,"y":300},"spell":"soak"},{"end":{"x":260,"y":560},"spell":"soak"},{"end":{"x":150,"y":210},"spell":"shower"}]}`
+  tab.store(:local, "ballystill", won, is_heard: false)
+  expect heading(tab) == "Gran can see it"
+  tab.click("Let it shine")
+  expect heading(tab) == "Ballystill is unstuck"
+  expect tab.stored(:local, "ballystill") == won
+}
+
 test "a damaged save starts a new game" {
   tab = open_game()
   tab.store(:local, "ballystill", `{"plans": [{"end": {"x": -5, "y": 9999}, "spell": "soak"}]}`)
