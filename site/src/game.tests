@@ -1,0 +1,49 @@
+import test_tabs { css }
+import ./helpers { heading, open_game }
+import ./rules/sight
+
+fn plan(x: sight.Across, y: sight.Down, spell: Spell) -> Plan { Plan { end: Spot { x, y }, spell } }
+
+// Two of these are as long as each other, and differ only in their spell.
+const games: List<List<Plan>> = [
+  [],
+  [plan(730, 300, :soak)],
+  [plan(730, 300, :shower)],
+  [plan(730, 300, :soak), plan(260, 560, :soak)],
+]
+
+fn after_pressing(button: Str, plans: [Plan]) -> List<Plan> {
+  match button {
+    "Undo" => plans[..plans.size - 1]
+    "Start over" => []
+    else => plans + [Plan { end: first_end, spell: :soak }]
+  }
+}
+
+test "whatever a tab has missed, a press changes only the game that it was showing" with test_tabs {
+  set_time_limit(120s)
+  tab = open_game()
+  for shown in games {
+    for newest in games {
+      for button in ["Let it shine", "Undo", "Start over"] {
+        if button != "Let it shine" and shown.is_empty() { continue }
+        tab.store(:local, "ballystill", json.encode(Saved { plans: shown }))
+        tab.reload()
+        tab.store(:local, "ballystill", json.encode(Saved { plans: newest }), is_heard: false)
+        forecast = heading(tab)
+        tab.click(button)
+        if button == "Start over" { tab.click("Wipe it") }
+
+        plans = if shown == newest { after_pressing(button, shown) } else { newest }
+        expect tab.stored(:local, "ballystill") == json.encode(Saved { plans })
+        expect tab.texts(css(".score > :last-child"))
+          == [plans.size.with_noun("rainbow", "rainbows")]
+        if plans.size > newest.size {
+          expect heading(tab) == forecast.replace("can see it", "set off after the gold")
+        } else {
+          expect tab.is_visible("Let it shine")
+        }
+      }
+    }
+  }
+}
