@@ -85,12 +85,18 @@ test "a damaged save starts a new game" {
   tab.store(:local, "ballystill", `{"plans": [{"end": {"x": -5, "y": 9999}, "spell": "soak"}]}`)
   tab.reload()
   expect score(tab) == "0 of 10 in the right place, 0 rainbows"
+  tab.click("Let it shine")
+  expect heading(tab) == "Gran set off after the gold"
 }
 
 test "the game goes on when the browser can't save it" {
   tab = open_game()
   tab.set_storage_full(true)
   lure(tab, 722.0, 210.0, "A shower")
+  expect score(tab) == "1 of 10 in the right place, 1 rainbow"
+  for step in ["Carry on", "Let it shine"] { tab.click(step) }
+  expect heading(tab) == "Gran and Nuala set off after the gold"
+  tab.click("Undo")
   expect score(tab) == "1 of 10 in the right place, 1 rainbow"
 }
 

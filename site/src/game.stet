@@ -53,6 +53,17 @@ pub live village = match (@latest, @phase) {
 pub live watchers = if @phase == :planning { who_can_see(@village, @end) } else { [] }
 pub live is_last_day = @latest is some(chase) and @phase == :away(chase.last_day())
 
+// A tab that was asleep may have missed another's save. A press there is meant for a game that has
+// gone, so it saves nothing, and the tab catches up.
+fn save(plans: [Plan]) -> Bool {
+  shown = copy @saved.value.plans
+  @saved.change(it => {
+    if it.plans != shown { return false }
+    it.plans = plans
+    true
+  })
+}
+
 // The rainbow's end stays on the meadow, wherever it's pulled.
 pub fn park(x: Int, y: Int) {
   if @phase == :planning { @end = nearest_on_meadow(x, y) }
@@ -62,9 +73,7 @@ pub fn choose_spell(spell: Spell) { @spell = spell }
 
 pub fn shine() {
   if @watchers.is_empty() { return }
-  plan = Plan { end: @end, spell: @spell }
-  @saved.change(it => it.plans.push(plan))
-  @reached = :away(0)
+  if save(@saved.value.plans + [Plan { end: @end, spell: @spell }]) { @reached = :away(0) }
 }
 
 pub fn skip_to_last_day() {
@@ -78,7 +87,9 @@ pub fn carry_on() { @reached = :planning }
 // The rainbow goes back to where it was parked, ready to be tried a little differently.
 pub fn take_back() {
   @reached = :planning
-  plan = @saved.change(it => it.plans.pop()) else return
+  var plans = copy @saved.value.plans
+  plan = plans.pop() else return
+  if not save(plans) { return }
   park(plan.end.x, plan.end.y)
   @spell = plan.spell
 }
@@ -91,8 +102,7 @@ pub action start_over() {
     await dialog.confirm("Start over?", detail: detail, accept: "Wipe it", is_destructive: true)
   if not is_sure { return }
   @reached = :planning
-  @saved.change(it => it.plans.clear())
-  @end = first_end
+  if save([]) { @end = first_end }
 }
 
 // A day with news in it lasts long enough to read. The last one waits for the player.

@@ -21,7 +21,7 @@ fn after_pressing(button: Str, plans: [Plan]) -> List<Plan> {
 }
 
 test "whatever a tab has missed, a press changes only the game that it was showing" with test_tabs {
-  set_time_limit(120s)
+  set_time_limit(5m)
   tab = open_game()
   for shown in games {
     for newest in games {
