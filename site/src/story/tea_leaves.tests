@@ -31,6 +31,28 @@ fn spot_seen_by(village: Village, seekers: [Villager]) -> Spot? {
   none
 }
 
+// Whether just these people see the whole square that's 10 units wide, from its top left corner.
+fn is_square_seen_by(village: Village, seekers: [Villager], corner: Spot) -> Bool {
+  for n in 0..100 {
+    spot = Spot { x: corner.x + n % 10, y: corner.y + n / 10 }
+    if who_can_see(village, spot) != seekers { return false }
+  }
+
+  true
+}
+
+fn has_a_square(village: Village, seekers: [Villager]) -> Bool {
+  for step in [13, 3, 1] {
+    for x in 20..=971 by step {
+      for y in 150..=636 by step {
+        if is_square_seen_by(village, seekers, Spot { x, y }) { return true }
+      }
+    }
+  }
+
+  false
+}
+
 fn after_following(village: Village, words: Str) -> Rota {
   end = spot_seen_by(village, told_to_lure(words))
     else panic("no spot is seen by just those people")
@@ -76,6 +98,16 @@ test "Mossie's reading leads to the pub, though he hasn't the hours for it yet" 
 test "of two rainbows that are as good, a reading names the one with more room to park" {
   words = reading(Village(), :declan)
   expect told_to_lure(words) == [:gran, :tom, :bridie, :nuala] and spell_in(words) == :shower
+}
+
+// Only 29 spots are seen by just Gran, Tadhg and Mossie, and on a phone they come to one pixel.
+test "Tadhg's reading doesn't send the player after a sliver of meadow" {
+  village = replay([
+    plan(699, 313, :shower), plan(306, 403, :shower), plan(686, 339, :shower),
+    plan(873, 466, :shower), plan(553, 444, :soak),
+  ])[4].after
+  seekers = told_to_lure(reading(village, :tadhg))
+  expect seekers.is_empty() or has_a_square(village, seekers)
 }
 
 test "Gran's reading is a first step, which frees her whole day" {
