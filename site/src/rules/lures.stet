@@ -31,10 +31,22 @@ pub spec fn Lure.is_no_harder_than(self, other: Lure) -> Bool {
     or (@seekers.size == other.seekers.size and @spell.days <= other.spell.days)
 }
 
-// The rainbow can be parked where just these people see it, and it can shine there.
+// There's room to park where just these people see the rainbow, and it can shine there. Anything
+// less than a square 10 units wide is too small to find with a finger.
 pub spec fn can_lure(village: Village, seekers: [Villager]) -> Bool {
-  not seekers.is_empty()
-    and any end: Spot { is_on_meadow(end) and who_can_see(village, end) == seekers }
+  not seekers.is_empty() and any corner: Spot { is_room_for(village, seekers, corner) }
+}
+
+// The square with that top left corner is on the meadow, and just these people see each spot of it.
+spec fn is_room_for(village: Village, seekers: [Villager], corner: Spot) -> Bool {
+  is_on_meadow(corner)
+    and corner.x + 9 <= meadow_end.x
+    and corner.y + 9 <= meadow_end.y
+    and every end: Spot { not is_in_square(end, corner) or who_can_see(village, end) == seekers }
+}
+
+spec fn is_in_square(spot: Spot, corner: Spot) -> Bool {
+  corner.x <= spot.x <= corner.x + 9 and corner.y <= spot.y <= corner.y + 9
 }
 
 // The fewest seekers come first, and then the shortest spell. In a tie, the one with more room to

@@ -162,14 +162,16 @@ fn some_village(seed: u32, rainbows: Rainbows) -> Village {
   replay(plans).last()?.after else Village()
 }
 
-test "in any game, the rainbow can be parked where just those whom a reading names see it" (
+test "in any game, there's room to park where just those whom a reading names see it" (
   seed: u32,
   rainbows: Rainbows,
-  who: Villager,
 ) {
+  set_time_limit(120s)
   village = some_village(seed, rainbows)
-  seekers = told_to_lure(reading(village, who))
-  if not seekers.is_empty() { expect spot_seen_by(village, seekers) is not none }
+  for who in Villager.all {
+    seekers = told_to_lure(reading(village, who))
+    if not seekers.is_empty() { expect has_a_square(village, seekers) }
+  }
 }
 
 test "in any game, what a reading promises comes true for a player who follows it" (
@@ -229,8 +231,7 @@ fn roomy_spots(village: Village) -> List<Spot> {
     for y in 150..=636 by 3 {
       seekers = who_can_see(village, Spot { x, y })
       if seekers.is_empty() or found.has(seekers) { continue }
-      square = List.filled_by(100, n => Spot { x: x + n % 10, y: y + n / 10 })
-      if square.all(spot => who_can_see(village, spot) == seekers) { found[seekers] = square[0] }
+      if is_square_seen_by(village, seekers, Spot { x, y }) { found[seekers] = Spot { x, y } }
     }
   }
 
