@@ -86,16 +86,15 @@ It takes the fewest seekers, then the shortest spell, and then the most room to 
 village always gets the same reading, and a reading doesn't move the rainbow. It looks no further
 than one homecoming and one villager, so its rainbow may turn someone else out of their place.
 
-**A reading may overlook a patch of meadow that's too small to hold a square 10 map units wide,**
-since it tries a spot every 10 units. The map is 1000 units wide. It may also name such a patch, and
-Shift with the arrow keys helps to get into one.
+**A reading overlooks any patch of meadow that's too small to hold a square 10 map units wide,**
+since that's too small to find with a finger. The map is 1000 units wide.
 
 These are proved, of the hint that a reading puts into words:
 
-- **Whenever it says to lure people, there's a spot on the meadow that just those people see.**
+- **Whenever it says to lure people, there's such a square on the meadow that just they see.**
 - **What it promises comes true,** for the spell that it names, from any spot that just they see.
-- No rainbow at a spot that it tries would have made an earlier kind of reading, or the same kind
-  with fewer seekers, or with as many and a shorter spell. Every such square has one of those spots.
+- No rainbow that has such a square would have made an earlier kind of reading, or the same kind
+  with fewer seekers, or with as many and a shorter spell.
 - Someone who holds their duty is in their right place after any rainbow that they don't see.
 - **It names just those who are in the way.** With all of them gone, the duty is vacant and the
   villager is first in line for it. If any one of them stays, that isn't so, whoever else goes.

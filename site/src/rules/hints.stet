@@ -1,7 +1,7 @@
 // What a stuck player should do next for one villager.
 import ./cast { Villager }
 import ./chase { Chase, Plan, Spell, after_luring, who_can_see }
-import ./lures { Lure, can_lure, is_surveyed, lures_by_ease }
+import ./lures { Lure, can_lure, easiest_lure }
 import ./rota { Rota }
 import ./sight { Spot }
 import ./village { Village }
@@ -38,12 +38,12 @@ pub fn hint_for(village: Village, who: Villager) -> Hint {
     }
   }
 
-  // No surveyed rainbow would have made a better hint.
+  // No rainbow with room to park in would have made a better hint.
   claim every end: Spot {
     every spell: Spell {
       rival = Lure { seekers: who_can_see(village, end), spell }
       after = Chase(village, Plan { end, spell }).after.rota
-      if is_surveyed(end) and not rival.seekers.is_empty() {
+      if can_lure(village, rival.seekers) {
         match result {
           :holds_duty => true
           :lure(lure) => not after.is_in_place(who) or lure.is_no_harder_than(rival)
@@ -57,13 +57,12 @@ pub fn hint_for(village: Village, who: Villager) -> Hint {
   }
 
   if village.rota.holder(who.talent) == who { return :holds_duty }
-  lures = lures_by_ease(village)
-  if lures.first_where(lure => outcome(village, lure).is_in_place(who)) is some(lure) {
+  if easiest_lure(village, lure => outcome(village, lure).is_in_place(who)) is some(lure) {
     return :lure(lure)
   }
 
   if village.rota.has_time(who, who.talent) { return :blocked(in_the_way(village.rota, who)) }
-  if lures.first_where(lure => has_time_or_duty(outcome(village, lure), who)) is some(lure) {
+  if easiest_lure(village, lure => has_time_or_duty(outcome(village, lure), who)) is some(lure) {
     return :first_step(lure)
   }
 

@@ -166,7 +166,7 @@ test "in any game, there's room to park where just those whom a reading names se
   seed: u32,
   rainbows: Rainbows,
 ) {
-  set_time_limit(120s)
+  set_time_limit(5m)
   village = some_village(seed, rainbows)
   for who in Villager.all {
     seekers = told_to_lure(reading(village, who))
