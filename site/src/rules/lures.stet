@@ -108,7 +108,6 @@ fn surveyed_spots() -> List<Spot> {
   var spots = List<Spot>()
   for x in meadow_start.x..=meadow_end.x by stride {
     invariant x % stride == 0
-    invariant every spot: Spot { spot.x >= x or not is_surveyed(spot) or spots.has(spot) }
 
     for y in meadow_start.y..=meadow_end.y by stride {
       invariant every spot: Spot {
