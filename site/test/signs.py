@@ -112,6 +112,12 @@ def check_signs(written, holders, is_phone):
             assert not is_covered, f"{later['text']!r} covers {text!r}"
 
 
+def check_nothing_is_covered(written):
+    for earlier, later in itertools.combinations(written, 2):
+        is_covered = overlap(later["plate"]["outline"], earlier["bounds"])
+        assert not is_covered, f"{later['text']!r} covers {earlier['text']!r}"
+
+
 def play(game, width, is_phone):
     with open_site(WATCH_CANVAS, width, 900) as tab:
         # Everyone is then drawn where they belong, and not wherever they've walked to so far.
@@ -124,6 +130,8 @@ def play(game, width, is_phone):
             written = tab.run("readTheMap()")
             try:
                 check_signs(written, holders.split(), is_phone)
+                if game is CROWDED_HOMECOMING:
+                    check_nothing_is_covered(written)
                 if step.startswith("Day"):
                     assert step in [words["text"] for words in written], "it's another day"
             except AssertionError as error:
