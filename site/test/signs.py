@@ -3,14 +3,10 @@
 
 A page test can only read a canvas's pixels, so this script watches what the page writes on it.
 """
-import itertools
-import pathlib
 import sys
 
 sys.dont_write_bytecode = True
-from support.chromium import open_site
-
-WATCH_CANVAS = (pathlib.Path(__file__).parent / "support/watch_canvas.js").read_text()
+from support.game import check_nothing_is_covered, holds, open_game, take
 
 # Each duty's emblem, and where on the map it's done.
 DUTIES = {
@@ -64,33 +60,6 @@ Welcome them home | Bridie Mossie  Nuala* Declan  Oona   Fergal* Mossie Tadhg  M
 """
 
 
-def click(tab, element, across=0.5, down=0.5):
-    box = tab.run(f"{element}.getBoundingClientRect().toJSON()")
-    place = dict(x=box["x"] + box["width"] * across, y=box["y"] + box["height"] * down)
-    for kind in ["mousePressed", "mouseReleased"]:
-        tab.call("Input.dispatchMouseEvent", type=kind, button="left", clickCount=1, **place)
-
-
-def take(tab, step):
-    match step.split():
-        case ["park", x, y]:
-            click(tab, "document.querySelector('#scene')", int(x) / 1000, int(y) / 660)
-        case ["Day", _]:
-            tab.run("endTheDay()")
-        case _:
-            buttons = "[...document.querySelectorAll('button')]"
-            click(tab, f"{buttons}.find(button => button.textContent == {step!r})")
-
-
-# A box is its left, top, right and bottom, in the map's units.
-def holds(outer, inner):
-    return all(outer[i] <= inner[i] and inner[i + 2] <= outer[i + 2] for i in (0, 1))
-
-
-def overlap(a, b):
-    return all(a[i] < b[i + 2] and b[i] < a[i + 2] for i in (0, 1))
-
-
 def check_signs(written, holders, is_phone):
     for (title, (emblem, x, y)), holder in zip(DUTIES.items(), holders, strict=True):
         signs = [words for words in written if words["text"].startswith(emblem)]
@@ -107,31 +76,17 @@ def check_signs(written, holders, is_phone):
         assert left < x < right and y < top < y + 50, f"not below its workplace: {sign}"
         assert holds(plate["outline"], sign["bounds"]), f"off its plate: {sign}"
         assert holds([0, 0, 1000, 660], plate["outline"]), f"off the map: {sign}"
-        for later in written[written.index(sign) + 1 :]:
-            is_covered = overlap(later["plate"]["outline"], sign["bounds"])
-            assert not is_covered, f"{later['text']!r} covers {text!r}"
-
-
-def check_nothing_is_covered(written):
-    for earlier, later in itertools.combinations(written, 2):
-        is_covered = overlap(later["plate"]["outline"], earlier["bounds"])
-        assert not is_covered, f"{later['text']!r} covers {earlier['text']!r}"
 
 
 def play(game, width, is_phone):
-    with open_site(WATCH_CANVAS, width, 900) as tab:
-        # Everyone is then drawn where they belong, and not wherever they've walked to so far.
-        stillness = {"name": "prefers-reduced-motion", "value": "reduce"}
-        tab.call("Emulation.setEmulatedMedia", features=[stillness])
-        tab.run("readTheMap()")
+    with open_game(width) as tab:
         for number, line in enumerate(game.strip().splitlines(), 1):
             step, holders = (part.strip() for part in line.split("|"))
             take(tab, step)
             written = tab.run("readTheMap()")
             try:
                 check_signs(written, holders.split(), is_phone)
-                if game is CROWDED_HOMECOMING:
-                    check_nothing_is_covered(written)
+                check_nothing_is_covered(written)
                 if step.startswith("Day"):
                     assert step in [words["text"] for words in written], "it's another day"
             except AssertionError as error:

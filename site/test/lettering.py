@@ -1,0 +1,65 @@
+#!/usr/bin/env python3
+"""Plays random rainbows on the built page, and checks that every word on the map can be read.
+
+The notebook and the row of villagers say how many name tags and speech bubbles there should be.
+"""
+import random
+import sys
+
+sys.dont_write_bytecode = True
+from support.game import check_nothing_is_covered, click, holds, open_game, take
+
+TAG_INK, BUBBLE = "#fdf8e9", "#ffffff"
+
+
+def texts(tab, selector):
+    return tab.run(f"[...document.querySelectorAll({selector!r})].map(each => each.textContent)")
+
+
+def count_speakers(tab):
+    if texts(tab, ".next") == ["Carry on"]:
+        return len(set(texts(tab, "q .sr-only")))
+    news = [line.split(" ", 1) for line in texts(tab, ".day:last-child strong") if " " in line]
+    speakers = {who for who, what in news if what in ["steps in", "finds a talent!"]}
+    has_a_leader = texts(tab, ".day h3") == ["Setting out"]
+    return len(speakers) + has_a_leader
+
+
+def check_lettering(tab):
+    written = tab.run("readTheMap()")
+    check_nothing_is_covered(written)
+    for words in written:
+        assert holds([0, 0, 1000, 660], words["plate"]["outline"]), f"off the map: {words}"
+
+    badges = dict(zip(texts(tab, ".villagers strong"), texts(tab, ".villagers small"), strict=True))
+    idle = [name for name, badge in badges.items() if badge in ["idle", "pining"]]
+    tags = [words["text"] for words in written if words["ink"] == TAG_INK and words["text"] in badges]
+    assert tags == idle, f"{tags} have name tags, but {idle} are idle"
+    bubbles = [words["text"] for words in written if words["plate"]["color"] == BUBBLE]
+    assert len(bubbles) == count_speakers(tab), f"the wrong number of speech bubbles: {bubbles}"
+
+
+def play_a_rainbow(tab, rng, story):
+    while True:
+        step = f"park {rng.randint(20, 980)} {rng.randint(150, 645)}"
+        take(tab, step)
+        tab.run("readTheMap()")
+        if texts(tab, ".watching"):
+            break
+    spell = rng.randrange(3)
+    click(tab, f"document.querySelectorAll('.spells button')[{spell}]")
+    days = [f"Day {n + 1}" for n in range(2 + 2 * spell)]
+    story.append(f"{step} for {len(days)} days")
+    for step in ["Let it shine", *days, "Welcome them home", "Carry on"]:
+        take(tab, step)
+        try:
+            check_lettering(tab)
+        except AssertionError as error:
+            sys.exit(f"{tab.run('innerWidth')} pixels wide, at {step!r} of {story}: {error}")
+
+
+for seed, width in enumerate([1280, 390, 320]):
+    rng, story = random.Random(seed), []
+    with open_game(width) as tab:
+        while len(story) < 6 and texts(tab, ".next") != ["Play again"]:
+            play_a_rainbow(tab, rng, story)

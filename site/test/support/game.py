@@ -1,0 +1,51 @@
+"""Plays the built game, and reads what's written on its map."""
+import contextlib
+import itertools
+import pathlib
+
+from .chromium import open_site
+
+WATCH_CANVAS = (pathlib.Path(__file__).parent / "watch_canvas.js").read_text()
+
+
+@contextlib.contextmanager
+def open_game(width):
+    with open_site(WATCH_CANVAS, width, 900) as tab:
+        # Everyone is then drawn where they belong, and not wherever they've walked to so far.
+        stillness = {"name": "prefers-reduced-motion", "value": "reduce"}
+        tab.call("Emulation.setEmulatedMedia", features=[stillness])
+        tab.run("readTheMap()")
+        yield tab
+
+
+def click(tab, element, across=0.5, down=0.5):
+    box = tab.run(f"{element}.getBoundingClientRect().toJSON()")
+    place = dict(x=box["x"] + box["width"] * across, y=box["y"] + box["height"] * down)
+    for kind in ["mousePressed", "mouseReleased"]:
+        tab.call("Input.dispatchMouseEvent", type=kind, button="left", clickCount=1, **place)
+
+
+def take(tab, step):
+    match step.split():
+        case ["park", x, y]:
+            click(tab, "document.querySelector('#scene')", int(x) / 1000, int(y) / 660)
+        case ["Day", _]:
+            tab.run("endTheDay()")
+        case _:
+            buttons = "[...document.querySelectorAll('button')]"
+            click(tab, f"{buttons}.find(button => button.textContent == {step!r})")
+
+
+# A box is its left, top, right and bottom, in the map's units.
+def holds(outer, inner):
+    return all(outer[i] <= inner[i] and inner[i + 2] <= outer[i + 2] for i in (0, 1))
+
+
+def overlap(a, b):
+    return all(a[i] < b[i + 2] and b[i] < a[i + 2] for i in (0, 1))
+
+
+def check_nothing_is_covered(written):
+    for earlier, later in itertools.combinations(written, 2):
+        is_covered = overlap(later["plate"]["outline"], earlier["bounds"])
+        assert not is_covered, f"{later['text']!r} covers {earlier['text']!r}"
