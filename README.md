@@ -9,7 +9,7 @@ It takes three rainbows at best, and no mistake makes it impossible.
     stet run --watch       # serves it at http://127.0.0.1:8080
     stet prove             # proves the rules
     stet test              # needs Node 22.15 or later, and Chromium
-    stet test --scripts    # reads the signs on the map too, which needs Python 3.10 or later
+    stet test --scripts    # reads the words on the map too, which needs Python 3.10 or later
 
 It's written in Stet, whose pages are experimental. It has only been tried in Chromium.
 
@@ -65,11 +65,14 @@ when a chase begins is proved for a saved game, and otherwise checked at run tim
   thousand games of twelve rainbows that somebody sees, and generated ones as well.
 - **The signs on the map.** site/test/signs.py plays the built page to a win, at a desktop's width and
   a phone's. At each step it reads what's written on the canvas, and checks each sign's words, colors
-  and place, and that no other lettering covers it. A sign may cover a speech bubble.
+  and place.
+- **No words on the map cover any others.** site/test/lettering.py checks that through random
+  rainbows at three widths, and that every idle villager has a name tag and every speaker a bubble.
+  It doesn't check whom a bubble points at, or look while people are walking.
 - **The rest of the page.** Page tests play it by pointer, touch and keys, read back the forecast,
   diary, table, homecoming and score, and check the map's colors at chosen points. A generated test
   compares the drawn light with the rule for sight, and another that a blocked line does meet its
-  tree. No test checks the name tags or the speech bubbles on the canvas, or listens to the sound.
+  tree. No test listens to the sound.
 
 ## The tea leaves
 

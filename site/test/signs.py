@@ -51,7 +51,7 @@ Carry on          | Tom*   Declan* Nuala* Mossie* Gran*  Fergal* Tadhg* Quill* O
 Undo              | Tom*   Declan* Nuala* Mossie* Gran*  Fergal  Tadhg* Quill* Oona*  Bridie
 """
 
-# Quill comes home idle, and on a phone his speech bubble is just where the school's sign is.
+# Quill comes home idle, and on a phone the school's sign is just above his head.
 CROWDED_HOMECOMING = """
 park 728 334      | Bridie Tom     Gran   Declan  Oona   Quill   Mossie Tadhg  Mossie Fergal
 Let it shine      | Bridie Mossie  Nuala  Declan  Oona   Fergal  Mossie Tadhg  Mossie Fergal

@@ -6,7 +6,7 @@ import ../rules/rota { Rota }
 import ./brush { Brush }
 import ./buildings
 import ./figures { Pose }
-import ./labels { Lettering }
+import ./labels { Lettering, Plate }
 import ./light
 import ./point { Point, point_at }
 import ./rainbow
@@ -39,11 +39,9 @@ pub fn draw(lettering: Lettering, stage: Stage, cue: Cue) {
 
   sky.night(brush, stage.night_left)
   if cue.is_feast { sky.confetti(brush, stage.time) }
-  tags_and_cries(lettering, stage, cue)
-  if cue.caption is some(caption) { lettering.caption(caption) }
-
-  // The signs come last, so that nothing can hide who holds a duty.
-  signs(lettering, cue.rota)
+  var fixed = signs(lettering, cue.rota)
+  if cue.caption is some(caption) { fixed.push(lettering.caption(caption)) }
+  lettering.write(fixed, tags_and_cries(lettering, stage, cue))
 }
 
 fn pieces(stage: Stage) -> List<(Point, Piece)> {
@@ -105,24 +103,21 @@ fn rope(brush: Brush, stage: Stage) {
   brush.stroke(2.0 * scale, "#7b5638")
 }
 
-fn signs(lettering: Lettering, rota: Rota) {
-  for duty in Duty.all {
+fn signs(lettering: Lettering, rota: Rota) -> List<Plate> {
+  Duty.all.map(duty => {
     holder = rota.holder(duty)
     is_in_right_hands = holder is some(who) and rota.is_in_place(who)
     place = point_at(land.workplace(duty).center).shifted(16.0, 34.0)
     lettering.sign(place, duty, holder, is_in_right_hands)
-  }
+  })
 }
 
 // Those with a duty are named on its sign, so only the idle need a tag.
-fn tags_and_cries(lettering: Lettering, stage: Stage, cue: Cue) {
-  for who in Villager.all {
-    is_idle = cue.rota.duties_of(who).is_empty() and not cue.rota.away.has(who)
-    if is_idle { lettering.name_tag(stage.walker(who).place, who) }
-  }
-
-  for cry in cue.cries {
+fn tags_and_cries(lettering: Lettering, stage: Stage, cue: Cue) -> List<Plate> {
+  idle =
+    Villager.all.filter(who => cue.rota.duties_of(who).is_empty() and not cue.rota.away.has(who))
+  idle.map(who => lettering.name_tag(stage.walker(who).place, who)) + cue.cries.map(cry => {
     feet = stage.walker(cry.who).place
     lettering.bubble(feet.shifted(0.0, -57.0 * perspective(feet)), cry.words)
-  }
+  })
 }
