@@ -129,3 +129,10 @@ test "with reduced motion, the map jumps to each day, and a sign turns gold only
   // Oona is still the shepherd, but she's shown at the post office, where she has just stepped in.
   expect paint_at(tab, 437.0, 591.0) == oonas_coat
 }
+
+test "Alt with the left arrow is the browser's Back, and doesn't tow the rainbow" {
+  tab = open_game()
+  park(tab, 260.0, 560.0)
+  for _ in 0..5 { tab.press_in(scene, "alt+left") }
+  expect heading(tab) == "Bridie and Fergal can see it"
+}
