@@ -136,3 +136,18 @@ test "Alt with the left arrow is the browser's Back, and doesn't tow the rainbow
   for _ in 0..5 { tab.press_in(scene, "alt+left") }
   expect heading(tab) == "Bridie and Fergal can see it"
 }
+
+test "an arrow tows it a step, or a small one with Shift, and not at all in a shortcut" {
+  set_time_limit(120s)
+  tab = open_game()
+  var x = 714, y = 192
+  for (held, step) in [("", 15), ("shift+", 2), ("alt+", 0), ("ctrl+", 0), ("meta+", 0)] {
+    for (arrow, right, down) in [("left", -1, 0), ("down", 0, 1), ("right", 1, 0), ("up", 0, -1)] {
+      tab.press_in(scene, "{held}{arrow}")
+      (x, y) = (x + right * step, y + down * step)
+      tab.click("Let it shine")
+      expect (tab.stored(:local, "ballystill") else "").contains("\"x\":{x},\"y\":{y}")
+      tab.click("Undo")
+    }
+  }
+}
