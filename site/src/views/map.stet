@@ -77,6 +77,9 @@ fn call_off_tow() {
 }
 
 fn steer(event: KeyEvent) {
+  // These are the browser's shortcuts, such as Back.
+  if event.alt or event.ctrl or event.meta { return }
+
   step = if event.shift { 2 } else { 15 }
   (x, y) = (game.end.x, game.end.y)
   match event.key {
