@@ -66,7 +66,8 @@ fn Lettering.choose_font(self) {
 // whoever is speaking. It's left out if there's no room at all, since the notebook says it too.
 pub fn Lettering.write(self, fixed: [Plate], loose: [Plate]) {
   var plates: List<Plate> = copy fixed
-  var taken = fixed.map(plate => plate.rect) + loose.filter_map(plate => plate.head).map(figure_under)
+  var taken =
+    fixed.map(plate => plate.rect) + loose.filter_map(plate => plate.head).map(figure_under)
   for plate in loose {
     rect = room_near(plate.rect, taken) else continue
     plates.push(Plate { ..plate, rect })
