@@ -35,8 +35,8 @@ and the homecoming.
   elder. Vacancies are offered in the order of the Duties table, and each goes to the best of those
   who had the time when its turn came.
 - **Only those who can see the rainbow set out,** and all of them do. They look from their longest
-  duty, or else their haunt, and see for 230 units. No line of sight passes through the circle that a
-  house or a tree stands on.
+  duty, or else their haunt, and see for 230 units. Within that, a line of sight is blocked just when it
+  passes through the circle that a house or a tree stands on.
 - **Nobody performs a duty while away.** Everyone comes home at the end.
 - Each day follows from the one before, for as long as the spell lasts, and the homecoming is held on
   the last. Each chase of a saved game begins where the one before it ended.
@@ -46,12 +46,12 @@ and the homecoming.
   shines, they're in their right place afterward.
 - There's one reunion for each duty that a seeker left. Who wants it back and who won't hand it over
   are as "What was decided" says below, and the duty does end up as its reunion tells.
+- The village is unstuck just when each duty is held by someone who has found that they're born to it.
 
 **Where the proofs stop.** They take the cast's tables and the map as given, along with how willing
-someone is, and what it is to be in one's right place. They don't say that a line which is called
-blocked really meets a house or a tree, or that a call never panics. Nor do they reach game.stet,
-which picks the day to show, or anything that's drawn or put into words. That nobody is still away
-when a chase begins is proved for a saved game, and otherwise checked at run time.
+someone is, and what it is to be in one's right place. They don't say that a call never panics.
+Nor do they reach game.stet, which saves the plans and picks the day to show, or what's drawn or put
+into words. That nobody is still away when a chase begins is proved for a saved game, and otherwise checked at run time.
 
 ### What's only tested
 

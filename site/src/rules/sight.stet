@@ -64,6 +64,44 @@ pub proof fn nothing_is_seen_through(
   }
 }
 
+// Nor is anyone's view blocked by nothing: a line that's called blocked has a point in the
+// obstacle.
+pub proof fn blocked_line_meets(obstacle: Obstacle, eye: Spot, target: Spot) {
+  require obstacle.blocks(eye, target)
+  claim any steps: Int {
+    steps > 0 and any step in 0..=steps { is_inside(obstacle, eye, target, step, steps) }
+  }
+
+  (run, rise) = (target.x - eye.x, target.y - eye.y)
+  (right, down) = (obstacle.center.x - eye.x, obstacle.center.y - eye.y)
+  (length, along) = (run * run + rise * rise, right * run + down * rise)
+  if along <= 0 {
+    prove is_inside(obstacle, eye, target, 0, 1)
+  } else if along >= length {
+    prove is_inside(obstacle, eye, target, 1, 1)
+  } else {
+    square_point_is_inside(run, rise, right, down, obstacle.radius * obstacle.radius)
+    prove is_inside(obstacle, eye, target, along, length)
+  }
+}
+
+// The point that's square to the center is `along` out of `length` of the way.
+proof fn square_point_is_inside(run: Int, rise: Int, right: Int, down: Int, limit: Int) {
+  spec length = run * run + rise * rise
+  spec along = right * run + down * rise
+  spec aside = right * rise - down * run
+  spec x = run * along - right * length
+  spec y = rise * along - down * length
+
+  require length > 0 and aside * aside < limit * length
+
+  claim x * x + y * y < limit * length * length
+
+  prove x == -rise * aside and y == run * aside
+  prove x * x + y * y == aside * aside * length
+  prove aside * aside * length < limit * length * length
+}
+
 proof fn clear_line_misses(obstacle: Obstacle, eye: Spot, target: Spot, step: Int, steps: Int) {
   require 0 <= step <= steps and not obstacle.blocks(eye, target)
   claim not is_inside(obstacle, eye, target, step, steps)

@@ -18,7 +18,7 @@ test "a tree hides what's behind it or in it, and not what's in front or beside"
 
 type Near = Int where 140 <= it <= 260
 
-// The proof covers lines that are called clear, and this covers those that are called blocked.
+// This measures the line in another way than the proofs do.
 test "a blocked line does pass through the tree" (x1: Near, y1: Near, x2: Near, y2: Near) {
   (eye, target) = (at(x1, y1 - 100), at(x2, y2 - 100))
   if not oak.blocks(eye, target) { return }

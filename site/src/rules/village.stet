@@ -88,4 +88,11 @@ pub spec fn changes_hands_fairly(before: Village, after: Village) -> Bool {
 
 pub fn Village.count_in_place(self) -> Int { Villager.all.count(who => @rota.is_in_place(who)) }
 
-pub fn Village.is_unstuck(self) -> Bool { Villager.all.all(who => @rota.is_in_place(who)) }
+pub fn Village.is_unstuck(self) -> Bool {
+  // The game is won just when each duty is held by someone who has found that they're born to it.
+  claim result == every duty: Duty {
+    @rota.holder(duty) is some(who) and who.talent == duty and @rota.awakened.has(who)
+  }
+
+  Villager.all.all(who => @rota.is_in_place(who))
+}
