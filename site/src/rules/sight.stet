@@ -97,9 +97,8 @@ proof fn square_point_is_inside(run: Int, rise: Int, right: Int, down: Int, limi
 
   claim x * x + y * y < limit * length * length
 
+  // It lies straight to the side of the center.
   prove x == -rise * aside and y == run * aside
-  prove x * x + y * y == aside * aside * length
-  prove aside * aside * length < limit * length * length
 }
 
 proof fn clear_line_misses(obstacle: Obstacle, eye: Spot, target: Spot, step: Int, steps: Int) {
