@@ -13,6 +13,23 @@ It takes three rainbows at best, and no mistake makes it impossible.
 
 It's written in Stet, whose pages are experimental. It has only been tried in Chromium.
 
+## Open questions for the owner
+
+1. **Should a seeker get back a duty that they want, if it was neglected while they were away?** Now
+   it's a vacancy like any other. After a shower at (382, 319) and a soak at (546, 429), Mossie wants
+   the bell back and nobody has it, but he's offered the bakery first, and the bell falls to Tadhg.
+   He could take it before any vacancy is offered, as he would from a stand-in who gave way.
+2. **Is someone who has found their talent too busy for any other duty, even after losing their
+   place?** Now they are, so a duty can be neglected while a capable villager pines with nothing to
+   do. They could have their hours back until they're in their place again.
+3. **Should "the way is blocked by" allow for the other duties that those people would leave?** Now
+   it doesn't. After a shower at (696, 396), Fergal's reading names Gran, Tom, Quill and Mossie, yet
+   he'd get the school if just the first three went. About one such reading in fifty, always
+   Fergal's, names someone who needn't go, or too few. It could name a least group whose going would
+   do it, where there is one.
+
+A change to either of the first two would make saved games play out differently.
+
 ## How to play
 
 - **Drag the rainbow's end** on the map, or focus the map and use the arrow keys, with Shift for
@@ -22,7 +39,8 @@ It's written in Stet, whose pages are experimental. It has only been tried in Ch
   time they have. Their sketch is a clue to their talent, and the tea leaves spell it out and say
   what to do next.
 - **Undo** takes back a rainbow. The game is saved in the browser. After a reload in the middle of a
-  chase, everyone is home and the story is in the Chronicle.
+  chase, everyone is home and the story is in the Chronicle. If a tab has missed what another one
+  saved, its first Undo, Start over or Let it shine only brings it up to date.
 
 ## The rules, and what's proved
 
@@ -35,8 +53,8 @@ and the homecoming.
   elder. Vacancies are offered in the order of the Duties table, and each goes to the best of those
   who had the time when its turn came.
 - **Only those who can see the rainbow set out,** and all of them do. They look from their longest
-  duty, or else their haunt, and see for 230 units. Within that, a line of sight is blocked just when it
-  passes through the circle that a house or a tree stands on.
+  duty, or else their haunt, and see for 230 units. Within that, a line of sight is blocked just
+  when it passes through the circle that a house or a tree stands on.
 - **Nobody performs a duty while away.** Everyone comes home at the end.
 - Each day follows from the one before, for as long as the spell lasts, and the homecoming is held on
   the last. Each chase of a saved game begins where the one before it ended.
@@ -51,7 +69,8 @@ and the homecoming.
 **Where the proofs stop.** They take the cast's tables and the map as given, along with how willing
 someone is, and what it is to be in one's right place. They don't say that a call never panics.
 Nor do they reach game.stet, which saves the plans and picks the day to show, or what's drawn or put
-into words. That nobody is still away when a chase begins is proved for a saved game, and otherwise checked at run time.
+into words. That nobody is still away when a chase begins is proved for a saved game, and otherwise
+checked at run time.
 
 ### What's only tested
 
@@ -63,6 +82,8 @@ into words. That nobody is still away when a chase begins is proved for a saved 
 - **A plain model,** which shares only the cast's tables with the rules, gives the same holders and
   talents on every day, and the same reunions and homecoming. It's told who set out. It plays a
   thousand games of twelve rainbows that somebody sees, and generated ones as well.
+- **The notebook's words.** Through those thousand games, each card of the forecast and the diary,
+  and each reunion's headline and upshot, is read back and compared with what happened.
 - **The signs on the map.** site/test/signs.py plays the built page to a win, at a desktop's width and
   a phone's. At each step it reads what's written on the canvas, and checks each sign's words, colors
   and place.
@@ -70,9 +91,10 @@ into words. That nobody is still away when a chase begins is proved for a saved 
   rainbows at three widths, and that every idle villager has a name tag and every speaker a bubble.
   It doesn't check whom a bubble points at, or look while people are walking.
 - **The rest of the page.** Page tests play it by pointer, touch and keys, read back the forecast,
-  diary, table, homecoming and score, and check the map's colors at chosen points. A generated test
-  compares the drawn light with the rule for sight, and another that a blocked line does meet its
-  tree. No test listens to the sound.
+  diary, table, homecoming and score, and check the map's colors at chosen points. They press each
+  button that saves in tabs that have missed a save. A generated test compares how far a ray of light
+  reaches with the rule for sight. The light is drawn from 360 rays, so its edge can be a few units
+  out, and the gold ring at someone's feet is what's exact. No test listens to the sound.
 
 ## The tea leaves
 
@@ -128,9 +150,9 @@ and the choice by room to park.
 | In site/src | |
 |-|-|
 | rules/ | The cast, the rota, sight, the chase and the hints, with their claims. It has no vars or views. |
-| rules/proofs/ | The lemmas behind the order in which vacancies are offered. |
+| rules/proofs/ | The lemmas behind the order of vacancies, and the survey of the meadow. |
 | story/ | Turns what happened into words and tunes. |
-| paint/ | Draws the map and the faces. |
+| paint/ | Draws the map and the faces, and finds room for the lettering. |
 | game.stet | The state. Only the player's plans are saved, and the village is played again from them. |
 | views/ | The page. |
 
