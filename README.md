@@ -24,7 +24,7 @@ It's written in Stet, whose pages are experimental. It has only been tried in Ch
    do. They could have their hours back until they're in their place again.
 3. **Should "the way is blocked by" allow for the other duties that those people would leave?** Now
    it doesn't. After a shower at (696, 396), Fergal's reading names Gran, Tom, Quill and Mossie, yet
-   he'd get the school if just the first three went. About one such reading in fifty, always
+   he'd get the school if just the first three went. About one such reading in a hundred, always
    Fergal's, names someone who needn't go, or too few. It could name a least group whose going would
    do it, where there is one.
 
