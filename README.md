@@ -13,22 +13,34 @@ It takes three rainbows at best, and no mistake makes it impossible.
 
 It's written in Stet, whose pages are experimental. It has only been tried in Chromium.
 
-## Open questions for the owner
+## The tales
 
-1. **Should a seeker get back a duty that they want, if it was neglected while they were away?** Now
-   it's a vacancy like any other. After a shower at (382, 319) and a soak at (546, 429), Mossie wants
-   the bell back and nobody has it, but he's offered the bakery first, and the bell falls to Tadhg.
-   He could take it before any vacancy is offered, as he would from a stand-in who gave way.
-2. **Is someone who has found their talent too busy for any other duty, even after losing their
-   place?** Now they are, so a duty can be neglected while a capable villager pines with nothing to
-   do. They could have their hours back until they're in their place again.
-3. **Should "the way is blocked by" allow for the other duties that those people would leave?** Now
-   it doesn't. After a shower at (696, 396), Fergal's reading names Gran, Tom, Quill and Mossie, yet
-   he'd get the school if just the first three went. About one such reading in a hundred, always
-   Fergal's, names someone who needn't go, or too few. It could name a least group whose going would
-   do it, where there is one.
+All six are open from the beginning, and have the same people, map and rules.
 
-A change to either of the first two would make saved games play out differently.
+| Tale | Wish: who must be in their right place | Terms | Par |
+|-|-|-|-|
+| Ballystill | Everyone | None | 3 |
+| Bread and Iron | Tom and Bridie | Promise: the bakery is never neglected | 2 |
+| Before the Fair | Everyone | 8 days | 3 |
+| Fergal's Bad Knee | Everyone | Promise: Fergal never sets out | 4 |
+| The Wedding | Everyone | Promise: neither bakery nor pub is ever neglected | 4 |
+| Topsy-turvy | Everyone | 14 days | 5 |
+
+The first four begin alike. The last two begin with other people in the duties.
+
+- **A promise** is judged on the village as it's shown at setting out, on each day and after the
+  homecoming. The forecast warns if setting out would break it, but the rainbow may still shine. It
+  foretells no later break. The diary marks the first break, and the chase runs on.
+- **Each spell uses its days,** and one that's longer than the days left can't shine.
+- **The result comes after the homecoming.** A broken promise loses, even if the wish came true.
+  Otherwise the wish wins, even on the last day. Otherwise, having no days left loses. No rainbow
+  shines in a finished tale, but Undo reopens it. A dead end isn't announced.
+- **The book** shows each tale's terms, par, progress and best, which is the fewest rainbows that
+  have won it. A best at par earns a pot of gold. Undo and Start over touch only the open tale, and
+  never erase a best.
+- **Each tale keeps its own rainbows and Chronicle.** Leaving one during a chase acts as a reload
+  does, and a reload reopens the same tale. A game that was saved before there were tales opens as
+  Ballystill, and counts as a best if it's won.
 
 ## How to play
 
@@ -107,6 +119,10 @@ for it to show. For anyone else, it gives the first of these that applies:
 3. That no single rainbow would do it yet, and to lure nobody. It gives their hours and duties if
    they lack the time, or else the holder and whoever would be offered the duty first.
 
+It chooses among the rainbows that keep the tale's promise to the end of the chase, and fit the days
+left. A reading that names one has a **Show me** button, which parks where just those people see it
+and chooses the spell, without shining.
+
 It takes the fewest seekers, then the shortest spell, and then the most room to park in. The same
 village always gets the same reading, and a reading doesn't move the rainbow. It looks no further
 than one homecoming and one villager, so its rainbow may turn someone else out of their place.
@@ -144,6 +160,17 @@ and the choice by room to park.
   to, or one that they're keen on and have had for three days. A duty that neither claims, or that
   was neglected, is a vacancy like any other.
 - Time passes only while a rainbow shines.
+
+The owner has settled these three, which stay as they were:
+
+- A seeker has no first claim on a duty that was neglected while they were away, even one that they
+  want back. After a shower at (382, 319) and a soak at (546, 429), Mossie wants the bell and nobody
+  has it, but he's offered the bakery first, and the bell falls to Tadhg.
+- Someone who has found their talent is too busy for any other duty, even after losing their place.
+  So a duty can be neglected while a capable villager pines with nothing to do.
+- "The way is blocked by" doesn't allow for the other duties that those people would leave. After a
+  shower at (696, 396), Fergal's reading names Gran, Tom, Quill and Mossie, yet he'd get the school if
+  just the first three went.
 
 ## The code
 
