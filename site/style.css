@@ -231,12 +231,14 @@ dialog h2 { margin: 0 0 4px; font: 600 1.6rem/1.15 var(--font-heading) }
 .abilities { margin: 0; padding: 0; list-style: none }
 .abilities li {
   display: flex;
-  justify-content: space-between;
-  gap: 8px;
+  flex-wrap: wrap;
+  gap: 0 8px;
   margin: 0;
   padding: 4px 8px;
   border-radius: 8px;
+  white-space: nowrap;
 }
+.feeling { margin-left: auto }
 .abilities .held { background: var(--paper-shade); font-weight: 600 }
 .abilities small, .feeling { color: var(--faint-ink); font-weight: normal }
 .hearts { margin-left: 8px; color: #cf4a55; letter-spacing: 1px }
@@ -333,4 +335,6 @@ dialog h2 { margin: 0 0 4px; font: 600 1.6rem/1.15 var(--font-heading) }
 
 @media (max-width: 599px) {
   .leaf .welcome { padding-bottom: 8px; font-size: 1rem; line-height: 1.25 }
+  .dossier { padding: 16px }
+  .abilities { font-size: .93rem }
 }

@@ -58,3 +58,22 @@ test "someone who was lured out of their right place pines for it" {
   tab.click("Nuala, pining to be family tyrant again")
   expect tab.is_visible("Has no time now for anything but being family tyrant")
 }
+
+test "on a phone, no ability or feeling is broken over two lines" {
+  set_time_limit(120s)
+  tab = open_game()
+  for width in [390, 320] {
+    tab.resize(width, 800)
+    for who in Villager.all {
+      tab.click(css(".villagers button", showing: who.called))
+      expect not tab.overflows_horizontally(css("dialog"))
+      for row in 1..=tab.count(css(".abilities li")) {
+        for part in [":first-child", ".feeling"] {
+          expect tab.bounding_box(css(".abilities li:nth-child({row}) > {part}")).height < 26.0
+        }
+      }
+
+      tab.click("Close")
+    }
+  }
+}
