@@ -7,9 +7,9 @@ import random
 import sys
 
 sys.dont_write_bytecode = True
-from support.game import check_nothing_is_covered, click, holds, open_game, take
+from support.game import BUBBLE, check_nothing_is_covered, click, holds, open_game, take
 
-TAG_INK, BUBBLE = "#fdf8e9", "#ffffff"
+TAG_INK = "#fdf8e9"
 
 
 def texts(tab, selector):
@@ -37,6 +37,20 @@ def check_lettering(tab):
     assert tags == idle, f"{tags} have name tags, but {idle} are idle"
     bubbles = [words["text"] for words in written if words["plate"]["color"] == BUBBLE]
     assert len(bubbles) == count_speakers(tab), f"the wrong number of speech bubbles: {bubbles}"
+    if texts(tab, ".next") == ["Carry on"]:
+        check_topics(tab, bubbles, list(badges))
+
+
+# Each speaker's bubble begins with the duty of their first reunion, or on a phone with its emblem.
+def check_topics(tab, bubbles, villagers):
+    topics = {}
+    for number, duty in enumerate(texts(tab, ".reunion > small"), 1):
+        for speaker in texts(tab, f".reunion:nth-of-type({number}) .sr-only"):
+            topics.setdefault(speaker.rstrip(": "), duty)
+    is_phone = tab.run("innerWidth") < 540
+    for bubble, duty in zip(bubbles, [topics[who] for who in villagers if who in topics], strict=True):
+        start = f"{duty.split()[0]} " if is_phone else f"{duty}? "
+        assert bubble.startswith(start), f"{bubble!r} should be about {duty}"
 
 
 def play_a_rainbow(tab, rng, story):

@@ -6,7 +6,7 @@ A page test can only read a canvas's pixels, so this script watches what the pag
 import sys
 
 sys.dont_write_bytecode = True
-from support.game import check_nothing_is_covered, holds, open_game, take
+from support.game import BUBBLE, check_nothing_is_covered, holds, open_game, take
 
 # Each duty's emblem, and where on the map it's done.
 DUTIES = {
@@ -61,6 +61,7 @@ Welcome them home | Bridie Mossie  Nuala* Declan  Oona   Fergal* Mossie Tadhg  M
 
 
 def check_signs(written, holders, is_phone):
+    written = [words for words in written if words["plate"]["color"] != BUBBLE]
     for (title, (emblem, x, y)), holder in zip(DUTIES.items(), holders, strict=True):
         signs = [words for words in written if words["text"].startswith(emblem)]
         assert len(signs) == 1, f"{title} has {len(signs)} signs"

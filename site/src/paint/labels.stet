@@ -1,7 +1,8 @@
 // The words on the map.
 import browser
 import ../rules/cast { Duty, Villager }
-import ../story/duties { emblem }
+import ../story/cries { Cry }
+import ../story/duties { as_label, emblem }
 import ./brush { Brush, ink }
 import ./layout { Rect, room_near }
 import ./point { Point }
@@ -42,7 +43,13 @@ pub fn Lettering.name_tag(self, feet: Point, who: Villager) -> Plate {
   @plate(feet.shifted(0.0, 5.0), who.called, bottle, paper)
 }
 
-pub fn Lettering.bubble(self, head: Point, words: Str) -> Plate {
+pub fn Lettering.bubble(self, head: Point, cry: Cry) -> Plate {
+  words: Text = match cry.about {
+    some(duty) if @is_small_screen => "{emblem(duty)} {cry.words}"
+    some(duty) => "{as_label(duty)}? {cry.words}"
+    none => cry.words
+  }
+
   Plate { ..@plate(head.shifted(0.0, -8.0 - @size() * 1.55), words, "white", ink), head }
 }
 

@@ -118,6 +118,6 @@ fn tags_and_cries(lettering: Lettering, stage: Stage, cue: Cue) -> List<Plate> {
     Villager.all.filter(who => cue.rota.duties_of(who).is_empty() and not cue.rota.away.has(who))
   idle.map(who => lettering.name_tag(stage.walker(who).place, who)) + cue.cries.map(cry => {
     feet = stage.walker(cry.who).place
-    lettering.bubble(feet.shifted(0.0, -57.0 * perspective(feet)), cry.words)
+    lettering.bubble(feet.shifted(0.0, -57.0 * perspective(feet)), cry)
   })
 }

@@ -1,11 +1,12 @@
 // The few words that appear over people's heads on the map.
-import ../rules/cast { Villager }
+import ../rules/cast { Duty, Villager }
 import ../rules/chase { Chase }
 import ./diary { talents_found }
 import ./news { handovers }
 import ./reunions { Stance, exchanges }
 
-pub data Cry { who: Villager, words: Text }
+// At a homecoming, the speaker may be standing far from the duty that they're talking about.
+pub data Cry { who: Villager, words: Text, about: Duty? = none }
 
 pub fn on_day(chase: Chase, day: Int) -> List<Cry> {
   before = if day == 0 { chase.before.rota } else { chase.days[day - 1].rota }
@@ -20,8 +21,11 @@ pub fn on_day(chase: Chase, day: Int) -> List<Cry> {
 }
 
 pub fn at_homecoming(chase: Chase) -> List<Cry> {
-  remarks = exchanges(chase).flat_map(exchange => exchange.remarks)
-  one_each(remarks.map(remark => Cry { who: remark.who, words: in_short(remark.stance) }))
+  one_each(exchanges(chase).flat_map(exchange => exchange.remarks.map(remark => Cry {
+    who: remark.who,
+    words: in_short(remark.stance),
+    about: exchange.duty,
+  })))
 }
 
 table in_short(stance: Stance) -> Str {

@@ -11,3 +11,13 @@ test "the cries on the map follow the story" {
   expect spoken(on_day(chase, 2)) == ["Nuala: I'm good at this!"]
   expect spoken(at_homecoming(chase)) == ["Gran: That's my job!", "Nuala: It's mine now!"]
 }
+
+test "Bridie's cry is about the bakery, though she has come home to the forge" {
+  chase = Chase(Village(), Plan { end: Spot { x: 260, y: 560 }, spell: :soak })
+  expect chase.after.rota.duties_of(:bridie) == [:smith]
+  expect at_homecoming(chase) == [
+    Cry { who: :bridie, words: "I don't miss it.", about: :baker },
+    Cry { who: :mossie, words: "It's mine now!", about: :baker },
+    Cry { who: :fergal, words: "I don't miss it.", about: :smith },
+  ]
+}

@@ -7,6 +7,9 @@ from .chromium import open_site
 
 WATCH_CANVAS = (pathlib.Path(__file__).parent / "watch_canvas.js").read_text()
 
+# The color of a speech bubble's plate.
+BUBBLE = "#ffffff"
+
 
 @contextlib.contextmanager
 def open_game(width):
