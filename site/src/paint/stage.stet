@@ -23,6 +23,7 @@ pub data Cue {
 
 const rope_length = 42.0
 const walking_speed = 150.0
+const seekers_gap = 50.0
 const night_seconds = 1.4
 
 // The way out to the hills is through this gap in the hedge.
@@ -89,12 +90,18 @@ fn Stage.tow(edit self, rest: Point?, seconds: F64) {
   @leprechaun.step_to(@leprechaun.place + gap * easing(20.0, seconds))
 }
 
-// The seekers straggle along the hills, each a little further behind the gold.
 fn destination(cue: Cue, who: Villager, time: F64) -> Point {
   if cue.is_feast { return in_the_dance(who, time) }
   if cue.new_duties.get(who) is some(duty) { return point_at(land.doorstep(duty)) }
   place_in_line = cue.rota.away.position(who) else return point_at(land.spot_of(cue.rota, who))
-  on_the_hills(time - 1.5 - 0.55 * F64(place_in_line)).shifted(0.0, 4.0)
+  in_the_search(place_in_line, cue.rota.away.size, time)
+}
+
+// The seekers comb the hills in a line that lags behind the gold. They all turn together, so they
+// keep their distance.
+fn in_the_search(place_in_line: Int, seekers: Int, time: F64) -> Point {
+  middle = gate.x + (on_the_hills(time - 4.0).x - gate.x) * 0.75
+  Point { x: middle + seekers_gap * (F64(seekers - 1) / 2.0 - F64(place_in_line)), y: 128.0 }
 }
 
 fn resting_place(cue: Cue) -> Point? {

@@ -35,3 +35,20 @@ test "nobody gets stuck behind a house or a tree" {
     }
   }
 }
+
+test "however many seekers there are, they keep apart on the hills, and stay on the map" {
+  for count in 2..=Villager.all.size {
+    seekers = Villager.all[..count]
+    cue = Cue { rota: Village().after_setting_out(seekers).rota, parked_at: none }
+    var stage = Stage(Cue { rota: Rota(), parked_at: none })
+    play(edit stage, cue, 10)
+
+    // The gold takes half a minute to go there and back.
+    for _ in 0..32 {
+      play(edit stage, cue, 1)
+      across = seekers.map(who => stage.walker(who).place.x.to_int_clamped()).sorted()
+      expect across[0] >= 20 and across[count - 1] <= 980
+      for n in 1..count { expect across[n] - across[n - 1] >= 40 }
+    }
+  }
+}
