@@ -78,21 +78,35 @@ claim every who: Villager {
   is_capable(who, who.talent) and who.talent.hours <= who.hours
 }
 
+// The ways that the duties can be shared out when a tale begins.
+pub type Beginning = usual | wedding | topsy_turvy
+
 // Who does what on the day that the leprechaun arrives.
-pub table first_holder(duty: Duty) -> Villager {
-  :baker      => :bridie
-  :peacemaker => :tom
-  :tyrant     => :gran
-  :publican   => :declan
-  :shepherd   => :oona
-  :teacher    => :quill
-  :ringer     => :mossie
-  :fiddler    => :tadhg
-  :postie     => :mossie
-  :smith      => :fergal
+pub fn first_holder(beginning: Beginning, duty: Duty) -> Villager {
+  (usual, wedding, topsy_turvy) = first_holders(duty)
+  match beginning {
+    :usual => usual
+    :wedding => wedding
+    :topsy_turvy => topsy_turvy
+  }
+}
+
+table first_holders(duty: Duty) -> (Villager, Villager, Villager) {
+  :baker      => (:bridie, :nuala, :fergal)
+  :peacemaker => (:tom, :tom, :gran)
+  :tyrant     => (:gran, :gran, :gran)
+  :publican   => (:declan, :tadhg, :bridie)
+  :shepherd   => (:oona, :fergal, :tadhg)
+  :teacher    => (:quill, :mossie, :mossie)
+  :ringer     => (:mossie, :tom, :mossie)
+  :fiddler    => (:tadhg, :declan, :declan)
+  :postie     => (:mossie, :quill, :quill)
+  :smith      => (:fergal, :oona, :oona)
 }
 
 // The village is thoroughly stuck, since nobody begins in the right place.
-claim every duty: Duty { first_holder(duty).talent != duty }
+claim every beginning: Beginning {
+  every duty: Duty { first_holder(beginning, duty).talent != duty }
+}
 
 expect Villager.all.sorted_by(who => -who.age) == Villager.all

@@ -14,7 +14,9 @@ test "three rainbows are enough to unstick the village" {
 test "a rainbow that nobody sees changes nothing" {
   chase = Chase(Village(), plan(600, 220, :deluge))
   expect chase.seekers.is_empty() and chase.reunions.is_empty()
-  for duty in Duty.all { expect chase.after.rota.holder(duty) == first_holder(duty) }
+  for duty in Duty.all {
+    expect chase.after.rota.holder(duty) == first_holder(:usual, duty)
+  }
 }
 
 test "in any game, each reunion tells what became of the duty" (seed: u32, plans: List<Plan>) {

@@ -5,14 +5,14 @@ import ./land { meadow_end, meadow_start }
 import ./sight { Spot }
 import ./village { Village }
 import ./homecoming
-import ./cast
+import ./cast { Beginning }
 
 // Generated plans lean toward the map's corners, where nobody sees them. These come from a seed,
 // and somebody sees every one, as the page insists.
-pub fn drawn_game(seed: u32) -> List<Chase> {
+pub fn drawn_game(seed: u32, beginning: Beginning = :usual) -> List<Chase> {
   var rng = random.new(seed), chases = List<Chase>()
   while chases.size < 12 {
-    village = chases.last()?.after else Village()
+    village = chases.last()?.after else Village(beginning)
     end = Spot {
       x: meadow_start.x + rng.below(meadow_end.x - meadow_start.x + 1),
       y: meadow_start.y + rng.below(meadow_end.y - meadow_start.y + 1),
@@ -25,9 +25,11 @@ pub fn drawn_game(seed: u32) -> List<Chase> {
   chases
 }
 
-// Generated seeds are often alike, and only one chase in hundreds has three talents in a row.
+// Generated seeds are often alike, and only one chase in hundreds has three talents in a row. There
+// are a thousand games from each beginning.
 pub fn a_thousand_games() -> List<Chase> {
-  List.filled_by(1000, seed => u32(seed)).flat_map(drawn_game)
+  seeds = List.filled_by(1000, seed => u32(seed))
+  Beginning.all.flat_map(beginning => seeds.flat_map(seed => drawn_game(seed, beginning)))
 }
 
 test "a thousand games reach the rare turns of the story" {

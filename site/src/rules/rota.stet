@@ -1,5 +1,5 @@
 // The rota says who holds each duty, and keeps the rule by which a vacancy is filled.
-import ./cast { Duty, Feeling, Villager, first_feeling, first_holder, is_capable }
+import ./cast { Beginning, Duty, Feeling, Villager, first_feeling, first_holder, is_capable }
 
 part proofs/rota
 
@@ -29,8 +29,11 @@ pub fn hours_among(posts: [MapEntry<Duty, Post>], who: Villager) -> Int {
   posts.sum(entry => if entry.value.holder == who { entry.key.hours } else { 0 })
 }
 
-pub fn Rota.new() -> Rota {
-  Rota { posts: Map.of(Duty.all, duty => (duty, Post { holder: first_holder(duty) })) }
+pub fn Rota.new(beginning: Beginning = :usual) -> Rota {
+  claim result.away.is_empty() and result.awakened.is_empty()
+  claim every duty: Duty { result.holder(duty) == first_holder(beginning, duty) }
+
+  Rota { posts: Map.of(Duty.all, duty => (duty, Post { holder: first_holder(beginning, duty) })) }
 }
 
 pub fn Rota.holder(self, duty: Duty) -> Villager? { @posts.get(duty)?.holder }

@@ -36,3 +36,16 @@ test "a duty that nobody can take is neglected" {
   expect without([:gran, :nuala]).holder(:tyrant) is none
   expect without(Villager.all).posts.is_empty()
 }
+
+test "the wedding and the topsy-turvy village begin with their own holders, and no talents found" {
+  holders = Beginning.all.map(
+    beginning => Duty.all.filter_map(duty => Rota(beginning).holder(duty)?.called).join(", ")
+  )
+
+  expect holders == [
+    "Bridie, Tom, Gran, Declan, Oona, Quill, Mossie, Tadhg, Mossie, Fergal",
+    "Nuala, Tom, Gran, Tadhg, Fergal, Mossie, Tom, Declan, Quill, Oona",
+    "Fergal, Gran, Gran, Bridie, Tadhg, Mossie, Mossie, Declan, Quill, Oona",
+  ]
+  expect Beginning.all.all(beginning => Rota(beginning).awakened.is_empty())
+}

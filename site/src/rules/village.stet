@@ -1,6 +1,6 @@
 // A village is a rota in which every vacancy has been offered round. The page only ever shows
 // these.
-import ./cast { Duty, Villager }
+import ./cast { Beginning, Duty, Villager }
 import ./rota { Rota, is_fairly_filled, is_offered_in_order, only_gains_posts }
 
 pub type Village { pub readonly rota: Rota }
@@ -9,7 +9,7 @@ pub type Village { pub readonly rota: Rota }
     @rota.posts.has(duty) or every who: Villager { not @rota.could_take(who, duty) }
   }
 
-pub fn Village.new() -> Village { Village { rota: Rota() } }
+pub fn Village.new(beginning: Beginning = :usual) -> Village { Village { rota: Rota(beginning) } }
 
 // The village is that rota with its vacancies offered in order, and with nothing else changed.
 pub spec fn is_refilled(rota: Rota, village: Village) -> Bool {
