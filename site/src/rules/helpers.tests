@@ -2,10 +2,47 @@
 import random
 import ./chase { Chase, Plan, Spell, who_can_see }
 import ./land { meadow_end, meadow_start }
-import ./sight { Spot }
+import ./sight { Across, Down, Spot }
+import ./tales { Tale }
 import ./village { Village }
 import ./homecoming
 import ./cast { Beginning }
+
+pub fn shower(x: Across, y: Down) -> Plan { Plan { end: Spot { x, y }, spell: :shower } }
+
+pub fn soak(x: Across, y: Down) -> Plan { Plan { end: Spot { x, y }, spell: :soak } }
+
+pub fn deluge(x: Across, y: Down) -> Plan { Plan { end: Spot { x, y }, spell: :deluge } }
+
+pub fn win_at_par(tale: Tale) -> List<Plan> {
+  match tale {
+    :ballystill => [soak(730, 300), soak(260, 560), shower(150, 210)]
+    :bread_and_iron => [shower(290, 590), shower(270, 240)]
+    :fair => [soak(740, 250), shower(160, 500), shower(50, 180)]
+    :bad_knee => [shower(790, 580), soak(790, 330), soak(380, 430), shower(50, 180)]
+    :wedding => [soak(490, 340), shower(310, 560), shower(740, 250), soak(480, 260)]
+    :topsy_turvy => [
+      shower(270, 240), soak(790, 330), shower(740, 250), shower(110, 410), shower(50, 180),
+    ]
+  }
+}
+
+fn drawn_plan(edit rng: random.Rng) -> Plan {
+  end = Spot {
+    x: meadow_start.x + rng.below(meadow_end.x - meadow_start.x + 1),
+    y: meadow_start.y + rng.below(meadow_end.y - meadow_start.y + 1),
+  }
+
+  Plan { end, spell: Spell.all[rng.below(Spell.all.size)] }
+}
+
+// Random rainbows seldom win, so these begin with some of those that do. Not all of them can shine.
+pub fn drawn_plans(tale: Tale, seed: u32) -> List<Plan> {
+  var rng = random.new(seed)
+  var plans: List<Plan> = win_at_par(tale)[..rng.below(tale.par + 1)]
+  for _ in 0..rng.below(8) { plans.push(drawn_plan(edit rng)) }
+  plans
+}
 
 // Generated plans lean toward the map's corners, where nobody sees them. These come from a seed,
 // and somebody sees every one, as the page insists.
@@ -13,13 +50,8 @@ pub fn drawn_game(seed: u32, beginning: Beginning = :usual) -> List<Chase> {
   var rng = random.new(seed), chases = List<Chase>()
   while chases.size < 12 {
     village = chases.last()?.after else Village(beginning)
-    end = Spot {
-      x: meadow_start.x + rng.below(meadow_end.x - meadow_start.x + 1),
-      y: meadow_start.y + rng.below(meadow_end.y - meadow_start.y + 1),
-    }
-
-    if who_can_see(village, end).is_empty() { continue }
-    chases.push(Chase(village, Plan { end, spell: Spell.all[rng.below(Spell.all.size)] }))
+    plan = drawn_plan(edit rng)
+    if not who_can_see(village, plan.end).is_empty() { chases.push(Chase(village, plan)) }
   }
 
   chases
