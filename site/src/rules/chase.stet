@@ -94,32 +94,28 @@ pub fn Chase.new(before: Village, plan: Plan) -> Chase {
   }
 
   // Where the rainbow is parked matters only through who sees it.
-  claim identical(result.after, after_luring(before, who_can_see(before, plan.end), plan.spell))
+  claim identical(result, luring(before, who_can_see(before, plan.end), plan.spell))
 
-  gone = who_can_see(before, plan.end)
-  days = days_away(before, gone, plan.spell.days)
+  luring(before, who_can_see(before, plan.end), plan.spell)
+}
+
+// The chase, for when it's known who would go but not where they'd look.
+pub fn luring(before: Village, seekers: [Villager], spell: Spell) -> Chase {
+  require before.rota.away.is_empty()
+  claim result.after.rota.away.is_empty()
+  claim are_days_of(before, seekers, spell.days, result.days)
+    and seekers_are_unchanged(before.rota, result.days[spell.days].rota)
+    and identical(result.after, welcome_home(before.rota, result.days[spell.days].rota))
+
+  days = days_away(before, seekers, spell.days)
   last_day = days[days.size - 1].rota
   Chase {
     before,
-    seekers: gone,
+    seekers,
     reunions: homecoming.reunions(before.rota, last_day),
     after: welcome_home(before.rota, last_day),
     days,
   }
-}
-
-// The village after the homecoming, for when it's known who would go but not where they'd look.
-pub fn after_luring(before: Village, seekers: [Villager], spell: Spell) -> Village {
-  require before.rota.away.is_empty()
-  claim result.rota.away.is_empty()
-  claim any days: List<Village> {
-    are_days_of(before, seekers, spell.days, days)
-      and seekers_are_unchanged(before.rota, days[spell.days].rota)
-      and identical(result, welcome_home(before.rota, days[spell.days].rota))
-  }
-
-  days = days_away(before, seekers, spell.days)
-  welcome_home(before.rota, days[days.size - 1].rota)
 }
 
 fn days_away(before: Village, gone: [Villager], length: Size) -> List<Village> {

@@ -1,6 +1,6 @@
 // What a stuck player should do next for one villager.
 import ./cast { Villager }
-import ./chase { Chase, Plan, Spell, after_luring, who_can_see }
+import ./chase { Chase, Plan, Spell, luring, who_can_see }
 import ./lures { Lure, can_lure, easiest_lure }
 import ./rota { Rota }
 import ./sight { Spot }
@@ -74,7 +74,7 @@ fn has_time_or_duty(rota: Rota, who: Villager) -> Bool {
 }
 
 fn outcome(village: Village, lure: Lure) -> Rota {
-  after_luring(village, lure.seekers, lure.spell).rota
+  luring(village, lure.seekers, lure.spell).after.rota
 }
 
 // `who` is first in line for their talent, in what's `left`, just when all the `people` have gone.

@@ -1,10 +1,13 @@
 // Plays every rainbow that there is, from every position that a player can reach.
 import ./cast { Duty, Villager }
-import ./chase { Spell, after_luring, fewest_known, who_can_see }
-import ./helpers { drawn_game }
+import ./chase { Spell, fewest_known, luring, who_can_see }
+import ./helpers { drawn_game, win_at_par }
 import ./land { doorstep, meadow_end, meadow_start, obstacles, spot_of }
 import ./rota { Rota }
 import ./sight { Spot, can_see }
+import ./tales { Tale, terms_of, wish_of }
+import ./telling { Telling }
+import ./terms { Terms }
 import ./village { Village }
 
 // A position is who holds what and who knows their talent, as one number. The plain model in
@@ -84,7 +87,7 @@ fn every_position() -> Map<Int, Reached> {
     fewest_rainbows = positions[here].fewest_rainbows + 1
     for seekers, spots in meadow.groups(village) {
       for spell in Spell.all {
-        after = after_luring(village, seekers, spell)
+        after = luring(village, seekers, spell).after
         there = position_of(after)
         if spots >= roomy { positions[here].roomy_moves_lead_to.push(there) }
         if positions.has(there) { continue }
@@ -125,4 +128,51 @@ test "every position can still be won, and the game can't be won with two rainbo
   wins = positions.values().filter(reached => reached.is_won)
   expect wins.map(reached => reached.fewest_rainbows) == [3] and fewest_known == 3
   expect winnable_within(6, positions).size == positions.size
+}
+
+// A village in an unfinished tale, and the terms that are left to keep.
+data Standing { village: Village, terms: Terms }
+
+// Everywhere that one more rainbow can lead without breaking the terms.
+fn one_rainbow_on(standings: [Standing], meadow: Meadow) -> List<Standing> {
+  var next = Map<(Int, Int?), Standing>()
+  for standing in standings {
+    for seekers, _ in meadow.groups(standing.village) {
+      for spell in Spell.all.filter(spell => standing.terms.have_time_for(spell)) {
+        chase = luring(standing.village, seekers, spell)
+        if standing.terms.first_breach(chase) is not none { continue }
+        terms = Terms { ..standing.terms, days: standing.terms.days.map(days => days - spell.days) }
+        next[(position_of(chase.after), terms.days)] = Standing { village: chase.after, terms }
+      }
+    }
+  }
+
+  next.values()
+}
+
+test "no tale can be won in fewer rainbows than par, wherever they're parked" {
+  set_time_limit(10m)
+  meadow = Meadow()
+  for tale in Tale.all {
+    var standings: List<Standing> = [
+      Standing { village: Village(tale.beginning), terms: terms_of(tale) },
+    ]
+    for rainbows in 1..tale.par {
+      standings = one_rainbow_on(standings, meadow)
+      expect not standings.any(standing => wish_of(tale).is_granted_in(standing.village))
+
+      // The search does come by the way that wins.
+      on_the_way = position_of(Telling(tale, win_at_par(tale)[..rainbows]).village())
+      expect standings.any(standing => position_of(standing.village) == on_the_way)
+    }
+  }
+}
+
+test "every tale can be won at par with room to park each rainbow" {
+  meadow = Meadow()
+  for tale in Tale.all {
+    telling = Telling(tale, win_at_par(tale))
+    expect telling.fate() == :won and telling.chases.size == tale.par
+    for chase in telling.chases { expect meadow.groups(chase.before)[chase.seekers] >= roomy }
+  }
 }
