@@ -280,7 +280,8 @@ dialog h2 { margin: 0 0 4px; font: 600 1.6rem/1.15 var(--font-heading) }
 .masthead .tools button:enabled:hover { background: #ffffff24 }
 .tools button:focus-visible { outline: 2px solid white }
 
-/* The welcome and the rules. */
+/* The welcome, the ending and the rules. */
+.telling { font: 1.08rem/1.35 var(--font-heading) }
 .leaf .welcome {
   padding-bottom: 12px;
   border-bottom: 1px solid var(--rule);

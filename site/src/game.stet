@@ -1,40 +1,52 @@
 // The state of the game, and all the ways to change it.
-import json { Json }
 import storage
 import widgets/dialog
-import ./rules/chase { Plan, Spell, replay, who_can_see }
+import ./rules/chase { Plan, Spell, who_can_see }
 import ./rules/land { nearest_on_meadow }
 import ./rules/sight { Spot }
-import ./rules/village { Village }
+import ./rules/tales { Tale }
+import ./rules/telling { Telling }
+import ./shelf
 import ./story/diary
 
 // The rainbow starts where only Gran can see it, which makes a good first story.
 const first_end = Spot { x: 714, y: 192 }
+const first_spell = Spell.soak
 
 // A chase is worked out as soon as its rainbow shines. The phase only says how much has been shown.
-pub type Phase = planning | away(day: Int) | homecoming | unstuck
+pub type Phase = planning | away(day: Int) | homecoming | ended
 
-// Only the plans are saved. The village is played again from them, so no save can break a rule.
-data Saved { plans: List<Plan> = [] }
-Saved is Json
+// Each tab keeps its own place in the book, and a new one opens where the book was last opened.
+live bookmark = storage.slot("bookmark", Tale.ballystill, area: :session, shows_notice: false)
+live last_opened = storage.slot("last_opened", Tale.ballystill, shows_notice: false)
 
-// If another tab moves the story on, this one stops showing a chase that may no longer exist.
-live saved = storage.slot("ballystill", Saved {}, on.outside_change: @reached = :planning)
-
+pub var tale = @bookmark.found else @last_opened.value
 var reached = Phase.planning
 pub var end = first_end
-pub var spell = Spell.soak
+var chosen_spell = first_spell
 
-pub live chases = replay(@saved.value.plans)
+task keep_place {
+  restart on @tale
+
+  @bookmark.set(@tale)
+}
+
+pub live telling = Telling(@tale, shelf.saved(@tale).plans)
+pub live chases = @telling.chases
 pub live latest = @chases.last()
+pub live fate = @telling.fate()
+pub live terms = @telling.terms_left()
 
-pub live phase: Phase = if @reached == :planning
-    and @latest is some(chase)
-    and chase.after.is_unstuck() {
-  :unstuck
+pub live phase: Phase = if @reached == :planning and @fate != :unfinished {
+  :ended
 } else {
   @reached
 }
+
+// A spell that's too long for the days left gives way to the longest that isn't.
+pub live spell = Spell.all.last_where(
+  spell => spell.days <= @chosen_spell.days and @terms.have_time_for(spell)
+) else @chosen_spell
 
 // A chase joins the chronicle once its seekers are home, so that nothing is given away.
 pub live finished_chases = if @phase is :away(_) {
@@ -45,23 +57,23 @@ pub live finished_chases = if @phase is :away(_) {
 
 // The village as the player sees it now.
 pub live village = match (@latest, @phase) {
-  (none, _) => Village()
   (some(chase), :away(day)) => chase.days[day]
-  (some(chase), _) => chase.after
+  else => @telling.village()
 }
 
 pub live watchers = if @phase == :planning { who_can_see(@village, @end) } else { [] }
 pub live is_last_day = @latest is some(chase) and @phase == :away(chase.last_day())
 
-// A tab that was asleep may have missed another's save. A press there is meant for a game that has
-// gone, so it saves nothing, and the tab catches up.
-fn save(plans: [Plan]) -> Bool {
-  shown = copy @saved.value.plans
-  @saved.change(it => {
-    if it.plans != shown { return false }
-    it.plans = plans
-    true
-  })
+// If another tab moves the open tale on, this one stops showing a chase that may no longer exist.
+pub fn hear_of(changed: Tale) {
+  if changed == @tale { @reached = :planning }
+}
+
+// This acts as a reload does, so anyone who was away in the tale that's left is home again.
+pub fn open(tale: Tale) {
+  @last_opened.set(tale)
+  if tale == @tale { return }
+  (@tale, @reached, @end, @chosen_spell) = (tale, :planning, first_end, first_spell)
 }
 
 // The rainbow's end stays on the meadow, wherever it's pulled.
@@ -69,11 +81,12 @@ pub fn park(x: Int, y: Int) {
   if @phase == :planning { @end = nearest_on_meadow(x, y) }
 }
 
-pub fn choose_spell(spell: Spell) { @spell = spell }
+pub fn choose_spell(spell: Spell) { @chosen_spell = spell }
 
 pub fn shine() {
-  if @watchers.is_empty() { return }
-  if save(@saved.value.plans + [Plan { end: @end, spell: @spell }]) { @reached = :away(0) }
+  plan = Plan { end: @end, spell: @spell }
+  if @phase != :planning or not @telling.can_shine(plan) { return }
+  if shelf.save(@tale, @telling.plans + [plan]) { @reached = :away(0) }
 }
 
 pub fn skip_to_last_day() {
@@ -87,22 +100,22 @@ pub fn carry_on() { @reached = :planning }
 // The rainbow goes back to where it was parked, ready to be tried a little differently.
 pub fn take_back() {
   @reached = :planning
-  var plans = copy @saved.value.plans
+  var plans = copy @telling.plans
   plan = plans.pop() else return
-  if not save(plans) { return }
+  if not shelf.save(@tale, plans) { return }
   park(plan.end.x, plan.end.y)
-  @spell = plan.spell
+  @chosen_spell = plan.spell
 }
 
 pub action start_over() {
   skip if running
 
-  detail = "Ballystill goes back to how you found it, and the chronicle is wiped."
+  detail = "{@tale.title} goes back to how you found it, and its chronicle is wiped."
   is_sure =
     await dialog.confirm("Start over?", detail: detail, accept: "Wipe it", is_destructive: true)
   if not is_sure { return }
   @reached = :planning
-  if save([]) { @end = first_end }
+  if shelf.save(@tale, []) { @end = first_end }
 }
 
 // A day with news in it lasts long enough to read. The last one waits for the player.

@@ -1,4 +1,6 @@
 import test_tabs { BrowserTab, TestColor, css, open_blank_tab, wait }
+import ./rules/chase { Plan }
+import ./rules/tales { Tale }
 
 pub const scene = css("#scene")
 
@@ -7,6 +9,13 @@ pub fn open_game() -> BrowserTab {
   tab = open_blank_tab()
   tab.set_frame_rate(4)
   tab.visit("/")
+  tab
+}
+
+pub fn open_tale(tale: Tale) -> BrowserTab {
+  tab = open_game()
+  tab.store(:session, "bookmark", "\"{tale.name}\"")
+  tab.reload()
   tab
 }
 
@@ -40,6 +49,13 @@ pub fn lure(tab: BrowserTab, x: F64, y: F64, spell: Str) {
   park(tab, x, y)
   tab.click(css(".spells button", showing: spell))
   for step in ["Let it shine", "Skip ahead", "Welcome them home"] { tab.click(step) }
+}
+
+pub fn play(tab: BrowserTab, plans: [Plan]) {
+  for plan in plans {
+    lure(tab, F64(plan.end.x), F64(plan.end.y), plan.spell.title)
+    tab.click("Carry on")
+  }
 }
 
 pub fn score(tab: BrowserTab) -> Text { tab.texts(css(".score > span")).join(", ") }

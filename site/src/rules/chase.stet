@@ -15,9 +15,6 @@ pub table Spell | title: Str | days: Int {
 
 pub Spell is Json
 
-// The village can be unstuck with this many rainbows, as a test shows.
-pub const fewest_known = 3
-
 // All that the leprechaun decides: where the rainbow ends, and how long it lasts.
 pub data Plan { end: Spot, spell: Spell }
 pub Plan is Json
@@ -168,27 +165,4 @@ spec fn talents_show(before: Village, gone: [Villager], days_past: Int, day: Vil
         or (days_past == 1 and has_practised(day.rota, who))
     }
   }
-}
-
-// The whole story so far follows from the plans, so they're all that has to be kept.
-pub fn replay(plans: [Plan]) -> List<Chase> {
-  claim result.size == plans.size
-  claim every n, plan in plans {
-    is_chase_of(if n == 0 { Village() } else { result[n - 1].after }, plan, result[n])
-  }
-
-  var village = Village(), chases = List<Chase>()
-  for at, plan in plans {
-    invariant chases.size == at and village.rota.away.is_empty()
-    invariant identical(village, if at == 0 { Village() } else { chases[at - 1].after })
-    invariant every n in 0..at {
-      is_chase_of(if n == 0 { Village() } else { chases[n - 1].after }, plans[n], chases[n])
-    }
-
-    chase = Chase(village, plan)
-    village = copy chase.after
-    chases.push(chase)
-  }
-
-  chases
 }

@@ -1,5 +1,6 @@
 import ./cast { Duty, first_holder }
-import ./helpers { drawn_game }
+import ./helpers { drawn_game, replay }
+import ./tales { Tale }
 
 fn plan(x: sight.Across, y: sight.Down, spell: Spell) -> Plan { Plan { end: Spot { x, y }, spell } }
 
@@ -8,7 +9,7 @@ test "three rainbows are enough to unstick the village" {
   expect chases.map(chase => chase.seekers) == [[:gran, :declan], [:bridie, :fergal], [:gran]]
   expect chases.map(chase => chase.after.count_in_place()) == [4, 8, 10]
   expect chases.map(chase => chase.after.is_unstuck()) == [false, false, true]
-  expect chases.size == fewest_known
+  expect chases.size == Tale.ballystill.par
 }
 
 test "a rainbow that nobody sees changes nothing" {

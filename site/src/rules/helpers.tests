@@ -27,6 +27,16 @@ pub fn win_at_par(tale: Tale) -> List<Plan> {
   }
 }
 
+// Unlike a telling, this plays every plan, even one that nobody sees.
+pub fn replay(plans: [Plan]) -> List<Chase> {
+  var chases = List<Chase>()
+  for plan in plans {
+    chases.push(Chase(chases.last()?.after else Village(), plan))
+  }
+
+  chases
+}
+
 fn drawn_plan(edit rng: random.Rng) -> Plan {
   end = Spot {
     x: meadow_start.x + rng.below(meadow_end.x - meadow_start.x + 1),

@@ -1,5 +1,4 @@
-import ./chase { replay }
-import ./helpers { drawn_game }
+import ./helpers { drawn_game, replay }
 
 fn expect_just_those_in_the_way(rota: Rota, who: Villager) {
   (duty, people) = (who.talent, in_the_way(rota, who))

@@ -1,8 +1,8 @@
 // The whole of a chase again, in the README's words and with none of the rules' code. It shares
 // only the cast's tables.
 import ./cast { Duty, Villager, first_feeling }
-import ./chase { Chase, Plan, replay }
-import ./helpers { a_thousand_games, drawn_game }
+import ./chase { Chase, Plan }
+import ./helpers { a_thousand_games, drawn_game, replay }
 import ./homecoming { Outcome, Reunion }
 import ./village { Village }
 

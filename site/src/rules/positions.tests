@@ -1,6 +1,6 @@
 // Plays every rainbow that there is, from every position that a player can reach.
 import ./cast { Duty, Villager }
-import ./chase { Spell, fewest_known, luring, who_can_see }
+import ./chase { Spell, luring, who_can_see }
 import ./helpers { drawn_game, win_at_par }
 import ./land { doorstep, meadow_end, meadow_start, obstacles, spot_of }
 import ./rota { Rota }
@@ -126,7 +126,7 @@ test "every position can still be won, and the game can't be won with two rainbo
   expect positions.size == 27_431
 
   wins = positions.values().filter(reached => reached.is_won)
-  expect wins.map(reached => reached.fewest_rainbows) == [3] and fewest_known == 3
+  expect wins.map(reached => reached.fewest_rainbows) == [3] and Tale.ballystill.par == 3
   expect winnable_within(6, positions).size == positions.size
 }
 

@@ -1,5 +1,5 @@
-import ../rules/chase { Plan, replay }
-import ../rules/helpers { a_thousand_games }
+import ../rules/chase { Plan }
+import ../rules/helpers { a_thousand_games, replay }
 import ../rules/sight { Spot }
 
 test "the diary doesn't promise that Quill keeps the big chair, the day before he hands it over" {

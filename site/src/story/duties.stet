@@ -18,6 +18,20 @@ pub fn as_label(duty: Duty) -> Text { "{emblem(duty)} {duty.title}" }
 
 pub fn in_a_sentence(duty: Duty) -> Text { duty.title.lower_ascii() }
 
+// What it is that's neglected, when a duty is.
+pub table premises(duty: Duty) -> Str {
+  :baker      => "bakery"
+  :peacemaker => "peace"
+  :tyrant     => "big house"
+  :publican   => "pub"
+  :shepherd   => "flock"
+  :teacher    => "school"
+  :ringer     => "belfry"
+  :fiddler    => "dance"
+  :postie     => "post office"
+  :smith      => "forge"
+}
+
 pub table when_neglected(duty: Duty) -> Str {
   :baker      => "The oven is cold, and there's talk of eating the turnips."
   :peacemaker => "A quarrel over a borrowed ladder has reached three households."

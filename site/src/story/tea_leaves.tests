@@ -1,6 +1,7 @@
 import random
 import ../rules/cast { first_feeling }
-import ../rules/chase { Chase, Plan, Spell, replay, who_can_see }
+import ../rules/chase { Chase, Plan, Spell, who_can_see }
+import ../rules/helpers { replay }
 import ../rules/rota { Rota }
 import ../rules/sight { Across, Down, Spot }
 

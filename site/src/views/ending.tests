@@ -1,5 +1,6 @@
 import test_tabs { BrowserTab, css }
-import ../helpers { heading, lure, open_game, score }
+import ../helpers { heading, lure, open_game, open_tale, play, score }
+import ../rules/helpers as games { deluge, shower, soak, win_at_par }
 
 with test_tabs
 
@@ -37,4 +38,65 @@ test "a longer game is told that it can be done in fewer, and the ending can be 
   )
   tab.click("Undo")
   expect heading(tab) == "Gran can see it"
+}
+
+fn in_place(tab: BrowserTab) -> List<Text> { tab.texts(css(".in-place strong")) }
+
+test "Bread and Iron is won with only three in their right places" {
+  tab = open_tale(:bread_and_iron)
+  play(tab, [shower(290, 590), shower(270, 240)])
+  expect heading(tab) == "There's bread, and there's iron"
+  expect in_place(tab) == ["Tadhg", "Tom", "Bridie"]
+  expect tab.texts(css(".entries strong")) == ["Old Tadhg Rooney", "Tom Doran", "Bridie Keogh"]
+  expect tab.texts(css(".verdict"))
+    == ["It took 2 rainbows and 4 days. No leprechaun you know of has done better."]
+}
+
+test "a broken promise loses after the homecoming, and Undo reopens the tale" {
+  tab = open_tale(:bread_and_iron)
+  lure(tab, 440.0, 410.0, "A shower")
+  expect heading(tab).ends_with("came home with no gold")
+  tab.click("Carry on")
+  expect heading(tab) == "The tale is lost"
+  expect tab.texts(css(".verdict"))
+    == ["You broke your promise in chase 1: the bakery was neglected at setting out."]
+  expect tab.is_visible("Try again") and not tab.is_visible("Let it shine")
+
+  tab.click("Undo")
+  play(tab, [shower(740, 250), soak(280, 610), soak(450, 550)])
+  expect tab.is_visible("Tom, baker, and born to it") and in_place(tab).has("Bridie")
+  tab.reload()
+  expect tab.texts(css(".verdict"))
+    == ["You broke your promise in chase 3: the bakery was neglected on day 4."]
+}
+
+test "before the fair, only a spell that fits can shine, and the last day can lose or win" {
+  tab = open_tale(:fair)
+  play(tab, [deluge(50, 180)])
+  expect tab.is_disabled("A soak, 4 days") and tab.is_disabled("A deluge, 6 days")
+  expect tab.attribute("A shower, 2 days", "aria-pressed") == "true"
+  for step in ["Let it shine", "Skip ahead", "Welcome them home", "Carry on"] { tab.click(step) }
+  expect heading(tab) == "The tale is lost"
+  expect in_place(tab).is_empty()
+  expect tab.texts(css(".verdict")) == [
+    "All 8 days are gone, with Gran, Tadhg, Tom, Quill, Bridie, Declan, Mossie, Fergal, Nuala and Oona still not in the right place.",
+  ]
+
+  for step in ["Try again", "Wipe it"] { tab.click(step) }
+  play(tab, win_at_par(:fair))
+  expect heading(tab) == "Ready for the fair"
+  expect tab.has_text(css(".verdict"), "It took 3 rainbows and 8 days.")
+}
+
+test "the wedding is lost by a gap that the homecoming fills, and can be won at par" {
+  tab = open_tale(:wedding)
+  play(tab, [shower(910, 430), shower(160, 510), shower(900, 460)])
+  expect tab.texts(css(".verdict"))
+    == ["You broke your promise in chase 3: the bakery was neglected on day 2."]
+  expect tab.is_visible("Nuala, baker")
+
+  for step in ["Start over", "Wipe it"] { tab.click(step) }
+  play(tab, win_at_par(:wedding))
+  expect heading(tab) == "The wedding goes ahead"
+  expect tab.has_text(css(".verdict"), "It took 4 rainbows and 12 days. No leprechaun")
 }

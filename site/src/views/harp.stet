@@ -27,7 +27,7 @@ pub view Harp() {
     match game.phase {
       :away(day) => play(context, tunes.on_day(chase, day))
       :homecoming => play(context, tunes.at_homecoming(chase))
-      :unstuck => play(context, tunes.feast)
+      :ended => play(context, if game.fate == :won { tunes.feast } else { tunes.lament })
       :planning => {}
     }
   }

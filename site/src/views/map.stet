@@ -33,7 +33,7 @@ live cue = match (game.latest, game.phase) {
     cries: cries.at_homecoming(chase),
     caption: "Home again",
   }
-  (_, :unstuck) => Cue { rota: @rota, parked_at: none, is_feast: true }
+  (_, :ended) => Cue { rota: @rota, parked_at: none, is_feast: game.fate == :won }
   else => Cue { rota: @rota, parked_at: game.end, watchers: game.watchers }
 }
 

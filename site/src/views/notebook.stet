@@ -45,7 +45,7 @@ view ThisRainbow() {
   match (game.latest, game.phase) {
     (some(chase), :away(day)) => <Diary chase={chase} today={day}/>
     (some(chase), :homecoming) => <Homecoming chase={chase}/>
-    (_, :unstuck) => <Ending/>
+    (_, :ended) => <Ending/>
     else => <Planner/>
   }
 }
@@ -56,13 +56,14 @@ table Step   | label: Str {
   welcome    | "Welcome them home"
   carry_on   | "Carry on"
   play_again | "Play again"
+  try_again  | "Try again"
 }
 
 live next_step: Step = match game.phase {
   :planning => :shine
   :away(_) => if game.is_last_day { :welcome } else { :skip }
   :homecoming => :carry_on
-  :unstuck => :play_again
+  :ended => if game.fate == :won { :play_again } else { :try_again }
 }
 
 // One button leads through the whole round, so the keyboard's focus can stay on it.
@@ -80,7 +81,7 @@ view NextButton(on.step) {
         :skip => game.skip_to_last_day()
         :welcome => game.welcome_home()
         :carry_on => game.carry_on()
-        :play_again => game.start_over()
+        :play_again | :try_again => game.start_over()
       }
     }
   >

@@ -43,6 +43,7 @@ pub view SpellPicker() {
       <button
         aria-label="{spell.title}, {spell.days} days"
         aria-pressed={game.spell == spell}
+        disabled={not game.terms.have_time_for(spell)}
         on.click={game.choose_spell(spell)}
       >
         {spell.title} <small>"{spell.days} days"</small>

@@ -1,0 +1,34 @@
+// The words for a promise, and for breaking one.
+import ../rules/terms { Breach, Lapse, When }
+import ./duties { premises }
+import ./words { listed }
+
+fn culprits(lapse: Lapse) -> Text {
+  match lapse {
+    :neglected(duties) => listed(duties.map(duty => "the {premises(duty)}"))
+    :set_out(who) => who.called
+  }
+}
+
+fn what_happened(lapse: Lapse) -> Text {
+  match lapse {
+    :neglected(duties) =>
+      "{culprits(lapse)} {if duties.size == 1 { "was" } else { "were" }} neglected"
+    :set_out(_) => "{culprits(lapse)} went off after the gold"
+  }
+}
+
+fn in_a_sentence(when: When) -> Text {
+  match when {
+    :day(0) => "at setting out"
+    :day(day) => "on day {day}"
+    :after_homecoming => "after the homecoming"
+  }
+}
+
+pub fn why_lost(breach: Breach, chase_number: Int) -> Text {
+  "You broke your promise in chase {chase_number}: {what_happened(breach.lapse)} {in_a_sentence(breach.when)}."
+}
+
+expect why_lost(Breach { when: :after_homecoming, lapse: :neglected([:baker, :publican]) }, 2)
+  == "You broke your promise in chase 2: the bakery and the pub were neglected after the homecoming."
