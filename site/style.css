@@ -271,6 +271,53 @@ dialog h2 { margin: 0 0 4px; font: 600 1.6rem/1.15 var(--font-heading) }
 .leaf details { margin: 0 }
 .leaf summary small { display: block; color: var(--faint-ink); font-weight: normal }
 
+/* The open tale's heading, and the book. */
+.open-tale {
+  display: grid;
+  flex: none;
+  grid-template-columns: minmax(0, 1fr) auto;
+  align-items: center;
+  gap: 2px 8px;
+  padding: 10px 18px;
+  border-bottom: 1px solid var(--rule);
+  background: var(--paper-shade);
+}
+.open-tale p, .book p { display: flex; flex-wrap: wrap; align-items: baseline; gap: 0 10px; margin: 0 }
+.open-tale strong { font: 600 1.15rem/1.2 var(--font-heading) }
+.open-tale > :first-child span { font-size: .88rem; white-space: nowrap }
+.open-tale > button { border-color: var(--rule); background: var(--paper) }
+.days-left { color: var(--primary-text); font-weight: 600 }
+.asks { grid-column: 1 / -1; font-size: .88rem; line-height: 1.35 }
+.asks b { color: var(--faint-ink); font-weight: 600 }
+
+.book { width: min(50rem, 100vw - 2rem); max-width: none }
+.book h2 { outline: none }
+.book ul {
+  display: grid;
+  grid-template-columns: repeat(auto-fit, minmax(min(19rem, 100%), 1fr));
+  gap: 10px;
+  margin: 12px 0;
+  padding: 0;
+  list-style: none;
+}
+.book li {
+  display: grid;
+  grid-template: auto 1fr auto auto / minmax(0, 1fr) auto;
+  gap: 4px 8px;
+  margin: 0;
+  padding: 10px 14px;
+  border-radius: 10px;
+  background: var(--paper-shade);
+}
+.book li[aria-current="true"] { box-shadow: inset 0 0 0 2px var(--primary-text) }
+.book h3 { align-self: center; margin: 0; font: 600 1.2rem/1.2 var(--font-heading) }
+.book li > button { border-color: var(--rule); background: var(--paper) }
+.book .asks { flex-direction: column }
+.book .progress, .book .marks { grid-column: 1 / -1 }
+.book .progress { color: var(--primary-text); font: italic 1.05rem var(--font-heading) }
+.book .marks { font-size: .92rem; font-weight: 600 }
+.book footer { display: flex; justify-content: end }
+
 /* The score and the buttons in the masthead. */
 .score { display: flex; gap: 16px; margin: 0 auto 0 8px; white-space: nowrap }
 .score b { color: var(--gold) }
@@ -310,7 +357,8 @@ dialog h2 { margin: 0 0 4px; font: 600 1.6rem/1.15 var(--font-heading) }
   .villagers .portrait { width: 34px; height: 34px }
   .leaf, .notebook > footer { padding: 10px 12px }
   .notebook [role="tablist"] { padding-inline: 12px }
-  .notebook { min-height: 440px }
+  .open-tale { padding: 6px 12px }
+  .notebook { min-height: 500px }
 }
 
 /* On a phone, the notebook goes under the map and takes what's left of the screen. */
@@ -327,7 +375,7 @@ dialog h2 { margin: 0 0 4px; font: 600 1.6rem/1.15 var(--font-heading) }
   .notebook {
     grid-area: 2 / 1;
     height: calc(100dvh - var(--map-width) * .66 - 92px);
-    min-height: 400px;
+    min-height: 460px;
   }
   .notebook h2 { font-size: 1.2rem }
   .villagers { grid-area: 3 / 1; grid-template-columns: repeat(5, minmax(0, 1fr)) }
@@ -336,6 +384,6 @@ dialog h2 { margin: 0 0 4px; font: 600 1.6rem/1.15 var(--font-heading) }
 
 @media (max-width: 599px) {
   .leaf .welcome { padding-bottom: 8px; font-size: 1rem; line-height: 1.25 }
-  .dossier { padding: 16px }
+  .dossier, .book { padding: 16px }
   .abilities { font-size: .93rem }
 }

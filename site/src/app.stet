@@ -1,4 +1,5 @@
 import widgets/dialog
+import ./game
 import ./views/map { VillageMap }
 import ./views/masthead { Masthead }
 import ./views/notebook { Notebook }
@@ -8,7 +9,8 @@ view Page() {
   <div class="game light">
     <Masthead/>
     <main>
-      <VillageMap/>
+      // Another tale's villagers begin where they belong, and don't walk over from this one's.
+      <VillageMap key={game.tale.name}/>
       <Villagers/>
       <Notebook/>
     </main>

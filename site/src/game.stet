@@ -31,7 +31,9 @@ task keep_place {
   @bookmark.set(@tale)
 }
 
-pub live telling = Telling(@tale, shelf.saved(@tale).plans)
+pub fn telling_of(tale: Tale) -> Telling { Telling(tale, shelf.saved(tale).plans) }
+
+pub live telling = telling_of(@tale)
 pub live chases = @telling.chases
 pub live latest = @chases.last()
 pub live fate = @telling.fate()

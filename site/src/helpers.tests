@@ -14,9 +14,21 @@ pub fn open_game() -> BrowserTab {
 
 pub fn open_tale(tale: Tale) -> BrowserTab {
   tab = open_game()
-  tab.store(:session, "bookmark", "\"{tale.name}\"")
-  tab.reload()
+  turn_to(tab, tale)
   tab
+}
+
+pub fn turn_to(tab: BrowserTab, tale: Tale) {
+  tab.click("Tales")
+  tab.click("Open {tale.title}")
+}
+
+// What the book says of a tale's progress, its par and its best.
+pub fn in_the_book(tab: BrowserTab, tale: Tale) -> Text {
+  tab.click("Tales")
+  marks = tab.texts(css(".tale-{tale.name} :is(.progress, .marks > span)")).join(" | ")
+  tab.click("Close")
+  marks
 }
 
 // These take the map's own units, whatever size it's shown at.

@@ -1,7 +1,15 @@
 // The words for a promise, and for breaking one.
-import ../rules/terms { Breach, Lapse, When }
+import ../rules/terms { Breach, Lapse, Promise, When }
 import ./duties { premises }
 import ./words { listed }
+
+pub fn as_made(promise: Promise) -> Text {
+  match promise {
+    :never_neglected([duty]) => "the {premises(duty)} is never neglected"
+    :never_neglected(duties) => "neither {duties.map(premises).join(" nor ")} is ever neglected"
+    :never_sets_out(who) => "{who.called} never sets out"
+  }
+}
 
 fn culprits(lapse: Lapse) -> Text {
   match lapse {

@@ -1,13 +1,18 @@
 import widgets/dialog
+import ../game
 import ../rules/homecoming { days_to_dig_in }
 import ../rules/rota { days_to_find_talent }
+import ../story/blurbs
 
-// This opens the notebook, until the first rainbow has shone.
+// This opens the notebook, until the tale's first rainbow has shone.
 pub view Welcome() {
   <p class="welcome">
-    "You're a leprechaun, and you're fond of Ballystill, where everyone is stuck in the wrong life. "
-    <b>"Drag your rainbow"</b>
-    " to lure someone off after the gold. Whoever fills their place may find a talent for it."
+    {blurbs.opening(game.tale)}
+    if game.tale == :ballystill {
+      " "
+      <b>"Drag your rainbow"</b>
+      " to lure someone off after the gold. Whoever fills their place may find a talent for it."
+    }
   </p>
 }
 
@@ -15,7 +20,7 @@ pub view Help(on.close) {
   <dialog.Dialog class="light help" aria-label="How it works" on.close={on.close()}>
     <h2 tabindex="-1" autofocus>"How it works"</h2>
     <p>
-      "Each villager has one hidden talent. Get them all into the right place, with as few rainbows as you can."
+      "Each villager has one hidden talent. Each tale wishes some or all of them into the right place. Grant the wish with as few rainbows as you can."
     </p>
     <dl>
       <dt>"Park the rainbow"</dt>
@@ -33,6 +38,10 @@ pub view Help(on.close) {
       <dt>"The seekers come home"</dt>
       <dd>
         "They want back whatever they were keen on. But a stand-in won't hand over their talent, or a duty that they're keen on and have had for {days_to_dig_in} days. A duty that neither will fight for is offered round again."
+      </dd>
+      <dt>"Keep the tale's terms"</dt>
+      <dd>
+        "A promise has to hold at setting out, on every day and after the homecoming, and the forecast only sees the first of those. Break it, or use up the days before the wish comes true, and the tale is lost."
       </dd>
     </dl>
     <p>

@@ -25,7 +25,7 @@ pub view Masthead() {
       </button>
       <Harp/>
       <button on.click={@is_help_open = true}>
-        <Icon name={icons.book_open}/><span>"How it works"</span>
+        <Icon name={icons.circle_question_mark}/><span>"How it works"</span>
       </button>
     </div>
   </header>

@@ -1,6 +1,7 @@
 // The leprechaun's notebook, beside the map.
 import widgets/tabs
 import ../game
+import ./book { OpenTale }
 import ./chronicle { Chronicle }
 import ./days { Diary }
 import ./ending { Ending }
@@ -17,7 +18,14 @@ table Section | title: Str {
 pub view Notebook() {
   var section = Section.rainbow
 
+  task turn_to_the_opening {
+    restart on game.tale
+
+    @section = :rainbow
+  }
+
   <aside class="notebook">
+    <OpenTale/>
     <tabs.Tabs
       id="notebook"
       aria-label="Notebook"
