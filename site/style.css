@@ -115,6 +115,21 @@ body {
 .entries .golden { background: #fbe6a2 }
 .golden .portrait { background: #fff6d6 }
 
+.breach {
+  display: flex;
+  align-items: center;
+  gap: 10px;
+  padding: 8px 12px;
+  border-radius: 10px;
+  background: var(--alarm);
+  color: white;
+  font-weight: 600;
+  line-height: 1.3;
+}
+.breach svg { flex: none }
+/* A short leaf scrolls, but its warning stays in sight. */
+.breach.foreseen { position: sticky; top: 0; bottom: 0 }
+
 /* The foot of the notebook, where the next step is taken. */
 .notebook > footer {
   display: grid;

@@ -26,6 +26,13 @@ fn what_happened(lapse: Lapse) -> Text {
   }
 }
 
+pub fn warning(lapse: Lapse) -> Text {
+  deed = if lapse is :neglected(_) { "be neglected" } else { "set out" }
+  "This would break your promise: {culprits(lapse)} would {deed}."
+}
+
+pub fn in_the_diary(lapse: Lapse) -> Text { "Your promise is broken: {what_happened(lapse)}." }
+
 fn in_a_sentence(when: When) -> Text {
   match when {
     :day(0) => "at setting out"

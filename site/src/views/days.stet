@@ -2,6 +2,7 @@
 import ../rules/chase { Chase }
 import ../story/diary
 import ../story/words { names }
+import ./breach { BreachMark }
 import ./cards { Cards }
 
 pub view Diary(chase: Chase, today: Int) {
@@ -21,6 +22,7 @@ pub view Days(chase: Chase, up_to: Int) {
       } else {
         <Cards entries={entries}/>
       }
+      <BreachMark chase={chase} when={:day(day)}/>
     </section>
   }
 }

@@ -4,6 +4,7 @@ import ../rules/chase { Chase }
 import ../story/duties { as_label }
 import ../story/reunions { Exchange, Stance, exchanges, other_handovers }
 import ../story/words { names }
+import ./breach { BreachMark }
 import ./cards { Cards }
 import ./portrait { Portrait }
 
@@ -17,6 +18,7 @@ pub view Homecoming(chase: Chase) {
 pub view Reunions(chase: Chase) {
   live others = other_handovers(chase)
 
+  <BreachMark chase={chase} when={:after_homecoming}/>
   for exchange in exchanges(chase) { <Conversation exchange={exchange}/> }
   if not @others.is_empty() { <Cards entries={@others}/> }
   if chase.reunions.is_empty() {

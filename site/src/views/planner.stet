@@ -3,6 +3,7 @@ import ../game
 import ../rules/chase { Spell }
 import ../story/diary
 import ../story/words { names }
+import ./breach { Warning }
 import ./cards { Cards }
 import ./help { Welcome }
 
@@ -18,6 +19,7 @@ pub view Planner() {
         "{names(game.watchers)} can see it"
       }
     </h2>
+    <Warning/>
     if game.watchers.is_empty() {
       <p class="aside">
         "Tow it until its light falls at someone's feet. Houses and trees get in the way."
