@@ -331,6 +331,9 @@ dialog h2 { margin: 0 0 4px; font: 600 1.6rem/1.15 var(--font-heading) }
 .book .progress, .book .marks { grid-column: 1 / -1 }
 .book .progress { color: var(--primary-text); font: italic 1.05rem var(--font-heading) }
 .book .marks { font-size: .92rem; font-weight: 600 }
+.book .marks .aside { font-weight: normal }
+.gold { color: #7d5a08; font-weight: 600 }
+.gold canvas { display: inline-block; width: 32px; height: 32px; margin: -8px 2px -2px 0; vertical-align: bottom }
 .book footer { display: flex; justify-content: end }
 
 /* The score and the buttons in the masthead. */

@@ -3,6 +3,7 @@ import storage
 import widgets/dialog
 import ./rules/chase { Plan, Spell, who_can_see }
 import ./rules/land { nearest_on_meadow }
+import ./rules/progress { Change }
 import ./rules/sight { Spot }
 import ./rules/tales { Tale }
 import ./rules/telling { Telling }
@@ -66,6 +67,24 @@ pub live village = match (@latest, @phase) {
 pub live watchers = if @phase == :planning { who_can_see(@village, @end) } else { [] }
 pub live is_last_day = @latest is some(chase) and @phase == :away(chase.last_day())
 
+// A win isn't given away, or counted, while its seekers are still out.
+fn are_home_in(tale: Tale) -> Bool { tale != @tale or @phase is not :away(_) }
+
+pub fn best_in(tale: Tale) -> Int? { shelf.saved(tale).fewest_rainbows(tale, are_home_in(tale)) }
+
+// Whatever chase was being shown is over, even if this tab turns out to have missed a save.
+fn save(plans: [Plan]) -> Bool {
+  change = Change {
+    tale: @tale,
+    from: shelf.saved(@tale).plans,
+    are_home: are_home_in(@tale),
+    to: plans,
+  }
+
+  @reached = :planning
+  shelf.save(change)
+}
+
 // If another tab moves the open tale on, this one stops showing a chase that may no longer exist.
 pub fn hear_of(changed: Tale) {
   if changed == @tale { @reached = :planning }
@@ -88,7 +107,7 @@ pub fn choose_spell(spell: Spell) { @chosen_spell = spell }
 pub fn shine() {
   plan = Plan { end: @end, spell: @spell }
   if @phase != :planning or not @telling.can_shine(plan) { return }
-  if shelf.save(@tale, @telling.plans + [plan]) { @reached = :away(0) }
+  if save(@telling.plans + [plan]) { @reached = :away(0) }
 }
 
 pub fn skip_to_last_day() {
@@ -101,10 +120,9 @@ pub fn carry_on() { @reached = :planning }
 
 // The rainbow goes back to where it was parked, ready to be tried a little differently.
 pub fn take_back() {
-  @reached = :planning
   var plans = copy @telling.plans
   plan = plans.pop() else return
-  if not shelf.save(@tale, plans) { return }
+  if not save(plans) { return }
   park(plan.end.x, plan.end.y)
   @chosen_spell = plan.spell
 }
@@ -112,12 +130,12 @@ pub fn take_back() {
 pub action start_over() {
   skip if running
 
-  detail = "{@tale.title} goes back to how you found it, and its chronicle is wiped."
+  detail =
+    "{@tale.title} goes back to how you found it, and its chronicle is wiped. Any best is kept."
   is_sure =
     await dialog.confirm("Start over?", detail: detail, accept: "Wipe it", is_destructive: true)
   if not is_sure { return }
-  @reached = :planning
-  if shelf.save(@tale, []) { @end = first_end }
+  if save([]) { @end = first_end }
 }
 
 // A day with news in it lasts long enough to read. The last one waits for the player.

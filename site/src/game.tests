@@ -2,7 +2,7 @@ import json
 import test_tabs { css }
 import ./helpers { heading, open_game }
 import ./rules/sight
-import ./shelf { Saved }
+import ./rules/progress { Saved }
 
 fn plan(x: sight.Across, y: sight.Down, spell: Spell) -> Plan { Plan { end: Spot { x, y }, spell } }
 

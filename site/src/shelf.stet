@@ -1,13 +1,8 @@
 // Each tale is saved in a slot of its own, so nothing that befalls one save can touch another.
-import json { Json }
 import storage
 import ./game { hear_of }
-import ./rules/chase { Plan }
+import ./rules/progress { Change, Saved }
 import ./rules/tales { Tale }
-
-// Only the plans are saved. The village is played again from them, so no save can break a rule.
-pub data Saved { plans: List<Plan> = [] }
-pub Saved is Json
 
 live ballystill = storage.slot("ballystill", Saved {}, on.outside_change: hear_of(:ballystill))
 
@@ -30,24 +25,14 @@ pub fn saved(tale: Tale) -> Saved {
   }
 }
 
-pub fn save(tale: Tale, plans: [Plan]) -> Bool {
-  match tale {
-    :ballystill => save_in(@ballystill, plans)
-    :bread_and_iron => save_in(@bread_and_iron, plans)
-    :fair => save_in(@fair, plans)
-    :bad_knee => save_in(@bad_knee, plans)
-    :wedding => save_in(@wedding, plans)
-    :topsy_turvy => save_in(@topsy_turvy, plans)
+// Returns false if this tab had missed a save of the tale, which it has now caught up with.
+pub fn save(change: Change) -> Bool {
+  match change.tale {
+    :ballystill => @ballystill.change(it => it.apply(change))
+    :bread_and_iron => @bread_and_iron.change(it => it.apply(change))
+    :fair => @fair.change(it => it.apply(change))
+    :bad_knee => @bad_knee.change(it => it.apply(change))
+    :wedding => @wedding.change(it => it.apply(change))
+    :topsy_turvy => @topsy_turvy.change(it => it.apply(change))
   }
-}
-
-// A tab that was asleep may have missed another's save. A press there is meant for a game that has
-// gone, so it saves nothing, and the tab catches up.
-fn save_in(slot: storage.slot<Saved>, plans: [Plan]) -> Bool {
-  shown = copy slot.value.plans
-  slot.change(it => {
-    if it.plans != shown { return false }
-    it.plans = plans
-    true
-  })
 }

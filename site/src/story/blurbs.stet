@@ -20,8 +20,11 @@ pub fn terms(tale: Tale) -> (Text, Text) {
   }
 }
 
-pub fn progress(telling: Telling) -> Text {
-  if telling.chases.is_empty() { return "Unplayed" }
+pub fn progress(telling: Telling, was_won: Bool) -> Text {
+  if telling.chases.is_empty() {
+    return if was_won { "Back at the beginning" } else { "Unplayed" }
+  }
+
   rainbows = telling.chases.size.with_noun("rainbow", "rainbows")
   match telling.fate() {
     :won => "Won with {rainbows}"

@@ -4,6 +4,7 @@ import widgets/dialog
 import ../game
 import ../rules/tales { Tale }
 import ../story/blurbs
+import ./gold { PotOfGold }
 
 pub view OpenTale() {
   var is_book_open = false
@@ -51,6 +52,7 @@ view Book(on.close) {
 
 view Entry(tale: Tale, on.choose) {
   live is_open = tale == game.tale
+  live best = game.best_in(tale)
 
   <li class="tale-{tale.name}" aria-current={@is_open}>
     <h3>{tale.title}</h3>
@@ -60,9 +62,17 @@ view Entry(tale: Tale, on.choose) {
       if @is_open and game.phase is :away(_) {
         "A chase is under way"
       } else {
-        {blurbs.progress(game.telling_of(tale))}
+        {blurbs.progress(game.telling_of(tale), was_won: @best is not none)}
       }
     </p>
-    <p class="marks"><span>"Par {tale.par}"</span></p>
+    <p class="marks">
+      <span>"Par {tale.par}"</span>
+      if @best is some(best) {
+        <span>"Best {best}"</span>
+        if best <= tale.par { <PotOfGold/> }
+      } else {
+        <span class="aside">"No best yet"</span>
+      }
+    </p>
   </li>
 }

@@ -11,12 +11,12 @@ test "the book has six unplayed tales, each with its wish, terms and par" {
   tab.click("Tales")
   expect Tale.all.map(tale => tab.texts(css(".tale-{tale.name} :is(h3, p > span)")).join(" | "))
     == [
-      "Ballystill | Wish: everyone in their right place | Terms: none | Par 3",
-      "Bread and Iron | Wish: Tom and Bridie in their right places | Promise: the bakery is never neglected | Par 2",
-      "Before the Fair | Wish: everyone in their right place | Terms: 8 days | Par 3",
-      "Fergal's Bad Knee | Wish: everyone in their right place | Promise: Fergal never sets out | Par 4",
-      "The Wedding | Wish: everyone in their right place | Promise: neither bakery nor pub is ever neglected | Par 4",
-      "Topsy-turvy | Wish: everyone in their right place | Terms: 14 days | Par 5",
+      "Ballystill | Wish: everyone in their right place | Terms: none | Par 3 | No best yet",
+      "Bread and Iron | Wish: Tom and Bridie in their right places | Promise: the bakery is never neglected | Par 2 | No best yet",
+      "Before the Fair | Wish: everyone in their right place | Terms: 8 days | Par 3 | No best yet",
+      "Fergal's Bad Knee | Wish: everyone in their right place | Promise: Fergal never sets out | Par 4 | No best yet",
+      "The Wedding | Wish: everyone in their right place | Promise: neither bakery nor pub is ever neglected | Par 4 | No best yet",
+      "Topsy-turvy | Wish: everyone in their right place | Terms: 14 days | Par 5 | No best yet",
     ]
   expect tab.texts(css(".progress")) == List.filled(6, "Unplayed")
   expect tab.texts(css(".book [aria-current=true] h3")) == ["Ballystill"]
@@ -39,7 +39,7 @@ test "a tale that's left during a chase is found with everyone home, and the oth
   park(tab, 790.0, 330.0)
   for step in ["A soak, 4 days", "Let it shine"] { tab.click(step) }
   expect tab.texts(css(".villagers .away strong")) == ["Gran", "Bridie", "Mossie"]
-  expect in_the_book(tab, :topsy_turvy) == "A chase is under way | Par 5"
+  expect in_the_book(tab, :topsy_turvy) == "A chase is under way | Par 5 | No best yet"
 
   turn_to(tab, :ballystill)
   wait(10s)
@@ -77,7 +77,7 @@ test "the book tells how each tale stands, and Undo and Start over touch only th
   play(tab, [shower(290, 590)])
   turn_to(tab, :ballystill)
   play(tab, [soak(730, 300), soak(260, 560)])
-  expect in_the_book(tab, :ballystill) == "8 of 10 in place, after 2 rainbows | Par 3"
+  expect in_the_book(tab, :ballystill) == "8 of 10 in place, after 2 rainbows | Par 3 | No best yet"
 
   for step in ["Undo", "Start over", "Wipe it", "Tales"] { tab.click(step) }
   expect tab.texts(css(".progress")) == [

@@ -9,6 +9,7 @@ import ../story/people
 import ../story/promises
 import ../story/words { names }
 import ./cards { Cards }
+import ./gold { PotOfGold }
 
 pub view Ending() {
   <div class="leaf" tabindex="0">
@@ -29,6 +30,7 @@ view Win() {
   <p class="verdict">
     "It took {@used.with_noun("rainbow", "rainbows")} and {game.telling.days_used()} days. {verdict(@used, game.tale.par)}"
   </p>
+  if @used <= game.tale.par { <p><PotOfGold/>", for winning at par."</p> }
   <Cards entries={Villager.all.filter(who => game.village.rota.is_in_place(who)).map(epilogue)}/>
 }
 

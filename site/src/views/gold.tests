@@ -1,0 +1,113 @@
+import json
+import test_tabs { BrowserTab, css }
+import ../helpers { heading, in_the_book, open_game, open_tale, park, play, turn_to }
+import ../rules/helpers as games { shower, soak, win_at_par }
+import ../rules/progress { Saved }
+import ../rules/tales { Tale }
+
+with test_tabs
+
+fn start_over(tab: BrowserTab) {
+  for step in ["Start over", "Wipe it"] { tab.click(step) }
+}
+
+test "a best at par earns a pot of gold, which outlasts Undo, Start over and a reload" {
+  set_time_limit(120s)
+  tab = open_tale(:bread_and_iron)
+  play(tab, [shower(290, 590), shower(270, 240)])
+  expect tab.is_visible("A pot of gold")
+  marks = "Par 2 | Best 2 | A pot of gold"
+  expect in_the_book(tab, :bread_and_iron) == "Won with 2 rainbows | {marks}"
+  tab.click("Undo")
+  expect in_the_book(tab, :bread_and_iron) == "0 of 2 in place, after 1 rainbow | {marks}"
+  start_over(tab)
+  tab.reload()
+  expect in_the_book(tab, :bread_and_iron) == "Back at the beginning | {marks}"
+}
+
+test "a tale that's lost has no best, though its wish came true" {
+  tab = open_tale(:bread_and_iron)
+  play(tab, [shower(740, 250), soak(280, 610), soak(450, 550)])
+  expect in_the_book(tab, :bread_and_iron) == "Lost, by a broken promise | Par 2 | No best yet"
+  start_over(tab)
+  expect in_the_book(tab, :bread_and_iron) == "Unplayed | Par 2 | No best yet"
+}
+
+test "a best only improves" {
+  set_time_limit(120s)
+  tab = open_game()
+  play(tab, win_at_par(:bad_knee))
+  expect not tab.is_visible("A pot of gold")
+  expect in_the_book(tab, :ballystill) == "Won with 4 rainbows | Par 3 | Best 4"
+  start_over(tab)
+  play(tab, [soak(730, 300), soak(260, 560), shower(150, 210)])
+  expect in_the_book(tab, :ballystill) == "Won with 3 rainbows | Par 3 | Best 3 | A pot of gold"
+  start_over(tab)
+  play(tab, win_at_par(:bad_knee))
+  expect in_the_book(tab, :ballystill) == "Won with 4 rainbows | Par 3 | Best 3 | A pot of gold"
+  start_over(tab)
+  expect in_the_book(tab, :ballystill) == "Back at the beginning | Par 3 | Best 3 | A pot of gold"
+}
+
+test "a winning rainbow counts once its seekers are home, and not if it's taken back before" {
+  tab = open_tale(:bread_and_iron)
+  play(tab, [shower(290, 590)])
+  park(tab, 270.0, 240.0)
+  for step in ["Let it shine", "Skip ahead"] { tab.click(step) }
+  expect in_the_book(tab, :bread_and_iron) == "A chase is under way | Par 2 | No best yet"
+  tab.click("Undo")
+  expect in_the_book(tab, :bread_and_iron).ends_with("No best yet")
+
+  tab.click("Let it shine")
+  turn_to(tab, :fair)
+  expect in_the_book(tab, :bread_and_iron) == "Won with 2 rainbows | Par 2 | Best 2 | A pot of gold"
+}
+
+test "a save from before the tales opens as Ballystill, won, and its best is kept" {
+  tab = open_game()
+  tab.store(
+    :local,
+    "ballystill",
+    `{"plans":[{"end":{"x":730,"y":300},"spell":"soak"},{"end":{"x":260,"y":560},"spell":"soak"},{"end":{"x":150,"y":210},"spell":"shower"}]}`,
+    is_heard: false,
+  )
+  tab.reload()
+  expect heading(tab) == "Ballystill is unstuck"
+  tab.click("Chronicle")
+  expect tab.texts(css("summary strong"))
+    == ["1. Gran and Declan, for 4 days", "2. Bridie and Fergal, for 4 days", "3. Gran, for 2 days"]
+  expect in_the_book(tab, :ballystill) == "Won with 3 rainbows | Par 3 | Best 3 | A pot of gold"
+
+  start_over(tab)
+  tab.reload()
+  expect in_the_book(tab, :ballystill) == "Back at the beginning | Par 3 | Best 3 | A pot of gold"
+  tab.click("Tales")
+  expect tab.texts(css(".progress"))[1..] == List.filled(5, "Unplayed")
+}
+
+test "a tab that missed some saves spoils no best, and no other tale" {
+  tab = open_tale(:bread_and_iron)
+  wedding = json.encode(Saved { plans: win_at_par(:wedding) })
+  tab.store(:local, "wedding", wedding, is_heard: false)
+
+  // The other tab won and started over, so the plans are just as this one last saw them.
+  best = json.encode(Saved { best: win_at_par(:bread_and_iron) })
+  tab.store(:local, "bread_and_iron", best, is_heard: false)
+  play(tab, [shower(440, 410)])
+  start_over(tab)
+  expect tab.stored(:local, "bread_and_iron") == best and tab.stored(:local, "wedding") == wedding
+}
+
+test "each tale's rainbows are saved under its own name, and heard of by another tab" {
+  set_time_limit(120s)
+  (tab, other) = (open_game(), open_game())
+  for tale in Tale.all {
+    for each_tab in [tab, other] { turn_to(each_tab, tale) }
+    expect tab.stored(:local, tale.name) is none
+    tab.click("Let it shine")
+    expect tab.stored(:local, tale.name) is not none
+    expect heading(tab).ends_with("set off after the gold")
+    other.click("Undo")
+    expect tab.is_visible("Let it shine")
+  }
+}
