@@ -4,19 +4,29 @@ import ./chase { Chase, Plan, Spell, luring, who_can_see }
 import ./lures { Lure, can_lure, easiest_lure }
 import ./rota { Rota }
 import ./sight { Spot }
+import ./terms { Terms }
 import ./village { Village }
 
-// A villager gets the first of these that applies.
+// A villager gets the first of these that applies. Only rainbows that keep the terms are counted.
 pub type Hint =
-  | holds_duty               // They already have the duty that they're born to.
+  | holds_duty               // They have the duty that they're born to, and no promise is at stake.
   | lure(Lure)               // This leaves them in their right place.
+  | promise_forbids          // They have the duty, but no rainbow that they'd miss is safe.
   | first_step(Lure)         // They haven't the hours, and this gives them the hours or the duty.
   | lacks_time               // No one rainbow would do it, and they haven't the hours.
   | blocked(List<Villager>)  // No one rainbow would do it, and these people are in the way.
 
-pub fn hint_for(village: Village, who: Villager) -> Hint {
+spec fn keeps_terms(village: Village, terms: Terms, plan: Plan) -> Bool {
+  terms.hold_through(Chase(village, plan))
+    and not (terms.days is some(days) and plan.spell.days > days)
+}
+
+pub fn hint_for(village: Village, terms: Terms, who: Villager) -> Hint {
   require village.rota.away.is_empty()
-  claim (result == :holds_duty) == (village.rota.holder(who.talent) == who)
+  spec has_duty = village.rota.holder(who.talent) == who
+  claim (result == :holds_duty) == (has_duty and terms.promise is none)
+  claim if result == :promise_forbids { has_duty }
+  claim if result is :first_step(_) | :lacks_time | :blocked(_) { not has_duty }
   claim if result is :first_step(_) | :lacks_time { not village.rota.has_time(who, who.talent) }
   claim if result is :blocked(_) { village.rota.has_time(who, who.talent) }
   claim if result is :blocked(people) { people == in_the_way(village.rota, who) }
@@ -24,7 +34,16 @@ pub fn hint_for(village: Village, who: Villager) -> Hint {
   // A hint can be followed.
   claim if result is :lure(lure) | :first_step(lure) { can_lure(village, lure.seekers) }
 
-  // It comes true, wherever the player finds to park.
+  // Following it never breaks the terms, wherever the player finds to park.
+  claim every end: Spot {
+    match result {
+      :lure(lure) | :first_step(lure) if who_can_see(village, end) == lure.seekers =>
+        keeps_terms(village, terms, Plan { end, spell: lure.spell })
+      else => true
+    }
+  }
+
+  // And it comes true.
   claim every end: Spot {
     match result {
       :holds_duty if not who_can_see(village, end).has(who) => every spell: Spell {
@@ -38,31 +57,40 @@ pub fn hint_for(village: Village, who: Villager) -> Hint {
     }
   }
 
-  // No rainbow with room to park in would have made a better hint.
+  // No rainbow that keeps the terms, with room to park in, would have made a better hint.
   claim every end: Spot {
     every spell: Spell {
       rival = Lure { seekers: who_can_see(village, end), spell }
       after = Chase(village, Plan { end, spell }).after.rota
-      if can_lure(village, rival.seekers) {
+      if can_lure(village, rival.seekers) and keeps_terms(village, terms, Plan { end, spell }) {
         match result {
           :holds_duty => true
           :lure(lure) => not after.is_in_place(who) or lure.is_no_harder_than(rival)
           :first_step(lure) => not after.is_in_place(who)
             and (not has_time_or_duty(after, who) or lure.is_no_harder_than(rival))
           :lacks_time => not has_time_or_duty(after, who)
-          :blocked(_) => not after.is_in_place(who)
+          :promise_forbids | :blocked(_) => not after.is_in_place(who)
         }
       }
     }
   }
 
-  if village.rota.holder(who.talent) == who { return :holds_duty }
-  if easiest_lure(village, lure => outcome(village, lure).is_in_place(who)) is some(lure) {
+  // With a promise to keep, not just any rainbow will do, even for someone who has the duty.
+  is_holder = village.rota.holder(who.talent) == who
+  if is_holder and terms.promise is none { return :holds_duty }
+  if easiest_lure(
+    village,
+    lure => outcome(village, terms, lure) is some(after) and after.is_in_place(who),
+  ) is some(lure) {
     return :lure(lure)
   }
 
+  if is_holder { return :promise_forbids }
   if village.rota.has_time(who, who.talent) { return :blocked(in_the_way(village.rota, who)) }
-  if easiest_lure(village, lure => has_time_or_duty(outcome(village, lure), who)) is some(lure) {
+  if easiest_lure(
+    village,
+    lure => outcome(village, terms, lure) is some(after) and has_time_or_duty(after, who),
+  ) is some(lure) {
     return :first_step(lure)
   }
 
@@ -73,8 +101,11 @@ fn has_time_or_duty(rota: Rota, who: Villager) -> Bool {
   rota.has_time(who, who.talent) or rota.holder(who.talent) == who
 }
 
-fn outcome(village: Village, lure: Lure) -> Rota {
-  luring(village, lure.seekers, lure.spell).after.rota
+// The rota after the homecoming, or none if the lure would break the terms.
+fn outcome(village: Village, terms: Terms, lure: Lure) -> Rota? {
+  if not terms.have_time_for(lure.spell) { return none }
+  chase = luring(village, lure.seekers, lure.spell)
+  if terms.first_breach(chase) is none { chase.after.rota } else { none }
 }
 
 // `who` is first in line for their talent, in what's `left`, just when all the `people` have gone.

@@ -1,28 +1,45 @@
 // A hint for a player who is stuck: what someone's talent is, and what to do about it.
 import ../rules/cast { Villager }
-import ../rules/hints { hint_for }
+import ../rules/hints { Hint, hint_for }
 import ../rules/lures { Lure }
+import ../rules/terms { Terms }
 import ../rules/village { Village }
 import ./duties { in_a_sentence }
 import ./words { listed, names }
 
-pub fn reading(village: Village, who: Villager) -> Text {
-  "{who.called} is a born {in_a_sentence(who.talent)}. {advice(village, who)}"
+// `lure` is the rainbow that the words name, if they name one.
+pub data Reading { words: Text, lure: Lure? }
+
+pub fn read(village: Village, terms: Terms, who: Villager) -> Reading {
+  hint = hint_for(village, terms, who)
+  Reading {
+    words: "{who.called} is a born {in_a_sentence(who.talent)}. {advice(hint, village, terms, who)}",
+    lure: if hint is :lure(lure) | :first_step(lure) { lure } else { none },
+  }
 }
 
-fn advice(village: Village, who: Villager) -> Text {
+fn advice(hint: Hint, village: Village, terms: Terms, who: Villager) -> Text {
   (hours, spare) = (who.talent.hours, who.hours - village.rota.busy_hours(who))
-  match hint_for(village, who) {
-    :holds_duty =>
-      "It only needs two days to show, so park any rainbow out of {who.called}'s sight."
+  match hint {
+    :holds_duty => {
+      limit = if terms.days is none { "" } else { ", for a spell that fits the days left" }
+      "It only needs two days to show, so park any rainbow out of {who.called}'s sight{limit}."
+    }
+    :lure(lure) if village.rota.holder(who.talent) == who => "It only needs two days to show, with {who.called} at home. One way that keeps your promise is to {directions(lure)}."
     :lure(lure) => "One rainbow would do it: {directions(lure)}."
+    :promise_forbids =>
+      no_rainbow_yet(who, terms, "It only needs two days to show, with {who.called} at home")
     :first_step(lure) =>
       "That takes {hours} hours, with {spare} to spare. As a first step, {directions(lure)}."
     :lacks_time => {
       burdens = listed(village.rota.duties_of(who).map(in_a_sentence))
-      no_rainbow_yet(who, "It takes {hours} hours, and being {burdens} leaves {spare} to spare")
+      no_rainbow_yet(
+        who,
+        terms,
+        "It takes {hours} hours, and being {burdens} leaves {spare} to spare",
+      )
     }
-    :blocked(people) => no_rainbow_yet(who, "The way is blocked by {names(people)}")
+    :blocked(people) => no_rainbow_yet(who, terms, "The way is blocked by {names(people)}")
   }
 }
 
@@ -30,6 +47,7 @@ fn directions(lure: Lure) -> Text {
   "lure just {names(lure.seekers)}, for {lure.spell.title.lower_ascii()}"
 }
 
-fn no_rainbow_yet(who: Villager, reason: Str) -> Text {
-  "The leaves see no single rainbow that would do it yet. {reason}. Lure nobody for {who.called}'s sake just now."
+fn no_rainbow_yet(who: Villager, terms: Terms, reason: Str) -> Text {
+  limit = if terms == Terms {} { "" } else { ", within the tale's terms" }
+  "The leaves see no single rainbow that would do it yet{limit}. {reason}. Lure nobody for {who.called}'s sake just now."
 }

@@ -1,9 +1,14 @@
 import random
 import ../rules/cast { first_feeling }
 import ../rules/chase { Chase, Plan, Spell, who_can_see }
-import ../rules/helpers { replay }
+import ../rules/helpers { deluge, drawn_plans, replay, shower, soak }
 import ../rules/rota { Rota }
 import ../rules/sight { Across, Down, Spot }
+import ../rules/tales { Tale }
+import ../rules/telling { Telling }
+
+// The words of a reading in Ballystill, which has no terms.
+fn reading(village: Village, who: Villager) -> Text { read(village, Terms {}, who).words }
 
 // Reads the words as a player would: these are the names that come straight after "lure".
 fn told_to_lure(words: Str) -> List<Villager> {
@@ -271,4 +276,68 @@ test "in any game, no roomy rainbow would have made a better reading" (
       }
     }
   }
+}
+
+fn read_in(tale: Tale, plans: [Plan], who: Villager) -> Reading {
+  telling = Telling(tale, plans)
+  read(telling.village(), telling.terms_left(), who)
+}
+
+test "with two days left, Oona's reading names a shower where it would have named a soak" {
+  words = read_in(:fair, [deluge(50, 180)], :oona).words
+  expect words.ends_with("lure just Tom, Bridie and Mossie, for a shower.")
+  expect spell_in(read_in(:ballystill, [deluge(50, 180)], :oona).words) == :soak
+}
+
+test "Bridie's reading doesn't send Fergal out on his bad knee" {
+  expect read_in(:bad_knee, [shower(420, 480)], :bridie) == Reading {
+    words: "Bridie is a born smith. The leaves see no single rainbow that would do it yet, within the tale's terms. The way is blocked by Fergal. Lure nobody for Bridie's sake just now.",
+    lure: none,
+  }
+
+  expect told_to_lure(read_in(:ballystill, [shower(420, 480)], :bridie).words) == [:fergal]
+}
+
+test "someone who holds their duty isn't told that any rainbow will do, if some would break the terms" {
+  expect read_in(:bread_and_iron, [plan(730, 300, :soak)], :quill).words
+    == "Quill is a born fiddler. It only needs two days to show, with Quill at home. One way that keeps your promise is to lure just Fergal, for a shower."
+  expect read_in(:fair, [plan(730, 300, :soak)], :quill).words
+    == "Quill is a born fiddler. It only needs two days to show, so park any rainbow out of Quill's sight, for a spell that fits the days left."
+}
+
+test "someone who holds their duty is told to lure nobody, if every such rainbow breaks the promise" {
+  plans = [deluge(800, 200), soak(620, 160), soak(680, 540), shower(160, 430)]
+  expect read_in(:wedding, plans, :bridie).words
+    == "Bridie is a born smith. The leaves see no single rainbow that would do it yet, within the tale's terms. It only needs two days to show, with Bridie at home. Lure nobody for Bridie's sake just now."
+
+  for end in roomy_spots(Telling(:wedding, plans).village()) {
+    for spell in Spell.all {
+      after = Telling(:wedding, plans + [Plan { end, spell }])
+      expect after.fate() is :broke_promise(_) or after.chases[4].seekers.has(:bridie)
+    }
+  }
+}
+
+// The last point at which a drawn go at the tale was still unfinished.
+fn some_telling(tale: Tale, seed: u32) -> Telling {
+  telling = Telling(tale, drawn_plans(tale, seed))
+  if telling.fate() == :unfinished { return telling }
+  Telling(tale, telling.plans[..telling.plans.size - 1])
+}
+
+test "in any tale, the rainbow that a reading names can shine, and keeps the promise" (
+  tale: Tale,
+  seed: u32,
+  who: Villager,
+) {
+  set_time_limit(120s)
+  telling = some_telling(tale, seed)
+  Reading { words, lure } = read(telling.village(), telling.terms_left(), who)
+  seekers = told_to_lure(words)
+  expect lure == spell_in(words).map(spell => Lure { seekers, spell })
+  spell = spell_in(words) else return
+  end = spot_seen_by(telling.village(), seekers) else panic("no spot is seen by just those people")
+  after = Telling(tale, telling.plans + [Plan { end, spell }])
+  expect after.chases.size == telling.chases.size + 1 and after.fate() is not :broke_promise(_)
+  expect words.contains("first step") or after.village().rota.is_in_place(who)
 }

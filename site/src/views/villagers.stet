@@ -117,7 +117,7 @@ view TeaLeaves(who: Villager) {
   var is_read = false
 
   <p class="reading" role="status">
-    if @is_read { {tea_leaves.reading(game.village, who)} }
+    if @is_read { {tea_leaves.read(game.village, game.terms, who).words} }
   </p>
   <button aria-expanded={@is_read} on.click={@is_read = not @is_read}>
     "Read the tea leaves for a hint"
