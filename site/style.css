@@ -239,6 +239,8 @@ dialog h2 { margin: 0 0 4px; font: 600 1.6rem/1.15 var(--font-heading) }
 .dossier footer { display: flex; flex-wrap: wrap; justify-content: end; gap: 8px; margin-top: 16px }
 .reading:not(:empty) { width: 100%; padding: 10px 12px; border-radius: 10px; background: #dcebcf }
 
+.dossier .show-me { margin-right: auto; background: #fbe6a2 }
+
 .hours { display: flex; gap: 3px }
 .hours span { width: 26px; height: 12px; border-radius: 4px; background: #9fd08a }
 .hours .busy { background: #8c7a5e }

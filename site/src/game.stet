@@ -3,6 +3,7 @@ import storage
 import widgets/dialog
 import ./rules/chase { Plan, Spell, who_can_see }
 import ./rules/land { nearest_on_meadow }
+import ./rules/lures { Lure, parking_spot }
 import ./rules/progress { Change }
 import ./rules/sight { Spot }
 import ./rules/tales { Tale }
@@ -103,6 +104,12 @@ pub fn park(x: Int, y: Int) {
 }
 
 pub fn choose_spell(spell: Spell) { @chosen_spell = spell }
+
+// Gets a reading's rainbow ready to shine.
+pub fn line_up(lure: Lure) {
+  @end = parking_spot(@village, lure.seekers) else panic("a reading's rainbow has room to park")
+  @chosen_spell = lure.spell
+}
 
 pub fn shine() {
   plan = Plan { end: @end, spell: @spell }

@@ -2,7 +2,7 @@
 import ./cast { Villager }
 import ./chase { Spell, who_can_see }
 import ./land { is_on_meadow, meadow_end, meadow_start }
-import ./sight { Spot }
+import ./sight { Spot, distance_squared }
 import ./village { Village }
 
 part proofs/lures
@@ -69,6 +69,16 @@ pub fn easiest_lure(village: Village, would_serve: pure fn(Lure) -> Bool) -> Lur
   none
 }
 
+// A spot that just these people see. It's well inside their patch of meadow, with the most such
+// spots around it.
+pub fn parking_spot(village: Village, seekers: List<Villager>) -> Spot? {
+  claim if can_lure(village, seekers) { result is not none }
+  claim if result is some(end) { is_on_meadow(end) and who_can_see(village, end) == seekers }
+
+  spots = surveyed_spots().filter(spot => who_can_see(village, spot) == seekers)
+  spots.max_by(spot => spots.count(other => distance_squared(spot, other) <= 30 * 30))
+}
+
 // The surveyed spots that each group of people would see.
 type Survey { spots: Map<List<Villager>, List<Spot>> }
 
@@ -104,6 +114,7 @@ fn Survey.new(village: Village) -> Survey {
 
 fn surveyed_spots() -> List<Spot> {
   claim every spot: Spot { not is_surveyed(spot) or result.has(spot) }
+  claim every spot in result { is_on_meadow(spot) }
 
   var spots = List<Spot>()
   for x in meadow_start.x..=meadow_end.x by stride {

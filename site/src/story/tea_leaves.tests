@@ -2,6 +2,7 @@ import random
 import ../rules/cast { first_feeling }
 import ../rules/chase { Chase, Plan, Spell, who_can_see }
 import ../rules/helpers { deluge, drawn_plans, replay, shower, soak }
+import ../rules/lures { parking_spot }
 import ../rules/rota { Rota }
 import ../rules/sight { Across, Down, Spot }
 import ../rules/tales { Tale }
@@ -336,7 +337,8 @@ test "in any tale, the rainbow that a reading names can shine, and keeps the pro
   seekers = told_to_lure(words)
   expect lure == spell_in(words).map(spell => Lure { seekers, spell })
   spell = spell_in(words) else return
-  end = spot_seen_by(telling.village(), seekers) else panic("no spot is seen by just those people")
+  end = parking_spot(telling.village(), seekers) else panic("there's nowhere to park")
+  expect who_can_see(telling.village(), end) == seekers
   after = Telling(tale, telling.plans + [Plan { end, spell }])
   expect after.chases.size == telling.chases.size + 1 and after.fate() is not :broke_promise(_)
   expect words.contains("first step") or after.village().rota.is_in_place(who)

@@ -3,6 +3,7 @@ import widgets/dialog
 import ../game
 import ../paint/figures { face_of }
 import ../rules/cast { Duty, Feeling, Villager, is_capable }
+import ../rules/lures { Lure }
 import ../rules/rota { Rota }
 import ../story/duties { as_label, emblem, in_a_sentence }
 import ../story/people
@@ -13,6 +14,13 @@ import ./portrait { Portrait }
 pub view Villagers() {
   var opened: Villager? = none
   live now = game.village.rota
+
+  // On a phone the faces are far below the map, and the focus brings it back into view.
+  fn show(lure: Lure) {
+    game.line_up(lure)
+    @opened = none
+    Window.focus("scene")
+  }
 
   <ul class="villagers" aria-label="The villagers">
     for who in Villager.all {
@@ -38,7 +46,7 @@ pub view Villagers() {
     }
   </ul>
   if @opened is some(who) {
-    <Dossier now={@now} who={who} on.close={@opened = none}/>
+    <Dossier now={@now} who={who} on.close={@opened = none} on.show={show(value)}/>
   }
 }
 
@@ -57,7 +65,7 @@ fn badges(now: Rota, who: Villager) -> Text {
   if now.awakened.has(who) { "pining" } else { "idle" }
 }
 
-view Dossier(now: Rota, who: Villager, on.close) {
+view Dossier(now: Rota, who: Villager, on.close, on.show: Lure) {
   <dialog.Dialog class="light dossier" aria-label={people.full_name(who)} on.close={on.close()}>
     <header>
       <Portrait who={who} face={face_of(now, who)}/>
@@ -70,7 +78,9 @@ view Dossier(now: Rota, who: Villager, on.close) {
     <WorkingDay now={now} who={who}/>
     <Abilities now={now} who={who}/>
     <footer>
-      if game.phase == :planning and not now.is_in_place(who) { <TeaLeaves who={who}/> }
+      if game.phase == :planning and not now.is_in_place(who) {
+        <TeaLeaves who={who} on.show={on.show(value)}/>
+      }
       <button class="primary" autofocus on.click={on.close()}>"Close"</button>
     </footer>
   </dialog.Dialog>
@@ -113,12 +123,16 @@ view Hearts(feeling: Feeling) {
   </span>
 }
 
-view TeaLeaves(who: Villager) {
+view TeaLeaves(who: Villager, on.show: Lure) {
   var is_read = false
+  live reading = if @is_read { some(tea_leaves.read(game.village, game.terms, who)) } else { none }
 
   <p class="reading" role="status">
-    if @is_read { {tea_leaves.read(game.village, game.terms, who).words} }
+    if @reading is some(reading) { {reading.words} }
   </p>
+  if @reading?.lure is some(lure) {
+    <button class="show-me" on.click={on.show(lure)}>"Show me"</button>
+  }
   <button aria-expanded={@is_read} on.click={@is_read = not @is_read}>
     "Read the tea leaves for a hint"
   </button>

@@ -1,5 +1,6 @@
-import test_tabs { css }
-import ../helpers { heading, lure, open_game }
+import test_tabs { BrowserTab, css }
+import ../helpers { heading, lure, open_game, open_tale, play, score }
+import ../rules/helpers as games { deluge, shower, win_at_par }
 
 with test_tabs
 
@@ -76,4 +77,44 @@ test "on a phone, no ability or feeling is broken over two lines" {
       tab.click("Close")
     }
   }
+}
+
+fn read_leaves(tab: BrowserTab, name: Str) -> Text {
+  tab.click(css(".villagers button", showing: name))
+  tab.click("Read the tea leaves for a hint")
+  tab.texts(css(".reading")).join("")
+}
+
+test "Show me parks where just those people see it, and uses no day" {
+  tab = open_tale(:fair)
+  play(tab, [deluge(50, 180)])
+  expect read_leaves(tab, "Oona").ends_with("lure just Tom, Bridie and Mossie, for a shower.")
+  tab.click("Show me")
+  expect tab.count(css("dialog")) == 0
+  expect heading(tab) == "Tom, Bridie and Mossie can see it"
+  expect tab.is_visible("2 days left") and score(tab).ends_with(", 1 rainbow")
+}
+
+test "Show me chooses the spell too, and on a phone it brings the map back into view" {
+  tab = open_game()
+  tab.resize(390, 640)
+  expect read_leaves(tab, "Quill").ends_with("lure just Gran and Declan, for a deluge.")
+  expect tab.bounding_box(css(".map")).y < 0.0
+  tab.click("Show me")
+  expect tab.bounding_box(css(".map")).y >= 0.0
+  expect tab.attribute("A deluge, 6 days", "aria-pressed") == "true"
+  for step in ["Let it shine", "Skip ahead", "Welcome them home"] { tab.click(step) }
+  expect tab.is_visible("Quill, fiddler, and born to it")
+}
+
+test "a reading that names no rainbow has nothing to show, though the tale can be won" {
+  set_time_limit(120s)
+  tab = open_tale(:bad_knee)
+  play(tab, [shower(420, 480)])
+  expect read_leaves(tab, "Bridie").contains("no single rainbow")
+  expect not tab.is_visible("Show me")
+
+  for step in ["Close", "Start over", "Wipe it"] { tab.click(step) }
+  play(tab, win_at_par(:bad_knee))
+  expect heading(tab) == "Unstuck, and the knee is rested" and tab.is_visible("A pot of gold")
 }
