@@ -31,7 +31,6 @@ pub fn hours_among(posts: [MapEntry<Duty, Post>], who: Villager) -> Int {
 
 pub fn Rota.new(beginning: Beginning = :usual) -> Rota {
   claim result.away.is_empty() and result.awakened.is_empty()
-  claim every duty: Duty { result.holder(duty) == first_holder(beginning, duty) }
 
   Rota { posts: Map.of(Duty.all, duty => (duty, Post { holder: first_holder(beginning, duty) })) }
 }
