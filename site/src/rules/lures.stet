@@ -78,8 +78,6 @@ pub fn parking_spot(village: Village, seekers: List<Villager>) -> Spot? {
   spots = surveyed_spots().filter(spot => who_can_see(village, spot) == seekers)
   prove every corner: Spot {
     not is_room_for(village, seekers, corner) or spots.has(surveyed_spot_in(corner))
-  } by {
-    square_has_a_surveyed_spot(village, seekers, corner)
   }
 
   spots.max_by(spot => spots.count(other => distance_squared(spot, other) <= 30 * 30))

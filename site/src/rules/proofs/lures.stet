@@ -31,21 +31,12 @@ proof fn every_square_is_surveyed(
   claim is_square_noted(survey, village, seekers, corner)
 
   if seekers.is_empty() or not is_room_for(village, seekers, corner) { return }
-  square_has_a_surveyed_spot(village, seekers, corner)
-  prove is_noted(village, survey.spots, surveyed_spot_in(corner))
+
+  // Wherever the square lies, the survey tried one of its spots.
+  spot = surveyed_spot_in(corner)
+  prove is_surveyed(spot) and is_in_square(spot, corner) and who_can_see(village, spot) == seekers
 }
 
 spec fn surveyed_spot_in(corner: Spot) -> Spot {
   Spot { x: (corner.x + 9) / stride * stride, y: (corner.y + 9) / stride * stride }
-}
-
-proof fn square_has_a_surveyed_spot(village: Village, seekers: List<Villager>, corner: Spot) {
-  spec spot = surveyed_spot_in(corner)
-  claim if is_room_for(village, seekers, corner) {
-    is_surveyed(spot) and is_in_square(spot, corner) and who_can_see(village, spot) == seekers
-  }
-
-  if not is_room_for(village, seekers, corner) { return }
-  prove fits_on_meadow(corner)
-  prove is_surveyed(spot) and is_in_square(spot, corner)
 }
