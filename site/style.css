@@ -348,6 +348,7 @@ dialog h2 { margin: 0 0 4px; font: 600 1.6rem/1.15 var(--font-heading) }
 .tools button:focus-visible { outline: 2px solid white }
 
 /* The welcome, the ending and the rules. */
+.leaf .kicker { margin-bottom: -6px; color: var(--primary-text); font-weight: 600 }
 .telling { font: 1.08rem/1.35 var(--font-heading) }
 .leaf .welcome {
   padding-bottom: 12px;

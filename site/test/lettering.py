@@ -72,8 +72,13 @@ def play_a_rainbow(tab, rng, story):
             sys.exit(f"{tab.run('innerWidth')} pixels wide, at {step!r} of {story}: {error}")
 
 
-for seed, width in enumerate([1280, 390, 320]):
+GAMES = [(1280, "Ballystill"), (390, "Ballystill"), (320, "Ballystill"), (390, "The Wedding")]
+
+for seed, (width, tale) in enumerate(GAMES):
     rng, story = random.Random(seed), []
     with open_game(width) as tab:
-        while len(story) < 6 and texts(tab, ".next") != ["Play again"]:
+        take(tab, "Tales")
+        tab.run(f"document.querySelector('[aria-label=\"Open {tale}\"]').click()")
+        tab.run("readTheMap()")
+        while len(story) < 6 and texts(tab, ".next") == ["Let it shine"]:
             play_a_rainbow(tab, rng, story)

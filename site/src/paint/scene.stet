@@ -112,8 +112,10 @@ fn signs(lettering: Lettering, rota: Rota) -> List<Plate> {
   })
 }
 
-// Those with a duty are named on its sign, so only the idle need a tag.
+// Those with a duty are named on its sign, so only the idle need a tag. At a feast, it would only
+// cover the next dancer.
 fn tags_and_cries(lettering: Lettering, stage: Stage, cue: Cue) -> List<Plate> {
+  if cue.is_feast { return [] }
   idle =
     Villager.all.filter(who => cue.rota.duties_of(who).is_empty() and not cue.rota.away.has(who))
   idle.map(who => lettering.name_tag(stage.walker(who).place, who)) + cue.cries.map(cry => {

@@ -25,6 +25,7 @@ pub view Ending() {
 view Win() {
   live used = game.chases.size
 
+  <p class="kicker">"The tale is won"</p>
   <h2 role="status">{blurbs.on_winning(game.tale)}</h2>
   <p class="telling">{blurbs.ending(game.tale)}</p>
   <p class="verdict">

@@ -45,7 +45,7 @@ fn in_place(tab: BrowserTab) -> List<Text> { tab.texts(css(".in-place strong")) 
 test "Bread and Iron is won with only three in their right places" {
   tab = open_tale(:bread_and_iron)
   play(tab, [shower(290, 590), shower(270, 240)])
-  expect heading(tab) == "There's bread, and there's iron"
+  expect heading(tab) == "There's bread, and there's iron" and tab.is_visible("The tale is won")
   expect in_place(tab) == ["Tadhg", "Tom", "Bridie"]
   expect tab.texts(css(".entries strong")) == ["Old Tadhg Rooney", "Tom Doran", "Bridie Keogh"]
   expect tab.texts(css(".verdict"))
