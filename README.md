@@ -3,8 +3,9 @@
 A small puzzle in a web page. You're a leprechaun, and all ten villagers of Ballystill are stuck in
 the wrong life. Your only tool is a rainbow. Lure some of them off after the gold, and their duties
 fall to others, who may find a talent and leave gaps of their own. When the seekers come home, you
-read who wants their old life back and who won't hand it over. Get everyone into the right place.
-It takes three rainbows at best, and no mistake makes it impossible.
+read who wants their old life back and who won't hand it over. There's a book of six tales to play,
+each with a wish to grant and a par to meet. In the first, no mistake makes it impossible. The others
+have a promise to keep or only so many days, and can be lost.
 
     stet run --watch       # serves it at http://127.0.0.1:8080
     stet prove             # proves the rules
@@ -44,20 +45,22 @@ The first four begin alike. The last two begin with other people in the duties.
 
 ## How to play
 
+- **Tales** opens the book. The open tale's wish, terms, par and days left head the notebook.
 - **Drag the rainbow's end** on the map, or focus the map and use the arrow keys, with Shift for
-  small steps. Everyone who stands in its light will set out, and the notebook says who would step in.
+  small steps. Everyone who stands in its light will set out, and the notebook says who would step
+  in.
 - Choose 2, 4 or 6 days, and **let it shine.**
 - **Choose a face** under the map to see what someone can do, how they feel about it and how much
   time they have. Their sketch is a clue to their talent, and the tea leaves spell it out and say
   what to do next.
 - **Undo** takes back a rainbow. The game is saved in the browser. After a reload in the middle of a
   chase, everyone is home and the story is in the Chronicle. If a tab has missed what another one
-  saved, its first Undo, Start over or Let it shine only brings it up to date.
+  saved of a tale, its first Undo, Start over or Let it shine there only brings it up to date.
 
 ## The rules, and what's proved
 
-These are proved in site/src/rules, for every step that a chase can take: setting out, a day's work
-and the homecoming.
+These are proved in site/src/rules, for each tale's first morning, and for every step that a chase
+can take: setting out, a day's work and the homecoming.
 
 - **Each duty has one holder or is neglected.** It's neglected only if nobody at home is capable of
   it and has the time. Nobody holds a duty that they can't do, or more than fits in their day.
@@ -69,49 +72,71 @@ and the homecoming.
   when it passes through the circle that a house or a tree stands on.
 - **Nobody performs a duty while away.** Everyone comes home at the end.
 - Each day follows from the one before, for as long as the spell lasts, and the homecoming is held on
-  the last. Each chase of a saved game begins where the one before it ended.
+  the last. Each chase of a tale begins where the one before it ended.
 - A talent is found on the second day at it, in no other way, and is never forgotten.
 - Someone who stays at home loses a duty only by finding their talent in another, or at the
   homecoming, if it was a seeker's. If they hold the duty that they're born to when the rainbow
   shines, they're in their right place afterward.
 - There's one reunion for each duty that a seeker left. Who wants it back and who won't hand it over
   are as "What was decided" says below, and the duty does end up as its reunion tells.
-- The village is unstuck just when each duty is held by someone who has found that they're born to it.
+- The village is unstuck just when each duty is held by someone who has found that they're born to
+  it.
 
-**Where the proofs stop.** They take the cast's tables and the map as given, along with how willing
-someone is, and what it is to be in one's right place. They don't say that a call never panics.
-Nor do they reach game.stet, which saves the plans and picks the day to show, or what's drawn or put
-into words. That nobody is still away when a chase begins is proved for a saved game, and otherwise
-checked at run time.
+And these are proved of the tales, whatever is in a save:
+
+- **A tale is won just when its wish is granted and its promise held** at setting out, on each day
+  and after the homecoming of every chase. It's lost by its promise just when that didn't hold, and
+  for want of days just when it did, the wish isn't granted and the days are all used.
+- **A rainbow can shine just when the tale is unfinished, somebody sees it and its spell fits.** So
+  the spells never add up to more than a tale's days.
+- The break that's reported is the chase's first. Which duties it names is only tested.
+- **A best is the number of rainbows in a real win:** the saved best or the saved rainbows,
+  whichever is fewer, played again and judged as above. A press that replaces the rainbows leaves
+  the best as it was, except that a win whose seekers aren't home yet doesn't count. One that was
+  meant for other rainbows than are saved changes nothing.
+
+**Where the proofs stop.** They take the tables of the cast and the tales as given, along with the
+map, how willing someone is, and what it is to be in one's right place. They don't say that a call
+never panics. Nor do they reach game.stet and shelf.stet, which save each tale and pick the day to
+show, or what's drawn or put into words. That nobody is still away when a chase begins is proved for
+a tale's own rainbows, and otherwise checked at run time.
 
 ### What's only tested
 
-- **Every position can still be won, and two rainbows can't win.** A test plays every spell for every
-  group that any spot on the meadow lures, from all 27,431 positions that a player can reach. From
-  each of them, six rainbows are enough, with at least 1,000 square units to park each one in. It
-  counts two villages as one position if the same people hold the same duties and know their talents.
-  That nothing else matters is tested by the plain model.
+- **Each tale can be won in par, and never in fewer.** A test plays every spell for every group that
+  any spot lures, up to one rainbow short of par, and finds no win. Another wins at par, with at
+  least 1,000 square units to park each rainbow in. They count positions as the next test does.
+- **In Ballystill, every position can still be won.** A test plays every spell for every group that
+  any spot on the meadow lures, from all 27,431 positions that a player can reach. From each of
+  them, six rainbows are enough, with at least 1,000 square units to park each one in. It counts two
+  villages as one position if the same people hold the same duties and know their talents. That
+  nothing else matters is tested by the plain model.
 - **A plain model,** which shares only the cast's tables with the rules, gives the same holders and
-  talents on every day, and the same reunions and homecoming. It's told who set out. It plays a
-  thousand games of twelve rainbows that somebody sees, and generated ones as well.
-- **The notebook's words.** Through those thousand games, each card of the forecast and the diary,
+  talents on every day, and the same reunions and homecoming. It's told who set out. From each of
+  the three beginnings, it plays a thousand games of twelve rainbows that somebody sees. It plays
+  generated ones as well. A second model, which has its own copy of the wishes and terms, ends two
+  thousand goes at each tale as the rules do.
+- **The notebook's words.** Through the first model's games, each card of the forecast and the diary,
   and each reunion's headline and upshot, is read back and compared with what happened.
-- **The signs on the map.** site/test/signs.py plays the built page to a win, at a desktop's width and
-  a phone's. At each step it reads what's written on the canvas, and checks each sign's words, colors
-  and place.
+- **The signs on the map.** site/test/signs.py plays the built page to a win, at a desktop's width
+  and a phone's. At each step it reads what's written on the canvas, and checks each sign's words,
+  colors and place.
 - **No words on the map cover any others.** site/test/lettering.py checks that through random
-  rainbows at three widths, and that every idle villager has a name tag and every speaker a bubble.
-  It doesn't check whom a bubble points at, or look while people are walking.
+  rainbows at three widths, and that every idle villager has a name tag and every speaker a bubble,
+  which at a homecoming shows the right duty. It doesn't check whom a bubble points at, or look
+  while people are walking.
 - **The rest of the page.** Page tests play it by pointer, touch and keys, read back the forecast,
-  diary, table, homecoming and score, and check the map's colors at chosen points. They press each
-  button that saves in tabs that have missed a save. A generated test compares how far a ray of light
-  reaches with the rule for sight. The light is drawn from 360 rays, so its edge can be a few units
-  out, and the gold ring at someone's feet is what's exact. No test listens to the sound.
+  diary, table, homecoming, score, book and endings, and check the map's colors at chosen points.
+  They press each button that saves in tabs that have missed a save. A generated test compares how
+  far a ray of light reaches with the rule for sight. The light is drawn from 360 rays, so its edge
+  can be a few units out, and the gold ring at someone's feet is what's exact. No test listens to
+  the sound.
 
 ## The tea leaves
 
 A reading names the villager's talent. Someone who already holds that duty only has to stay at home
-for it to show. For anyone else, it gives the first of these that applies:
+for it to show. If there's a promise, not just any rainbow will do, so their reading names one that
+keeps it, or says that there's none. For anyone else, it gives the first of these that applies:
 
 1. Whom to lure, and for which spell, so that they're in their right place after the homecoming.
 2. If they lack the hours, whom to lure and for which spell as a first step, after which they have
@@ -124,8 +149,9 @@ left. A reading that names one has a **Show me** button, which parks where just 
 and chooses the spell, without shining.
 
 It takes the fewest seekers, then the shortest spell, and then the most room to park in. The same
-village always gets the same reading, and a reading doesn't move the rainbow. It looks no further
-than one homecoming and one villager, so its rainbow may turn someone else out of their place.
+village always gets the same reading on the same terms, and only Show me moves the rainbow. It looks
+no further than one homecoming and one villager, so its rainbow may turn someone else out of their
+place, or use up the last days.
 
 **A reading overlooks any patch of meadow that's too small to hold a square 10 map units wide,**
 since that's too small to find with a finger. The map is 1000 units wide.
@@ -133,10 +159,13 @@ since that's too small to find with a finger. The map is 1000 units wide.
 These are proved, of the hint that a reading puts into words:
 
 - **Whenever it says to lure people, there's such a square on the meadow that just they see.**
-- **What it promises comes true,** for the spell that it names, from any spot that just they see.
-- No rainbow that has such a square would have made an earlier kind of reading, or the same kind
-  with fewer seekers, or with as many and a shorter spell.
-- Someone who holds their duty is in their right place after any rainbow that they don't see.
+- **Its rainbow keeps the promise and fits the days left,** and what it foretells comes true, for the
+  spell that it names, from any spot that just they see.
+- Show me finds such a spot, on the meadow.
+- No rainbow that keeps the terms and has such a square would have made an earlier kind of reading,
+  or the same kind with fewer seekers, or with as many and a shorter spell.
+- Someone who holds their duty is in their right place after any rainbow that they don't see. They're
+  told that any will do only if there's no promise.
 - **It names just those who are in the way.** With all of them gone, the duty is vacant and the
   villager is first in line for it. If any one of them stays, that isn't so, whoever else goes.
 
@@ -146,7 +175,7 @@ the names explain the obstacle, and aren't a list of people to lure.
 
 The proofs take as given what it is to be in one's right place, and to have the hours. The words are
 only tested, by reading them back in random games and following them. So are the hours that it gives,
-and the choice by room to park.
+the choice by room to park, and that the page hands the leaves the terms that are left.
 
 ## What was decided where the brief is silent
 
@@ -160,6 +189,12 @@ and the choice by room to park.
   to, or one that they're keen on and have had for three days. A duty that neither claims, or that
   was neglected, is a vacancy like any other.
 - Time passes only while a rainbow shines.
+- A winning rainbow that's taken back before its homecoming earns no best, even if another tab has
+  already shown the win. One that's left by a reload, or for another tale, does.
+- If the chosen spell is too long for the days left, the longest that fits is chosen instead.
+- Each tab keeps its own open tale, and a new tab opens the one that was last chosen.
+- If a seeker left several duties, their bubble is about the first in the Duties table. So is a
+  stand-in's.
 
 The owner has settled these three, which stay as they were:
 
@@ -169,21 +204,23 @@ The owner has settled these three, which stay as they were:
 - Someone who has found their talent is too busy for any other duty, even after losing their place.
   So a duty can be neglected while a capable villager pines with nothing to do.
 - "The way is blocked by" doesn't allow for the other duties that those people would leave. After a
-  shower at (696, 396), Fergal's reading names Gran, Tom, Quill and Mossie, yet he'd get the school if
-  just the first three went.
+  shower at (696, 396), Fergal's reading names Gran, Tom, Quill and Mossie, yet he'd get the school
+  if just the first three went.
 
 ## The code
 
 | In site/src | |
 |-|-|
-| rules/ | The cast, the rota, sight, the chase and the hints, with their claims. It has no vars or views. |
+| rules/ | The cast, the rota, sight, the chase, the tales, bests and the hints, with their claims. It has no vars or views. |
 | rules/proofs/ | The lemmas behind the order of vacancies, and the survey of the meadow. |
 | story/ | Turns what happened into words and tunes. |
 | paint/ | Draws the map and the faces, and finds room for the lettering. |
-| game.stet | The state. Only the player's plans are saved, and the village is played again from them. |
+| game.stet | The state, and the ways to change it. |
+| shelf.stet | A save for each tale. Only the player's plans are saved, and the tale is played again from them. |
 | views/ | The page. |
 
 It uses Stet's look, icons, dialog, tabs and data table. It leaves out extra/undo, since Undo only
 drops the last saved plan, and so outlasts a reload. It leaves out widgets/shortcuts, since the only
 keys belong to the map, and extra/zoomable, since the whole map has to stay in view and a drag on it
-tows the rainbow.
+tows the rainbow. The book is six cards and not a data table, since it has nothing to sort or compare
+by column.
