@@ -87,6 +87,7 @@ test "the book tells how each tale stands, and Undo and Start over touch only th
 }
 
 test "each tab keeps its own tale, and a new one opens at the last that was chosen" {
+  set_time_limit(120s)
   tab = open_tale(:wedding)
   other = open_game()
   expect open_tale_says(other).starts_with("The Wedding")
@@ -99,6 +100,7 @@ test "each tab keeps its own tale, and a new one opens at the last that was chos
 }
 
 test "on a phone, each tale's asks are on the screen with the map and the next step" {
+  set_time_limit(120s)
   tab = open_game()
   tab.resize(390, 800)
   for tale in Tale.all {

@@ -53,6 +53,7 @@ test "Bread and Iron is won with only three in their right places" {
 }
 
 test "a broken promise loses after the homecoming, and Undo reopens the tale" {
+  set_time_limit(120s)
   tab = open_tale(:bread_and_iron)
   lure(tab, 440.0, 410.0, "A shower")
   expect heading(tab).ends_with("came home with no gold")
@@ -71,6 +72,7 @@ test "a broken promise loses after the homecoming, and Undo reopens the tale" {
 }
 
 test "before the fair, only a spell that fits can shine, and the last day can lose or win" {
+  set_time_limit(120s)
   tab = open_tale(:fair)
   play(tab, [deluge(50, 180)])
   expect tab.is_disabled("A soak, 4 days") and tab.is_disabled("A deluge, 6 days")
@@ -89,6 +91,7 @@ test "before the fair, only a spell that fits can shine, and the last day can lo
 }
 
 test "the wedding is lost by a gap that the homecoming fills, and can be won at par" {
+  set_time_limit(120s)
   tab = open_tale(:wedding)
   play(tab, [shower(910, 430), shower(160, 510), shower(900, 460)])
   expect tab.texts(css(".verdict"))

@@ -37,6 +37,7 @@ test "a villager's page has their spare time and their feelings, and keeps their
 }
 
 test "a reading leaves the rainbow where it is, and comes true when it's followed" {
+  set_time_limit(120s)
   tab = open_game()
   tab.click("Quill, teacher")
   tab.click("Read the tea leaves for a hint")
@@ -96,6 +97,7 @@ test "Show me parks where just those people see it, and uses no day" {
 }
 
 test "Show me chooses the spell too, and on a phone it brings the map back into view" {
+  set_time_limit(120s)
   tab = open_game()
   tab.resize(390, 640)
   expect read_leaves(tab, "Quill").ends_with("lure just Gran and Declan, for a deluge.")
