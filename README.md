@@ -50,12 +50,16 @@ The first four begin alike. The last two begin with other people in the duties.
   small steps. Everyone who stands in its light will set out, and the notebook says who would step
   in.
 - Choose 2, 4 or 6 days, and **let it shine.**
+- On the last day of a shower or a soak, **Two more days** makes it a soak or a deluge, and the diary
+  carries on. It's still one rainbow, and goes just as if that spell had been chosen at first. The
+  days that you've read don't change, and nor does the spell that's chosen for the next rainbow.
 - **Choose a face** under the map to see what someone can do, how they feel about it and how much
   time they have. Their sketch is a clue to their talent, and the tea leaves spell it out and say
   what to do next.
-- **Undo** takes back a rainbow. The game is saved in the browser. After a reload in the middle of a
-  chase, everyone is home and the story is in the Chronicle. If a tab has missed what another one
-  saved of a tale, its first Undo, Start over or Let it shine there only brings it up to date.
+- **Undo** takes back a whole rainbow, and leaves its final spell chosen. The game is saved in the
+  browser. After a reload in the middle of a chase, everyone is home and the story is in the
+  Chronicle, with any extra days. If a tab has missed what another one saved of a tale, its first
+  Undo, Start over, Let it shine or Two more days there only brings it up to date.
 
 ## The rules, and what's proved
 
@@ -192,6 +196,9 @@ the choice by room to park, and that the page hands the leaves the terms that ar
 - A winning rainbow that's taken back before its homecoming earns no best, even if another tab has
   already shown the win. One that's left by a reload, or for another tale, does.
 - If the chosen spell is too long for the days left, the longest that fits is chosen instead.
+- Two more days come out of a tale's days, so the button is disabled when there are none left.
+- It's offered whether the homecoming would win or lose, and so gives neither away. Only the final
+  spell is judged: a shower that would have won earns no best if it's kept shining and then loses.
 - Each tab keeps its own open tale, and a new tab opens the one that was last chosen.
 - If a seeker left several duties, their bubble is about the first in the Duties table. So is a
   stand-in's.
