@@ -15,6 +15,9 @@ pub table Spell | title: Str | days: Int {
 
 pub Spell is Json
 
+// The spell that two more days make of this one.
+pub fn Spell.longer(self) -> Spell? { Spell.all.first_where(spell => spell.days == @days + 2) }
+
 // All that the leprechaun decides: where the rainbow ends, and how long it lasts.
 pub data Plan { end: Spot, spell: Spell }
 pub Plan is Json

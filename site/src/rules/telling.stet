@@ -93,6 +93,15 @@ pub fn Telling.can_shine(self, plan: Plan) -> Bool {
     and not who_can_see(@village(), plan.end).is_empty()
 }
 
+// The plans, with two more days for the last rainbow. This is none if it's a deluge, or the days
+// aren't there. The fate doesn't come into it, since that's only known after the homecoming.
+pub fn Telling.plans_kept_shining(self) -> List<Plan>? {
+  last = try @plans.last()
+  spell = try last.spell.longer()
+  if @terms_left().days is some(left) and spell.days - last.spell.days > left { return none }
+  @plans[..@plans.size - 1] + [Plan { ..last, spell }]
+}
+
 fn Telling.shine(edit self, plan: Plan) {
   proved require @can_shine(plan)
   claim @tale == old @tale and @plans == old @plans + [plan]

@@ -49,6 +49,21 @@ test "no rainbow shines in a tale that's won or lost" {
   expect Telling(:bad_knee, [shower(290, 590)] + more).plans == [shower(290, 590)]
 }
 
+test "two more days make the last shower a soak, and a soak a deluge, which is the longest" {
+  first = shower(50, 180)
+  expect Telling(:ballystill, [first, shower(730, 300)]).plans_kept_shining()
+    == some([first, soak(730, 300)])
+  expect Telling(:ballystill, [soak(730, 300)]).plans_kept_shining() == some([deluge(730, 300)])
+  expect Telling(:ballystill, [first, deluge(730, 300)]).plans_kept_shining() is none
+  expect Telling(:ballystill, []).plans_kept_shining() is none
+}
+
+test "two more days can be a tale's last, but can't go past them" {
+  first = soak(50, 180)
+  expect Telling(:fair, [first, shower(50, 180)]).plans_kept_shining() == some([first, first])
+  expect Telling(:fair, [first, first]).plans_kept_shining() is none
+}
+
 // The tales' table again, with none of the code that judges them.
 fn breaks_promise(tale: Tale, village: Village) -> Bool {
   neglected = Duty.all.filter(duty => village.rota.holder(duty) is none)
@@ -112,5 +127,18 @@ test "two thousand goes at each tale end as a plain model says" {
 
   for fate in ["unfinished", "won", "broken on day 0", "broken on day 4", "out of days"] {
     expect seen.has(fate)
+  }
+}
+
+test "in five hundred goes at each tale, two more days are given just when a plain model would" {
+  for tale in Tale.all {
+    for seed in 0..500 {
+      telling = Telling(tale, drawn_plans(tale, u32(seed)))
+      var plans = copy telling.plans
+      last = plans.pop() else continue
+      plans.push(Plan { ..last, spell: if last.spell == :shower { :soak } else { :deluge } })
+      is_allowed = last.spell != :deluge and plainly_told(tale, plans).0 == plans.size
+      expect telling.plans_kept_shining() == if is_allowed { some(plans) } else { none }
+    }
   }
 }

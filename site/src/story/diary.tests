@@ -1,5 +1,5 @@
-import ../rules/chase { Plan }
-import ../rules/helpers { a_thousand_games, replay }
+import ../rules/chase { Plan, Spell, luring }
+import ../rules/helpers { a_thousand_games, drawn_game, replay }
 import ../rules/sight { Spot }
 
 test "the diary doesn't promise that Quill keeps the big chair, the day before he hands it over" {
@@ -66,5 +66,18 @@ test "in a thousand games, the forecast is the morning that follows, and its rea
         expect morning.busy_hours(who) + duty.hours > who.hours
       }
     }
+  }
+}
+
+// What's written under a day's heading.
+fn page_of(chase: Chase, day: Int) -> (List<Entry>, Text) {
+  (entries(chase, day), small_news(chase, day))
+}
+
+test "in any game, two more days change no word of the days before them" (seed: u32) {
+  for chase in drawn_game(seed).filter(chase => chase.last_day() < 6) {
+    spell = if chase.last_day() == 2 { Spell.soak } else { Spell.deluge }
+    longer = luring(chase.before, chase.seekers, spell)
+    for day in 0..=chase.last_day() { expect page_of(longer, day) == page_of(chase, day) }
   }
 }
