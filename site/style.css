@@ -138,7 +138,11 @@ body {
   border-top: 1px solid var(--rule);
 }
 .notebook > footer p { margin: 0; font-size: .88rem; text-align: center }
-.next { height: 44px; font: 600 1.15rem var(--font-heading) }
+.steps { display: flex; gap: 6px }
+.steps button { flex: auto; height: 44px; padding-inline: 6px; font: 600 1.15rem var(--font-heading) }
+/* Where two share the row, their words shrink to fit the notebook, and wrap if the font is wide. */
+.steps:has(.more-days) { container-type: inline-size }
+.steps:has(.more-days) button { font-size: min(1.15rem, 5cqi); line-height: 1.1; white-space: normal }
 
 .spells { display: grid; grid-template-columns: repeat(3, 1fr); gap: 6px }
 .spells button {
@@ -228,7 +232,7 @@ body {
 .in-place .portrait { background: #fff6d6 }
 
 /* Dialogs, and the page about a villager. */
-dialog :is(button:not(.primary, .danger)), .next:not(.primary) { background: var(--paper-shade) }
+dialog :is(button:not(.primary, .danger)), .steps button:not(.primary) { background: var(--paper-shade) }
 dialog { background: var(--paper); color: var(--ink) }
 dialog h2 { margin: 0 0 4px; font: 600 1.6rem/1.15 var(--font-heading) }
 .dossier header { display: flex; align-items: center; justify-content: start; gap: 16px }

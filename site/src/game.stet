@@ -121,6 +121,13 @@ pub fn skip_to_last_day() {
   if @phase is :away(_) and @latest is some(chase) { @reached = :away(chase.last_day()) }
 }
 
+// The longer spell is saved in place of the shorter, as if it had been chosen at first.
+pub fn keep_shining() {
+  (:away(day), true) = (@phase, @is_last_day) else return
+  plans = @telling.plans_kept_shining() else return
+  if save(plans) { @reached = :away(day + 1) }
+}
+
 pub fn welcome_home() { @reached = :homecoming }
 
 pub fn carry_on() { @reached = :planning }

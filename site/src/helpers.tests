@@ -63,6 +63,12 @@ pub fn lure(tab: BrowserTab, x: F64, y: F64, spell: Str) {
   for step in ["Let it shine", "Skip ahead", "Welcome them home"] { tab.click(step) }
 }
 
+// Plays a shower as far as its last day.
+pub fn to_last_day_of_shower(tab: BrowserTab, x: F64, y: F64) {
+  park(tab, x, y)
+  for step in ["A shower, 2 days", "Let it shine", "Skip ahead"] { tab.click(step) }
+}
+
 pub fn play(tab: BrowserTab, plans: [Plan]) {
   for plan in plans {
     lure(tab, F64(plan.end.x), F64(plan.end.y), plan.spell.title)

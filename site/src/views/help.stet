@@ -35,6 +35,10 @@ pub view Help(on.close) {
       <dd>
         "After {days_to_find_talent} days at the right duty, a villager drops all their others for good, and those are offered round in turn."
       </dd>
+      <dt>"Keep it shining"</dt>
+      <dd>
+        "On the last day, “Two more days” makes a shower a soak, or a soak a deluge, if the tale has the days left. It still counts as one rainbow."
+      </dd>
       <dt>"The seekers come home"</dt>
       <dd>
         "They want back whatever they were keen on. But a stand-in won't hand over their talent, or a duty that they're keen on and have had for {days_to_dig_in} days. A duty that neither will fight for is offered round again."

@@ -15,6 +15,7 @@ test "the rules can be opened and closed" {
   tab = open_game()
   tab.click("How it works")
   expect tab.has_text(role(:dialog), "After 2 days at the right duty")
+  expect tab.has_text(role(:dialog), "“Two more days” makes a shower a soak")
   tab.click("Close")
   expect tab.count(role(:dialog)) == 0
 }

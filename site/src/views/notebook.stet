@@ -44,7 +44,10 @@ pub view Notebook() {
     </tabs.Panel>
     <footer>
       if game.phase == :planning { <SpellPicker/> }
-      <NextButton on.step={@section = :rainbow}/>
+      <div class="steps">
+        if @could_last_longer { <MoreDaysButton on.step={@section = :rainbow}/> }
+        <NextButton on.step={@section = :rainbow}/>
+      </div>
     </footer>
   </aside>
 }
@@ -77,6 +80,7 @@ live next_step: Step = match game.phase {
 // One button leads through the whole round, so the keyboard's focus can stay on it.
 view NextButton(on.step) {
   <button
+    id="next"
     class="next"
     class.primary={@next_step != :skip}
     disabled={@next_step == :shine and game.watchers.is_empty()}
@@ -94,5 +98,23 @@ view NextButton(on.step) {
     }
   >
     {@next_step.label}
+  </button>
+}
+
+live could_last_longer = game.is_last_day and game.telling.plans.last()?.spell.longer() is not none
+
+view MoreDaysButton(on.step) {
+  <button
+    class="more-days"
+    disabled={game.telling.plans_kept_shining() is none}
+    on.click={
+      // This button appears under the second half of a double click on Skip ahead.
+      if event.click_count > 1 { return }
+      on.step()
+      Window.focus("next")
+      game.keep_shining()
+    }
+  >
+    "Two more days"
   </button>
 }
