@@ -198,7 +198,7 @@ the choice by room to park, and that the page hands the leaves the terms that ar
 - If the chosen spell is too long for the days left, the longest that fits is chosen instead.
 - Two more days come out of a tale's days, so the button is disabled when there are none left.
 - It's offered whether the homecoming would win or lose, and so gives neither away. Only the final
-  spell is judged: a shower that would have won earns no best if it's kept shining and then loses.
+  spell is judged, so a shower that would have won earns no best by being kept shining.
 - Each tab keeps its own open tale, and a new tab opens the one that was last chosen.
 - If a seeker left several duties, their bubble is about the first in the Duties table. So is a
   stand-in's.

@@ -1,6 +1,6 @@
 import json
 import test_tabs { css }
-import ./helpers { heading, open_game }
+import ./helpers { heading, open_game, to_last_day_of_shower }
 import ./rules/sight
 import ./rules/progress { Saved }
 
@@ -47,5 +47,22 @@ test "whatever a tab has missed, a press changes only the game that it was showi
         }
       }
     }
+  }
+}
+
+test "whatever a tab has missed, two more days go only to the rainbow that it was showing"
+    with test_tabs {
+  set_time_limit(120s)
+  tab = open_game()
+  for newest in games {
+    tab.store(:local, "ballystill", none)
+    to_last_day_of_shower(tab, 730.0, 300.0)
+    tab.store(:local, "ballystill", json.encode(Saved { plans: newest }), is_heard: false)
+    tab.click("Two more days")
+
+    is_up_to_date = newest == [plan(730, 300, :shower)]
+    plans: List<Plan> = if is_up_to_date { [plan(730, 300, :soak)] } else { newest }
+    expect tab.stored(:local, "ballystill") == json.encode(Saved { plans })
+    expect tab.texts(css(".next")) == [if is_up_to_date { "Skip ahead" } else { "Let it shine" }]
   }
 }

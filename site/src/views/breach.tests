@@ -1,5 +1,5 @@
 import test_tabs { css }
-import ../helpers { heading, open_tale, park, play, turn_to }
+import ../helpers { heading, open_tale, park, play, to_last_day_of_shower, turn_to }
 import ../rules/helpers as games { shower, soak }
 
 with test_tabs
@@ -52,4 +52,22 @@ test "a later break isn't foretold, and is marked on its day while the chase run
   tab.click("Chronicle")
   tab.click(css("details:last-child summary"))
   expect tab.texts(marked_days) == ["Day 4"]
+}
+
+test "the promise has to hold on the extra days, and a break before them stays where it was" {
+  set_time_limit(120s)
+  tab = open_tale(:bread_and_iron)
+  to_last_day_of_shower(tab, 440.0, 410.0)
+  for step in ["Two more days", "Skip ahead"] { tab.click(step) }
+  expect tab.texts(marked_days) == ["Setting out"]
+  tab.click("Undo")
+
+  play(tab, [shower(740, 250), soak(280, 610)])
+  to_last_day_of_shower(tab, 450.0, 550.0)
+  tab.click("Two more days")
+  expect tab.count(notices) == 0
+  tab.click("Skip ahead")
+  expect tab.texts(marked_days) == ["Day 4"]
+  for step in ["Welcome them home", "Carry on"] { tab.click(step) }
+  expect heading(tab) == "The tale is lost"
 }

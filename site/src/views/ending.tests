@@ -1,5 +1,5 @@
 import test_tabs { BrowserTab, css }
-import ../helpers { heading, lure, open_game, open_tale, play, score }
+import ../helpers { heading, lure, open_game, open_tale, play, score, to_last_day_of_shower }
 import ../rules/helpers as games { deluge, shower, soak, win_at_par }
 
 with test_tabs
@@ -88,6 +88,18 @@ test "before the fair, only a spell that fits can shine, and the last day can lo
   play(tab, win_at_par(:fair))
   expect heading(tab) == "Ready for the fair"
   expect tab.has_text(css(".verdict"), "It took 3 rainbows and 8 days.")
+}
+
+test "two more days come out of the days left, and can't be had once those are gone" {
+  set_time_limit(120s)
+  tab = open_tale(:fair)
+  play(tab, [soak(740, 250)])
+  to_last_day_of_shower(tab, 160.0, 500.0)
+  expect tab.is_visible("2 days left")
+  for step in ["Two more days", "Skip ahead"] { tab.click(step) }
+  expect tab.is_visible("0 days left") and tab.is_disabled("Two more days")
+  for step in ["Welcome them home", "Carry on"] { tab.click(step) }
+  expect tab.has_text(css(".verdict"), "All 8 days are gone")
 }
 
 test "the wedding is lost by a gap that the homecoming fills, and can be won at par" {

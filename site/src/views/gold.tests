@@ -1,6 +1,8 @@
 import json
 import test_tabs { BrowserTab, css }
-import ../helpers { heading, in_the_book, open_game, open_tale, park, play, turn_to }
+import ../helpers {
+  heading, in_the_book, open_game, open_tale, park, play, to_last_day_of_shower, turn_to,
+}
 import ../rules/helpers as games { shower, soak, win_at_par }
 import ../rules/progress { Saved }
 import ../rules/tales { Tale }
@@ -61,6 +63,29 @@ test "a winning rainbow counts once its seekers are home, and not if it's taken 
   tab.click("Let it shine")
   turn_to(tab, :fair)
   expect in_the_book(tab, :bread_and_iron) == "Won with 2 rainbows | Par 2 | Best 2 | A pot of gold"
+}
+
+test "a rainbow that's kept shining counts once against par" {
+  set_time_limit(120s)
+  tab = open_game()
+  for (x, y) in [(730.0, 300.0), (260.0, 560.0)] {
+    to_last_day_of_shower(tab, x, y)
+    for step in ["Two more days", "Skip ahead", "Welcome them home", "Carry on"] { tab.click(step) }
+  }
+
+  play(tab, [shower(150, 210)])
+  expect tab.has_text(css(".verdict"), "It took 3 rainbows and 10 days.")
+  expect in_the_book(tab, :ballystill) == "Won with 3 rainbows | Par 3 | Best 3 | A pot of gold"
+}
+
+test "a shower that would win can be kept shining, and is no best until its seekers are home" {
+  tab = open_tale(:bread_and_iron)
+  play(tab, [shower(290, 590)])
+  to_last_day_of_shower(tab, 270.0, 240.0)
+  tab.click("Two more days")
+  expect in_the_book(tab, :bread_and_iron) == "A chase is under way | Par 2 | No best yet"
+  tab.click("Undo")
+  expect in_the_book(tab, :bread_and_iron).ends_with("No best yet")
 }
 
 test "a save from before the tales opens as Ballystill, won, and its best is kept" {
