@@ -336,6 +336,7 @@ dialog h2 { margin: 0 0 4px; font: 600 1.6rem/1.15 var(--font-heading) }
 .book .asks { flex-direction: column }
 .book .progress, .book .marks { grid-column: 1 / -1 }
 .book .progress { color: var(--primary-text); font: italic 1.05rem var(--font-heading) }
+.book .progress.lost { color: var(--alarm) }
 .book .marks { font-size: .92rem; font-weight: 600 }
 .book .marks .aside { font-weight: normal }
 .gold { color: #7d5a08; font-weight: 600 }

@@ -7,7 +7,7 @@ import random
 import sys
 
 sys.dont_write_bytecode = True
-from support.game import BUBBLE, check_nothing_is_covered, click, holds, open_game, take
+from support.game import BUBBLE, check_nothing_is_covered, click, holds, open_game, open_tale, take
 
 TAG_INK = "#fdf8e9"
 
@@ -77,8 +77,6 @@ GAMES = [(1280, "Ballystill"), (390, "Ballystill"), (320, "Ballystill"), (390, "
 for seed, (width, tale) in enumerate(GAMES):
     rng, story = random.Random(seed), []
     with open_game(width) as tab:
-        take(tab, "Tales")
-        tab.run(f"document.querySelector('[aria-label=\"Open {tale}\"]').click()")
-        tab.run("readTheMap()")
+        open_tale(tab, tale)
         while len(story) < 6 and texts(tab, ".next") == ["Let it shine"]:
             play_a_rainbow(tab, rng, story)

@@ -53,18 +53,19 @@ view Book(on.close) {
 view Entry(tale: Tale, on.choose) {
   live is_open = tale == game.tale
   live best = game.best_in(tale)
+  live telling = game.telling_of(tale)
 
   <li class="tale-{tale.name}" aria-current={@is_open}>
     <h3>{tale.title}</h3>
     <button aria-label="Open {tale.title}" on.click={on.choose()}>"Open"</button>
     <Asks tale={tale}/>
-    <p class="progress">
-      if @is_open and game.phase is :away(_) {
-        "A chase is under way"
-      } else {
-        {blurbs.progress(game.telling_of(tale), was_won: @best is not none)}
-      }
-    </p>
+    if @is_open and game.phase is :away(_) {
+      <p class="progress">"A chase is under way"</p>
+    } else {
+      <p class="progress" class.lost={@telling.fate() is :broke_promise(_) | :out_of_days}>
+        {blurbs.progress(@telling, was_won: @best is not none)}
+      </p>
+    }
     <p class="marks">
       <span>"Par {tale.par}"</span>
       if @best is some(best) {

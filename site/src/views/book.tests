@@ -84,6 +84,16 @@ test "the book tells how each tale stands, and Undo and Start over touch only th
     "Unplayed", "0 of 2 in place, after 1 rainbow", "Lost, for want of days",
     "Lost, by a broken promise", "Unplayed", "Unplayed",
   ]
+  expect tab.texts(css(".lost")) == ["Lost, for want of days", "Lost, by a broken promise"]
+}
+
+test "the book doesn't mark a tale as lost until the seekers are home" {
+  tab = open_tale(:bread_and_iron)
+  park(tab, 440.0, 410.0)
+  for step in ["Let it shine", "Skip ahead", "Tales"] { tab.click(step) }
+  expect tab.count(css(".lost")) == 0
+  for step in ["Close", "Welcome them home", "Tales"] { tab.click(step) }
+  expect tab.texts(css(".lost")) == ["Lost, by a broken promise"]
 }
 
 test "each tab keeps its own tale, and a new one opens at the last that was chosen" {

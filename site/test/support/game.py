@@ -12,8 +12,8 @@ BUBBLE = "#ffffff"
 
 
 @contextlib.contextmanager
-def open_game(width):
-    with open_site(WATCH_CANVAS, width, 900) as tab:
+def open_game(width, height=900):
+    with open_site(WATCH_CANVAS, width, height) as tab:
         # Everyone is then drawn where they belong, and not wherever they've walked to so far.
         stillness = {"name": "prefers-reduced-motion", "value": "reduce"}
         tab.call("Emulation.setEmulatedMedia", features=[stillness])
@@ -37,6 +37,21 @@ def take(tab, step):
         case _:
             buttons = "[...document.querySelectorAll('button')]"
             click(tab, f"{buttons}.find(button => button.textContent == {step!r})")
+
+
+def open_tale(tab, title):
+    take(tab, "Tales")
+    tab.run(f"document.querySelector('[aria-label=\"Open {title}\"]').click()")
+    tab.run("readTheMap()")
+
+
+# Plays one rainbow as far as the homecoming.
+def play(tab, x, y, spell):
+    take(tab, f"park {x} {y}")
+    click(tab, f"document.querySelector('[aria-label^=\"A {spell}\"]')")
+    for step in ["Let it shine", "Skip ahead", "Welcome them home"]:
+        take(tab, step)
+        tab.run("readTheMap()")
 
 
 # A box is its left, top, right and bottom, in the map's units.
