@@ -127,8 +127,8 @@ a tale's own rainbows, and otherwise checked at run time.
   colors and place.
 - **No words on the map cover any others.** site/test/lettering.py checks that through random
   rainbows at three widths, and that every idle villager has a name tag and every speaker a bubble,
-  which at a homecoming shows the right duty. It doesn't check whom a bubble points at, or look
-  while people are walking.
+  which at a homecoming shows the right duty. It checks that no bubble or tail is on a face, and
+  that each tail points at somebody, but only once at whom. It doesn't look while people are walking.
 - **The rest of the page.** Page tests play it by pointer, touch and keys, read back the forecast,
   diary, table, homecoming, score, book and endings, and check the map's colors at chosen points.
   They press each button that saves in tabs that have missed a save. A generated test compares how
@@ -200,6 +200,9 @@ the choice by room to park, and that the page hands the leaves the terms that ar
 - It's offered whether the homecoming would win or lose, and so gives neither away. Only the final
   spell is judged, so a shower that would have won earns no best by being kept shining.
 - Each tab keeps its own open tale, and a new tab opens the one that was last chosen.
+- Every bubble, and its tail, keeps off the villagers' faces, and not just a homecoming's. It takes
+  the nearest room that does, however far, and covers a face only if it finds none. It doesn't dodge
+  the leprechaun, who is never still.
 - If a seeker left several duties, their bubble is about the first in the Duties table. So is a
   stand-in's.
 

@@ -1,13 +1,15 @@
 #!/usr/bin/env python3
-"""Plays random rainbows on the built page, and checks that every word on the map can be read.
+"""Plays random rainbows on the built page, and checks that every word and face on the map can be seen.
 
 The notebook and the row of villagers say how many name tags and speech bubbles there should be.
 """
+import itertools
+import math
 import random
 import sys
 
 sys.dont_write_bytecode = True
-from support.game import BUBBLE, check_nothing_is_covered, click, holds, open_game, open_tale, take
+from support.game import BUBBLE, check_nothing_is_covered, click, holds, open_game, open_tale, overlap, play, take
 
 TAG_INK = "#fdf8e9"
 
@@ -26,8 +28,10 @@ def count_speakers(tab):
 
 
 def check_lettering(tab):
-    written = tab.run("readTheMap()")
+    frame = tab.run("lookAtTheMap()")
+    written = frame["words"]
     check_nothing_is_covered(written)
+    check_faces(frame)
     for words in written:
         assert holds([0, 0, 1000, 660], words["plate"]["outline"]), f"off the map: {words}"
 
@@ -39,6 +43,29 @@ def check_lettering(tab):
     assert len(bubbles) == count_speakers(tab), f"the wrong number of speech bubbles: {bubbles}"
     if texts(tab, ".next") == ["Carry on"]:
         check_topics(tab, bubbles, list(badges))
+
+
+def is_in_triangle(x, y, corners):
+    sides = zip(corners, corners[1:] + corners[:1])
+    return len({(bx - ax) * (y - ay) > (by - ay) * (x - ax) for (ax, ay), (bx, by) in sides}) == 1
+
+
+def speech(frame):
+    bubbles = [words for words in frame["words"] if words["plate"]["color"] == BUBBLE]
+    return zip(bubbles, frame["tails"], strict=True)
+
+
+# There's room in all of these games, so no bubble or tail is on a face. Each tail ends just over one.
+def check_faces(frame):
+    assert len(frame["faces"]) == 10, f"{len(frame['faces'])} faces were seen"
+    for bubble, tail in speech(frame):
+        for face in frame["faces"]:
+            assert not overlap(bubble["plate"]["outline"], face), f"{bubble['text']!r} hides a face"
+            left, top, right, bottom = map(round, face)
+            points = itertools.product(range(left + 1, right, 2), range(top + 1, bottom, 2))
+            assert not any(is_in_triangle(*point, tail) for point in points), f"{tail} hides a face"
+        crowns = [((left + right) / 2, top) for left, top, right, _ in frame["faces"]]
+        assert any(math.dist(tail[2], crown) < 9 for crown in crowns), f"{tail} points at nobody"
 
 
 # Each speaker's bubble begins with the duty of their first reunion, or on a phone with its emblem.
@@ -80,3 +107,10 @@ for seed, (width, tale) in enumerate(GAMES):
         open_tale(tab, tale)
         while len(story) < 6 and texts(tab, ".next") == ["Let it shine"]:
             play_a_rainbow(tab, rng, story)
+
+# Tom comes home idle, to his haunt at (236, 296), and Oona's face is level with his bubble.
+with open_game(1366, 768) as tab:
+    play(tab, 500, 380, "deluge")
+    check_lettering(tab)
+    tips = {bubble["text"]: tail[2] for bubble, tail in speech(tab.run("lookAtTheMap()"))}
+    assert math.dist(tips["🕊️ Peacemaker? I don't miss it."], (236, 239)) < 1, tips

@@ -4,7 +4,7 @@ import ../rules/cast { Duty, Villager }
 import ../story/cries { Cry }
 import ../story/duties { as_label, emblem }
 import ./brush { Brush, ink }
-import ./layout { Rect, room_near }
+import ./layout { Rect, room_for_bubble, room_near }
 import ./point { Point }
 
 // On a small screen the lettering is drawn larger, and says less.
@@ -70,13 +70,19 @@ fn Lettering.choose_font(self) {
 }
 
 // The fixed plates stay where they are. Each loose one moves aside for those before it, and for
-// whoever is speaking. It's left out if there's no room at all, since the notebook says it too.
-pub fn Lettering.write(self, fixed: [Plate], loose: [Plate]) {
+// whoever is speaking, and a bubble for everyone's face as well. It's left out if there's no room at
+// all, since the notebook says it too.
+pub fn Lettering.write(self, fixed: [Plate], loose: [Plate], faces: [Rect]) {
   var plates: List<Plate> = copy fixed
   var taken =
     fixed.map(plate => plate.rect) + loose.filter_map(plate => plate.head).map(figure_under)
   for plate in loose {
-    rect = room_near(plate.rect, taken) else continue
+    room = match plate.head {
+      some(head) => room_for_bubble(plate.rect, head, taken, faces)
+      none => room_near(plate.rect, taken)
+    }
+
+    rect = room else continue
     plates.push(Plate { ..plate, rect })
     taken.push(rect)
   }
@@ -89,14 +95,9 @@ fn figure_under(head: Point) -> Rect {
   Rect { left: head.x - 20.0, top: head.y, width: 40.0, height: 57.0 }
 }
 
-// A tail starts on the nearest part of its plate.
 fn Lettering.draw_tail(self, plate: Plate) {
   head = plate.head else return
-  (rect, radius) = (plate.rect, plate.rect.height / 2.0)
-  root = Point { x: head.x.clamp(rect.left + radius, rect.right() - radius), y: rect.top + radius }
-  along = head - root
-  across = Point { x: -along.y, y: along.x } * (radius / along.length())
-  @brush.shape([root - across, root + across, head].map(corner => (corner.x, corner.y)), plate.fill)
+  @brush.shape(plate.rect.tail_to(head).map(corner => (corner.x, corner.y)), plate.fill)
 }
 
 fn Lettering.draw(self, plate: Plate) {

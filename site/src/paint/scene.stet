@@ -7,6 +7,7 @@ import ./brush { Brush }
 import ./buildings
 import ./figures { Pose }
 import ./labels { Lettering, Plate }
+import ./layout { Rect }
 import ./light
 import ./point { Point, point_at }
 import ./rainbow
@@ -41,7 +42,14 @@ pub fn draw(lettering: Lettering, stage: Stage, cue: Cue) {
   if cue.is_feast { sky.confetti(brush, stage.time) }
   var fixed = signs(lettering, cue.rota)
   if cue.caption is some(caption) { fixed.push(lettering.caption(caption)) }
-  lettering.write(fixed, tags_and_cries(lettering, stage, cue))
+  faces = Villager.all.map(who => face_over(stage.walker(who).place))
+  lettering.write(fixed, tags_and_cries(lettering, stage, cue), faces)
+}
+
+fn face_over(feet: Point) -> Rect {
+  scale = perspective(feet)
+  corner = feet.shifted(-12.0 * scale, -50.0 * scale)
+  Rect { left: corner.x, top: corner.y, width: 24.0 * scale, height: 24.0 * scale }
 }
 
 fn pieces(stage: Stage) -> List<(Point, Piece)> {

@@ -1,7 +1,8 @@
 // Runs before the page does. It notes what's written on the map, and holds back the end of each day.
 (() => {
   const pens = CanvasRenderingContext2D.prototype;
-  let frame = [], lastFrame = [], frames = 0, outline, plate;
+  const blankFrame = () => ({ words: [], faces: [], tails: [] });
+  let frame = blankFrame(), lastFrame, frames = 0, outline, plate, corners;
 
   function watch(method, note) {
     const real = pens[method];
@@ -16,15 +17,23 @@
     return [pixel.x, pixel.y].map((n) => (n * 1000) / pen.canvas.width);
   }
 
-  watch("clearRect", () => ([lastFrame, frame, frames] = [frame, [], frames + 1]));
+  watch("clearRect", () => ([lastFrame, frame, frames] = [frame, blankFrame(), frames + 1]));
   watch("roundRect", (pen, x, y, w, h) => (outline = [...onMap(pen, x, y), ...onMap(pen, x + w, y + h)]));
   watch("fill", (pen) => (plate = { outline, color: pen.fillStyle }));
   watch("fillText", (pen, text, x, y) => {
     const { actualBoundingBoxLeft: left, actualBoundingBoxRight: right } = pen.measureText(text);
     const { actualBoundingBoxAscent: up, actualBoundingBoxDescent: down } = pen.measureText(text);
     const bounds = [...onMap(pen, x - left, y - up), ...onMap(pen, x + right, y + down)];
-    frame.push({ text, bounds, ink: pen.fillStyle, plate });
+    frame.words.push({ text, bounds, ink: pen.fillStyle, plate });
   });
+
+  // A villager's face is the only disc of its size, and a bubble's tail the only white triangle.
+  watch("ellipse", (pen, x, y, across, down) => {
+    if (across === 11 && down === 11) frame.faces.push([...onMap(pen, x - 11, y - 11), ...onMap(pen, x + 11, y + 11)]);
+  });
+  watch("beginPath", () => (corners = []));
+  watch("lineTo", (pen, x, y) => corners.push(onMap(pen, x, y)));
+  watch("fill", (pen) => corners.length === 3 && pen.fillStyle === "#ffffff" && frame.tails.push(corners));
 
   // A day lasts for seconds. Its timer waits here, so that a slow machine can't miss the day.
   const [realSetTimeout, realNow] = [setTimeout.bind(window), performance.now.bind(performance)];
@@ -49,6 +58,9 @@
   // Everything that's written in a whole frame that began after this call, in the order of drawing.
   window.readTheMap = async () => {
     for (const start = frames; frames < start + 3; ) await new Promise(requestAnimationFrame);
-    return lastFrame;
+    return lastFrame.words;
   };
+
+  // The same, with the faces and the tails of the bubbles.
+  window.lookAtTheMap = () => readTheMap().then(() => lastFrame);
 })();
