@@ -70,8 +70,8 @@ fn Lettering.choose_font(self) {
 }
 
 // The fixed plates stay where they are. Each loose one moves aside for those before it, and for
-// whoever is speaking, and a bubble for everyone's face as well. It's left out if there's no room at
-// all, since the notebook says it too.
+// whoever is speaking, and a bubble for everyone's face as well. It's left out if there's no room
+// at all, since the notebook says it too.
 pub fn Lettering.write(self, fixed: [Plate], loose: [Plate], faces: [Rect]) {
   var plates: List<Plate> = copy fixed
   var taken =

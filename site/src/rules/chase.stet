@@ -16,7 +16,15 @@ pub table Spell | title: Str | days: Int {
 pub Spell is Json
 
 // The spell that two more days make of this one.
-pub fn Spell.longer(self) -> Spell? { Spell.all.first_where(spell => spell.days == @days + 2) }
+pub fn Spell.longer(self) -> Spell? {
+  claim match self {
+    :shower => result == :soak
+    :soak => result == :deluge
+    :deluge => result is none
+  }
+
+  Spell.all.first_where(spell => spell.days == @days + 2)
+}
 
 // All that the leprechaun decides: where the rainbow ends, and how long it lasts.
 pub data Plan { end: Spot, spell: Spell }

@@ -1,5 +1,7 @@
 // One go at a tale: the rainbows that have shone in it, and how it stands.
-import ./chase { Chase, Plan, is_chase_of, who_can_see }
+part proofs/telling
+
+import ./chase { Chase, Plan, are_days_of, is_chase_of, who_can_see }
 import ./tales { Tale, terms_of, wish_of }
 import ./terms { Breach, Terms }
 import ./village { Village }
@@ -25,6 +27,7 @@ pub type Telling {
     terms_of(@tale).hold_through(@chases[n - 1])
       and not wish_of(@tale).is_granted_in(@chases[n - 1].after)
   }
+  claim @chases.is_empty() or not wish_of(@tale).is_granted_in(Village(@tale.beginning))
   claim if terms_of(@tale).days is some(days) { @plans.sum(plan => plan.spell.days) <= days }
 
 // Plays the plans in turn. The page never saves one that couldn't shine, but if a save has one, the
@@ -96,10 +99,26 @@ pub fn Telling.can_shine(self, plan: Plan) -> Bool {
 // The plans, with two more days for the last rainbow. This is none if it's a deluge, or the days
 // aren't there. The fate doesn't come into it, since that's only known after the homecoming.
 pub fn Telling.plans_kept_shining(self) -> List<Plan>? {
+  spec is_short = @plans.last() is some(plan) and plan.spell != :deluge
+  spec days_needed = @plans.sum(plan => plan.spell.days) + 2
+  claim (result is not none)
+    == (is_short and not (terms_of(@tale).days is some(days) and days_needed > days))
+  claim if result is some(plans) { is_two_days_longer(plans, @plans) }
+
   last = try @plans.last()
   spell = try last.spell.longer()
   if @terms_left().days is some(left) and spell.days - last.spell.days > left { return none }
   @plans[..@plans.size - 1] + [Plan { ..last, spell }]
+}
+
+// They're the same rainbows in the same places, and only the last lasts longer.
+spec fn is_two_days_longer(longer: [Plan], plans: [Plan]) -> Bool {
+  last = plans.size - 1
+  longer.size == plans.size
+    and last >= 0
+    and longer[..last] == plans[..last]
+    and longer[last].end == plans[last].end
+    and longer[last].spell.days == plans[last].spell.days + 2
 }
 
 fn Telling.shine(edit self, plan: Plan) {
