@@ -1,10 +1,10 @@
 // One go at a tale: the rainbows that have shone in it, and how it stands.
-part proofs/telling
-
 import ./chase { Chase, Plan, are_days_of, is_chase_of, who_can_see }
 import ./tales { Tale, terms_of, wish_of }
 import ./terms { Breach, Terms }
 import ./village { Village }
+
+part proofs/telling
 
 pub type Fate = unfinished | won | broke_promise(Breach) | out_of_days
 

@@ -21,10 +21,8 @@ pub proof fn keeps_what_was_read(told: Telling, plans: List<Plan>, retold: Telli
 
   // A telling stops only at a rainbow that can't shine, and there's no such one.
   prove retold.tale == told.tale
-  prove retold.plans.size <= plans.size and retold.plans == plans[..retold.plans.size]
   prove is_two_days_longer(plans, told.plans)
   if retold.plans.size < plans.size { shines_again(told, retold, plans) }
-  prove retold.plans.size == plans.size
   chases_agree(told, retold, last)
   days_agree(told.chases[last], retold.chases[last], told.chases[last].days.size - 1)
 }
