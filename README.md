@@ -37,8 +37,8 @@ The first four begin alike. The last two begin with other people in the duties.
   Otherwise the wish wins, even on the last day. Otherwise, having no days left loses. No rainbow
   shines in a finished tale, but Undo reopens it. A dead end isn't announced.
 - **The book** shows each tale's terms, par, progress and best, which is the fewest rainbows that
-  have won it. A best at par earns a pot of gold. Undo and Start over touch only the open tale, and
-  never erase a best.
+  have won it. A loss is in red. A best at par earns a pot of gold. Undo and Start over touch only
+  the open tale, and never erase a best.
 - **Each tale keeps its own rainbows and Chronicle.** Leaving one during a chase acts as a reload
   does, and a reload reopens the same tale. A game that was saved before there were tales opens as
   Ballystill, and counts as a best if it's won.
@@ -93,6 +93,13 @@ And these are proved of the tales, whatever is in a save:
   for want of days just when it did, the wish isn't granted and the days are all used.
 - **A rainbow can shine just when the tale is unfinished, somebody sees it and its spell fits.** So
   the spells never add up to more than a tale's days.
+- **Two more days can be had just when the last rainbow is a shower or a soak and the tale has the
+  days.** They give the very rainbows that choosing the longer spell at first would have, and a tale
+  is told from its rainbows alone.
+- **They change no day that has passed.** Told again, the tale has as many rainbows and the same
+  earlier chases. The last has the same seekers and the same village on each of its days, and then
+  two days more. That the diary's words stay the same, and that the button is there only on the last
+  day, are only tested.
 - The break that's reported is the chase's first. Which duties it names is only tested.
 - **A best is the number of rainbows in a real win:** the saved best or the saved rainbows,
   whichever is fewer, played again and judged as above. A press that replaces the rainbows leaves
@@ -133,8 +140,8 @@ a tale's own rainbows, and otherwise checked at run time.
   diary, table, homecoming, score, book and endings, and check the map's colors at chosen points.
   They press each button that saves in tabs that have missed a save. A generated test compares how
   far a ray of light reaches with the rule for sight. The light is drawn from 360 rays, so its edge
-  can be a few units out, and the gold ring at someone's feet is what's exact. No test listens to
-  the sound.
+  can be a few units out, and the gold ring at someone's feet is what's exact. site/test/book.py
+  checks that the book shows a win in green and a loss in red. No test listens to the sound.
 
 ## The tea leaves
 
@@ -222,7 +229,7 @@ The owner has settled these three, which stay as they were:
 | In site/src | |
 |-|-|
 | rules/ | The cast, the rota, sight, the chase, the tales, bests and the hints, with their claims. It has no vars or views. |
-| rules/proofs/ | The lemmas behind the order of vacancies, and the survey of the meadow. |
+| rules/proofs/ | The lemmas behind the order of vacancies, the survey of the meadow, and two more days. |
 | story/ | Turns what happened into words and tunes. |
 | paint/ | Draws the map and the faces, and finds room for the lettering. |
 | game.stet | The state, and the ways to change it. |
