@@ -64,10 +64,12 @@ The first four begin alike. The last two begin with other people in the duties.
 ## The rules, and what's proved
 
 These are proved in site/src/rules, for each tale's first morning, and for every step that a chase
-can take: setting out, a day's work and the homecoming.
+can take: setting out, a day's work and the homecoming. Everyone has a talent for one duty, and is
+in their *right place* when they've found that talent and hold that duty.
 
 - **Each duty has one holder or is neglected.** It's neglected only if nobody at home is capable of
   it and has the time. Nobody holds a duty that they can't do, or more than fits in their day.
+  Someone who has found their talent has time for no other duty.
 - **A vacancy goes to the most willing capable person who has time for it,** and in a tie to the
   elder. Vacancies are offered in the order of the Duties table, and each goes to the best of those
   who had the time when its turn came.
@@ -79,12 +81,13 @@ can take: setting out, a day's work and the homecoming.
   the last. Each chase of a tale begins where the one before it ended.
 - A talent is found on the second day at it, in no other way, and is never forgotten.
 - Someone who stays at home loses a duty only by finding their talent in another, or at the
-  homecoming, if it was a seeker's. If they hold the duty that they're born to when the rainbow
-  shines, they're in their right place afterward.
-- There's one reunion for each duty that a seeker left. Who wants it back and who won't hand it over
-  are as "What was decided" says below, and the duty does end up as its reunion tells.
-- The village is unstuck just when each duty is held by someone who has found that they're born to
-  it.
+  homecoming, if it was a seeker's. If they already hold the duty that they have a talent for, any
+  rainbow that they don't see leaves them in their right place.
+- **Each duty that a seeker left is settled at the homecoming,** in one reunion. The seeker wants it
+  back if they're keen on it or have found their talent in it. The stand-in keeps it, even so, if
+  they've found their talent in it, or are keen and have had it for three days. If neither claims it,
+  or it was neglected, it's a vacancy. **A talent that hasn't been found yet gives no claim.**
+- The village is unstuck just when everyone is in their right place.
 
 And these are proved of the tales, whatever is in a save:
 
@@ -94,23 +97,25 @@ And these are proved of the tales, whatever is in a save:
 - **A rainbow can shine just when the tale is unfinished, somebody sees it and its spell fits.** So
   the spells never add up to more than a tale's days.
 - **Two more days can be had just when the last rainbow is a shower or a soak and the tale has the
-  days.** They give the very rainbows that choosing the longer spell at first would have, and a tale
-  is told from its rainbows alone.
-- **They change no day that has passed.** Told again, the tale has as many rainbows and the same
-  earlier chases. The last has the same seekers and the same village on each of its days, and then
-  two days more. That the diary's words stay the same, and that the button is there only on the last
-  day, are only tested.
-- The break that's reported is the chase's first. Which duties it names is only tested.
-- **A best is the number of rainbows in a real win:** the saved best or the saved rainbows,
-  whichever is fewer, played again and judged as above. A press that replaces the rainbows leaves
-  the best as it was, except that a win whose seekers aren't home yet doesn't count. One that was
-  meant for other rainbows than are saved changes nothing.
+  days.** The tale then goes just as if the longer spell had been chosen at first.
+- **Two more days change no day that has passed.** No rainbow is lost or added, the same seekers are
+  away, and the village is the same on every earlier day. That the diary's words stay the same, and
+  that the button is there only on the last day, are only tested.
+- When a promise is broken, the break that's reported is the first. Which duties it names is only
+  tested.
+- **A best is the number of rainbows in a real win,** and a longer win never replaces it. No change to
+  the tale's rainbows erases it, unless it's made in a tab where that win's seekers aren't home yet.
+- **A change from a tab that has missed some rainbows is refused,** and leaves the save as it was.
 
-**Where the proofs stop.** They take the tables of the cast and the tales as given, along with the
-map, how willing someone is, and what it is to be in one's right place. They don't say that a call
-never panics. Nor do they reach game.stet and shelf.stet, which save each tale and pick the day to
-show, or what's drawn or put into words. That nobody is still away when a chase begins is proved for
-a tale's own rainbows, and otherwise checked at run time.
+**Where the proofs stop,** here and for the tea leaves:
+
+- They don't reach the page: what's drawn or put into words, what a click does, which day is shown,
+  or the saving itself (game.stet and shelf.stet). So the page has to tell the rules truly which
+  rainbows it was showing, and whether the seekers were home, and that's only tested.
+- They take as given the tables of the cast and the tales, the map, how willing someone is, and what
+  it is to have the hours or be in one's right place.
+- They don't say that a call never panics. That nobody is still away when a chase begins is proved
+  for a tale's own rainbows, and otherwise checked at run time.
 
 ### What's only tested
 
@@ -162,31 +167,32 @@ and chooses the spell, without shining.
 It takes the fewest seekers, then the shortest spell, and then the most room to park in. The same
 village always gets the same reading on the same terms, and only Show me moves the rainbow. It looks
 no further than one homecoming and one villager, so its rainbow may turn someone else out of their
-place, or use up the last days.
+place, use up the last days, or leave a tale that can no longer be won.
 
 **A reading overlooks any patch of meadow that's too small to hold a square 10 map units wide,**
 since that's too small to find with a finger. The map is 1000 units wide.
 
-These are proved, of the hint that a reading puts into words:
+These are proved of a reading's advice:
 
 - **Whenever it says to lure people, there's such a square on the meadow that just they see.**
 - **Its rainbow keeps the promise and fits the days left,** and what it foretells comes true, for the
   spell that it names, from any spot that just they see.
 - Show me finds such a spot, on the meadow.
-- No rainbow that keeps the terms and has such a square would have made an earlier kind of reading,
-  or the same kind with fewer seekers, or with as many and a shorter spell.
-- Someone who holds their duty is in their right place after any rainbow that they don't see. They're
-  told that any will do only if there's no promise.
-- **It names just those who are in the way.** With all of them gone, the duty is vacant and the
-  villager is first in line for it. If any one of them stays, that isn't so, whoever else goes.
+- **It misses no better rainbow** that keeps the terms and has such a square. Better means higher in
+  the list above, then fewer seekers, and then a shorter spell.
+- It says that any rainbow out of their sight will do only when the villager holds the duty and
+  there's no promise, and then any will.
+- **"The way is blocked by" names just those who are in the way.** With all of them gone, the duty is
+  vacant and the villager is first in line for it. If any one of them stays, that isn't so, whoever
+  else goes.
 
 That last is about the one duty, with everyone's hours as they stand. Those who go leave other
 vacancies too, and one that's offered sooner can use up a rival's hours, or the villager's own. So
 the names explain the obstacle, and aren't a list of people to lure.
 
-The proofs take as given what it is to be in one's right place, and to have the hours. The words are
-only tested, by reading them back in random games and following them. So are the hours that it gives,
-the choice by room to park, and that the page hands the leaves the terms that are left.
+A reading's words are only tested, by reading them back in random games and following them. So are
+the hours that it gives, the choice by room to park, and that it's given the right promise and days
+left.
 
 ## What was decided where the brief is silent
 
@@ -196,9 +202,9 @@ the choice by room to park, and that the page hands the leaves the terms that ar
 - Vacancies that open together are offered one at a time, in the order of the Duties table.
 - Two days at the right duty reveal a talent. Its finder drops every other duty, and has no time for
   any other again, even if they later lose their place.
-- A seeker wants back a duty that they're keen on or born to. A stand-in keeps one that they're born
-  to, or one that they're keen on and have had for three days. A duty that neither claims, or that
-  was neglected, is a vacancy like any other.
+- A seeker wants back a duty that they're keen on or have found their talent in. A stand-in keeps one
+  that they've found their talent in, or one that they're keen on and have had for three days. A duty
+  that neither claims, or that was neglected, is a vacancy like any other.
 - Time passes only while a rainbow shines.
 - A winning rainbow that's taken back before its homecoming earns no best, even if another tab has
   already shown the win. One that's left by a reload, or for another tale, does.
