@@ -60,3 +60,56 @@ I played the built page in Chromium, by mouse, touch and keys, from 310 to 1920 
 - **On a phone, a long tail can give a bubble to the wrong speaker.** At 390 wide in Topsy-turvy, play
   showers at (540, 440) and (490, 340). Declan's "It's mine now!" is up by the hills, over Nuala, and
   its tail runs past Gran's bubble, so that both seem to be his. The notebook has it right.
+
+## 2027-01-09, a second look
+
+The code hasn't changed, so the bugs above are still open. I looked in Chromium where that review
+didn't: at the page as it runs in real time, and at what the browser can do to it.
+
+- **The notebook agreed with itself** in 581 random chases over all six tales, at three widths. "Next"
+  matched the forecast, a villager's hours matched the Duties table, and "digs in" came true. The
+  Chronicle matched the diary and the homecoming, and each Undo brought back the earlier village.
+- With motion on, everyone walked to the right spot after each of 65 homecomings. In 506 villages at
+  rest, no sign or name tag hid a face.
+- I found nothing wrong with blocked storage, Back in the middle of a chase, a frozen tab, a game of
+  300 rainbows, twenty changes of tale, the order of the focus, a long press or a second finger on the
+  map, dark mode, forced colors, or muting. I counted the harp's notes, and didn't listen to them.
+
+### Bugs
+
+1. **The diary scrolls past a found talent before it has been on screen.**
+   - Input: on a phone, 390 by 844, with nothing saved, let a shower shine at (730, 300) and just
+     watch. That's the rainbow of the ticket's first case.
+   - Right: day 2 is shown from its beginning, with "Mossie finds a talent!". It's the news that the
+     game is played for, and it's what the player judges Two more days by.
+   - Seen: the diary jumps to the day's last card. "Day 2" and Mossie's card aren't in view for a
+     single frame, so it reads as if only Nuala had found hers. Tadhg's goes the same way on day 4.
+     The map and the score are right, and you can scroll back, but the next day pulls the diary to
+     its end again.
+   - At 1366 by 768, a soak at (450, 500) skips Tadhg's talent. In the random chases, a talent's card
+     was too far from the end of its day to show 39 times out of 88 at 390 by 844, 42 out of 117 at
+     900 by 700, and 4 out of 131 at 1366 by 768.
+2. **If the browser's graphics restart, the meadow and the faces stay blank.**
+   - Input: open the page with canvases drawn on the GPU, and restart Chromium's GPU process, as a
+     driver's reset would. I used SwiftShader, and DevTools' `Browser.crashGpuProcess`.
+   - Right: the picture comes back, since the browser restores every canvas and tells the page so.
+   - Seen: the houses and people come back, but on the page's dark green, with no sky, hills, grass,
+     lanes or pond. The portraits are empty discs, each until its expression changes. A whole chase
+     later the meadow is still gone. A reload mends it, and nothing that's saved is lost.
+3. **A double click on a villager's Close moves the rainbow.** It's another way into bug 2 above.
+   - Input: at 1366 by 768 with nothing saved, choose Gran or Nuala, and double-click Close.
+   - Right: "Gran can see it", as before. Looking someone up shouldn't change the plan.
+   - Seen: "Declan can see it", and the spot that had been chosen is gone.
+
+### For the owner to decide
+
+- **A promise can be broken at setting out with no warning.** README.md puts the warning in the
+  forecast, which is only on the Rainbow tab, but Let it shine is under every tab. In Fergal's Bad
+  Knee, open Duties, park at (200, 600) and let it shine. The first word of it is "Your promise is
+  broken". Undo mends it.
+- **A late click on Skip ahead adds two days.** When the last day comes by itself, Two more days
+  takes the place of that button's left side. A click there a tenth of a second later made a shower
+  a soak. Only Undo, and playing the rainbow again, takes that back.
+- **On a phone held sideways, a villager's page opens at its foot.** At 844 by 390, Mossie's name and
+  his sketch, which is the clue to his talent, are scrolled out of sight. After a reading, Show me is
+  out of sight below.
