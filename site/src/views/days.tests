@@ -1,4 +1,4 @@
-import test_tabs { css, wait }
+import test_tabs { BrowserTab, css, wait }
 import ../helpers { heading, open_game, park }
 
 with test_tabs
@@ -49,4 +49,74 @@ test "a double click doesn't skip the chase" {
   tab = open_game()
   tab.double_click("Let it shine")
   expect tab.texts(css(".day h3")) == ["Setting out"]
+}
+
+const news = css(".day :is(h3, .golden strong, .breach)")
+
+// Touches nothing until well into the last day. Gives the headings, the talents and the broken
+// promise that stayed in view for a whole second, in a window that's this tall.
+fn watch(tab: BrowserTab, height: Int) -> List<Text> {
+  var seen = List<Text>(), looks_in_a_row = Map<Text, Int>(), looks_at_last_day = 0
+  while looks_at_last_day < 32 {
+    leaf = tab.bounding_box(css(".leaf"))
+    (top, bottom) = (max(leaf.y, 0.0), min(leaf.y + leaf.height, F64(height)))
+    texts = tab.texts(news)
+    for i, box in tab.bounding_boxes(news) {
+      edit looks = looks_in_a_row.get_or_insert(texts[i], 0)
+      looks = if top <= box.y and box.y + box.height <= bottom { looks + 1 } else { 0 }
+      if looks == 5 and not seen.has(texts[i]) { seen.push(texts[i]) }
+    }
+
+    if tab.is_visible("Welcome them home") { looks_at_last_day += 1 }
+    wait(250ms)
+  }
+
+  seen
+}
+
+fn shine(width: Int, height: Int, x: F64, y: F64, spell: Str) -> BrowserTab {
+  tab = open_game()
+  tab.set_frame_rate(1)
+  tab.resize(width, height)
+  park(tab, x, y)
+  for step in [spell, "Let it shine"] { tab.click(step) }
+  tab
+}
+
+test "on a phone, both of a day's talents are seen, and so are those of two more days" {
+  set_time_limit(120s)
+  tab = shine(390, 844, 730.0, 300.0, "A shower, 2 days")
+  expect watch(tab, 844)
+    == ["Setting out", "Day 1", "Day 2", "Mossie finds a talent!", "Nuala finds a talent!"]
+  tab.click("Two more days")
+  expect watch(tab, 844)
+    .ends_with(["Day 3", "Day 4", "Tadhg finds a talent!", "Oona finds a talent!"])
+}
+
+test "on a laptop, a day's talents are seen before the next day takes their place" {
+  set_time_limit(120s)
+  tab = shine(1366, 768, 450.0, 500.0, "A soak, 4 days")
+  expect watch(tab, 768) == [
+    "Setting out",
+    "Day 1",
+    "Day 2",
+    "Tadhg finds a talent!",
+    "Oona finds a talent!",
+    "Day 3",
+    "Day 4",
+  ]
+}
+
+test "every talent is seen on a day that's taller than the notebook" {
+  set_time_limit(120s)
+  tab = shine(390, 844, 525.0, 410.0, "A shower, 2 days")
+  expect heading(tab) == "Gran, Tom, Bridie, Mossie and Nuala set off after the gold"
+  expect watch(tab, 844) == [
+    "Setting out",
+    "Day 1",
+    "Day 2",
+    "Tadhg finds a talent!",
+    "Declan finds a talent!",
+    "Oona finds a talent!",
+  ]
 }
