@@ -50,6 +50,10 @@ The first four begin alike. The last two begin with other people in the duties.
   small steps. Everyone who stands in its light will set out, and the notebook says who would step
   in.
 - Choose 2, 4 or 6 days, and **let it shine.**
+- **The diary shows each day from its heading.** If the day is taller than the notebook, it then
+  turns down the page by itself, so that every talent and a broken promise's mark are in view for at
+  least a second. Scroll it yourself, and it stays put until the next day. **Skip ahead** goes
+  straight to the last day.
 - On the last day of a shower or a soak, **Two more days** makes it a soak or a deluge, and the diary
   carries on. It's still one rainbow, and goes just as if that spell had been chosen at first. The
   days that you've read don't change, and nor does the spell that's chosen for the next rainbow.
@@ -141,6 +145,9 @@ And these are proved of the tales, whatever is in a save:
   rainbows at three widths, and that every idle villager has a name tag and every speaker a bubble,
   which at a homecoming shows the right duty. It checks that no bubble or tail is on a face, and
   that each tail points at somebody, but only once at whom. It doesn't look while people are walking.
+- **A player who only watches sees every talent.** site/test/diary.py watches crowded and random
+  chases in six sizes of window, and times how long each heading, talent and broken promise stays in
+  view.
 - **The rest of the page.** Page tests play it by pointer, touch and keys, read back the forecast,
   diary, table, homecoming, score, book and endings, and check the map's colors at chosen points.
   They press each button that saves in tabs that have missed a save. A generated test compares how
@@ -206,6 +213,9 @@ left.
   that they've found their talent in, or one that they're keen on and have had for three days. A duty
   that neither claims, or that was neglected, is a vacancy like any other.
 - Time passes only while a rainbow shines.
+- A tall day's pages share its usual time, and the last of them shows its end. Only a day with more
+  than four talents lasts longer for it. In a short window, the diary is brought into view at setting
+  out, and after that it never scrolls the window.
 - A winning rainbow that's taken back before its homecoming earns no best, even if another tab has
   already shown the win. One that's left by a reload, or for another tale, does.
 - If the chosen spell is too long for the days left, the longest that fits is chosen instead.

@@ -158,6 +158,6 @@ task pass_days {
   restart on @phase
 
   (some(chase), :away(day)) = (@latest, @phase) else return
-  await sleep(3s + 1s * min(diary.entries(chase, day).size, 4) + if day == 0 { 1s } else { 0s })
+  await sleep(diary.time_to_read(chase, day))
   @reached = :away(day + 1)
 }

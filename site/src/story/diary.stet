@@ -32,6 +32,14 @@ pub fn entries(chase: Chase, day: Int) -> List<Entry> {
     + Duty.all.filter_map(duty => stand_in_entry(chase.before.rota, today, duty))
 }
 
+// There's over a second for the day's heading, for each talent and for its end, even if the
+// notebook is too small to show any two of them together.
+pub fn time_to_read(chase: Chase, day: Int) -> Duration {
+  cards = entries(chase, day)
+  talents = cards.count(card => card.tone == :golden)
+  3s + 1s * max(min(cards.size, 4), talents) + if day == 0 { 1s } else { 0s }
+}
+
 pub fn talents_found(before: Rota, after: Rota) -> List<Villager> {
   Villager.all.filter(who => after.awakened.has(who) and not before.awakened.has(who))
 }

@@ -120,3 +120,32 @@ test "every talent is seen on a day that's taller than the notebook" {
     "Oona finds a talent!",
   ]
 }
+
+test "a tall day ends on its last card, unless the player has scrolled back to read" {
+  set_time_limit(120s)
+  tab = shine(390, 844, 525.0, 410.0, "A shower, 2 days")
+  (first_day, last_card) = (css(".day:first-child"), css(".day:last-child li:last-child"))
+  wait(7s)
+  expect not is_below_the_fold(tab, last_card)
+
+  wait(5s)
+  expect is_below_the_fold(tab, last_card)
+  tab.scroll_by(css(".leaf"), 0.0, -200.0)
+  read_from = tab.bounding_box(first_day).y
+  wait(8s)
+  expect tab.bounding_box(first_day).y == read_from
+}
+
+test "the diary doesn't pull a short window away from the map" {
+  set_time_limit(120s)
+  tab = shine(320, 568, 525.0, 410.0, "A shower, 2 days")
+  tab.scroll_by(css(".next"), 0.0, -1000.0)
+  wait(20s)
+  expect tab.is_visible("Welcome them home") and tab.bounding_box(css(".masthead")).y == 0.0
+}
+
+// Whether the leaf would have to be scrolled down to show all of this.
+fn is_below_the_fold(tab: BrowserTab, target: Str) -> Bool {
+  (leaf, box) = (tab.bounding_box(css(".leaf")), tab.bounding_box(target))
+  box.y + box.height > leaf.y + leaf.height
+}
