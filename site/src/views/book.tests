@@ -122,3 +122,12 @@ test "on a phone, each tale's asks are on the screen with the map and the next s
     expect 0.0 <= map.y < asks.y < button.y and button.y + button.height <= 800.0
   }
 }
+
+test "a double click on Open leaves the tale's rainbow where it begins" {
+  tab = open_game()
+  tab.resize(1366, 768)
+  tab.click("Tales")
+  tab.double_click("Open Before the Fair")
+  expect tab.texts(css(".open-tale strong")) == ["Before the Fair"]
+  expect heading(tab) == "Gran can see it"
+}

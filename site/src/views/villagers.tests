@@ -1,5 +1,5 @@
-import test_tabs { BrowserTab, css }
-import ../helpers { heading, lure, open_game, open_tale, play, score }
+import test_tabs { BrowserTab, css, wait }
+import ../helpers { heading, lure, open_game, open_tale, park, play, score }
 import ../rules/helpers as games { deluge, shower, win_at_par }
 
 with test_tabs
@@ -119,4 +119,24 @@ test "a reading that names no rainbow has nothing to show, though the tale can b
   for step in ["Close", "Start over", "Wipe it"] { tab.click(step) }
   play(tab, win_at_par(:bad_knee))
   expect heading(tab) == "Unstuck, and the knee is rested" and tab.is_visible("A pot of gold")
+}
+
+test "a double click on Show me does what one does, and a later click still parks the rainbow" {
+  tab = open_game()
+  tab.resize(1366, 768)
+  expect read_leaves(tab, "Nuala").ends_with("lure just Gran, for a shower.")
+  tab.double_click("Show me")
+  expect heading(tab) == "Gran can see it" and score(tab).ends_with(", 0 rainbows")
+  expect tab.attribute("A shower, 2 days", "aria-pressed") == "true"
+  wait(1s)
+  park(tab, 730.0, 300.0)
+  expect heading(tab) == "Gran and Declan can see it"
+}
+
+test "a double click on Close leaves the rainbow where it was" {
+  tab = open_game()
+  tab.resize(1366, 768)
+  tab.click("Nuala, at a loose end")
+  tab.double_click("Close")
+  expect tab.count(css("dialog")) == 0 and heading(tab) == "Gran can see it"
 }
