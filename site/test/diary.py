@@ -4,15 +4,13 @@
 Each day has to begin with its heading. That, every talent's headline and a broken promise's mark
 have to stay in view for a second.
 """
-import pathlib
 import random
 import sys
 
 sys.dont_write_bytecode = True
 from support.chromium import open_site
-from support.game import click
+from support.game import STOPPED_CLOCK, WATCH_DIARY, click
 
-WATCH_DIARY = (pathlib.Path(__file__).parent / "support" / "watch_diary.js").read_text()
 NEWS = ".day :is(h3, .golden strong, .breach)"
 WINDOWS = [(320, 568), (390, 844), (568, 320), (844, 390), (800, 600), (1366, 768)]
 
@@ -67,7 +65,7 @@ def play(tab, window, tale, rainbows):
 for seed, window in enumerate(WINDOWS):
     rng = random.Random(seed)
     drawn = [(rng.randint(200, 800), rng.randint(250, 600), "soak") for _ in range(3)]
-    with open_site(WATCH_DIARY, *window) as tab:
+    with open_site(STOPPED_CLOCK + WATCH_DIARY, *window) as tab:
         tab.run("settle()")
         talents, breach = (play(tab, window, *game) for game in CROWDED_GAMES)
         assert sum(text.endswith("finds a talent!") for text in talents) >= 5, talents

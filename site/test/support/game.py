@@ -5,7 +5,10 @@ import pathlib
 
 from .chromium import open_site
 
-WATCH_CANVAS = (pathlib.Path(__file__).parent / "watch_canvas.js").read_text()
+WATCH_CANVAS, STOPPED_CLOCK, WATCH_DIARY = (
+    (pathlib.Path(__file__).parent / name).read_text()
+    for name in ["watch_canvas.js", "stopped_clock.js", "watch_diary.js"]
+)
 
 # The color of a speech bubble's plate.
 BUBBLE = "#ffffff"

@@ -1,0 +1,125 @@
+#!/usr/bin/env python3
+"""Closes every dialog in every way by a double click and a double tap, on the built page.
+
+The second half has to leave the page just as the first did. A second later, the map takes a press
+in the same place.
+"""
+import sys
+
+sys.dont_write_bytecode = True
+from support.chromium import open_site
+from support.game import STOPPED_CLOCK
+
+SAVE = """localStorage.ballystill = '{"plans":[{"end":{"x":714,"y":192},"spell":"shower"}]}';"""
+
+# The buttons that open each dialog, and those that close it.
+DIALOGS = [
+    (["Quill, teacher"], ["Close"]),
+    (["Quill, teacher", "Read the tea leaves for a hint"], ["Show me"]),
+    (["How it works"], ["Close"]),
+    (["Tales"], ["Close", "Open Before the Fair", "Open The Wedding", "Open Ballystill"]),
+    (["Start over"], ["Cancel", "Wipe it"]),
+]
+
+# A press outside a dialog closes it too, with any of these beneath.
+BENEATH = "#scene, h1, .tools button, .villagers li:first-child, [role=tab], .spells button, #next"
+
+ALL_THAT_SHOWS = """({
+  words: document.body.innerText,
+  chosen: [...document.querySelectorAll('[aria-pressed=true], [aria-selected=true]')].map(each => each.textContent),
+  focus: document.activeElement.cloneNode().outerHTML,
+  selection: String(getSelection()),
+  scrolled: scrollY,
+  saved: {...localStorage},
+})"""
+
+
+def button(name):
+    names = f"[each.ariaLabel, each.textContent.trim()].includes({name!r})"
+    return f"[...document.querySelectorAll('button')].findLast(each => {names})"
+
+
+def is_dialog_open(tab):
+    return tab.run("!!document.querySelector('dialog[open]')")
+
+
+def open_dialog(tab, openers):
+    tab.run("passTime(1000)")
+    for name in openers:
+        tab.run(f"{button(name)}.click(), settle()")
+    assert is_dialog_open(tab), openers
+
+
+def click(tab, x, y, count):
+    for kind in ["mousePressed", "mouseReleased"]:
+        tab.call("Input.dispatchMouseEvent", type=kind, button="left", clickCount=count, x=x, y=y)
+    tab.run("settle()")
+
+
+# A finger doesn't come down twice in just the same place. The browser counts taps by their times.
+def tap(tab, x, y, count):
+    when = tab.run("(performance.timeOrigin + performance.now()) / 1000")
+    for kind, fingers in [("touchStart", [dict(x=x, y=y + 20 * (count - 1))]), ("touchEnd", [])]:
+        tab.call("Input.dispatchTouchEvent", type=kind, touchPoints=fingers, timestamp=when)
+    tab.run("settle()")
+
+
+def close_twice(tab, press, x, y, story):
+    press(tab, x, y, 1)
+    assert not is_dialog_open(tab), f"{story} didn't close it"
+    tab.run("passTime(250)")
+    after_one = tab.run(ALL_THAT_SHOWS)
+    press(tab, x, y, 2)
+    changed = [part for part, now in tab.run(ALL_THAT_SHOWS).items() if now != after_one[part]]
+    if changed:
+        sys.exit(f"{story}: the second {press.__name__} changed the page's {' and '.join(changed)}")
+
+
+def places_outside(tab):
+    boxes = f"[...document.querySelectorAll({BENEATH!r})].map(each => each.getBoundingClientRect().toJSON())"
+    dialog = tab.run("document.querySelector('dialog[open]').getBoundingClientRect().toJSON()")
+    places = [(box["left"] + 10, box["top"] + box["height"] / 2) for box in tab.run(boxes)]
+    height = tab.run("innerHeight")
+    return [
+        (x, y)
+        for x, y in places
+        if 0 < y < height - 20
+        and not (dialog["left"] - 20 < x < dialog["right"] + 20 and dialog["top"] - 20 < y < dialog["bottom"] + 20)
+    ]
+
+
+def check_dialogs(tab, press):
+    for openers, closers in DIALOGS[:-1]:
+        open_dialog(tab, openers)
+        for number, (x, y) in enumerate(places_outside(tab)):
+            if number > 0:
+                open_dialog(tab, openers)
+            close_twice(tab, press, x, y, f"{openers}, then outside at ({x:.0f}, {y:.0f})")
+        tab.run("document.querySelector('dialog[open] footer .primary')?.click(), settle()")
+
+    for openers, closers in DIALOGS:
+        for name in closers:
+            open_dialog(tab, openers)
+            tab.run(f"{button(name)}.scrollIntoView({{block: 'nearest'}})")
+            box = tab.run(f"{button(name)}.getBoundingClientRect().toJSON()")
+            x, y = box["x"] + box["width"] / 2, box["y"] + box["height"] / 2
+            close_twice(tab, press, x, y, f"{openers}, then {name}")
+
+
+def check_later_press(tab, press):
+    tab.run("scrollTo(0, 0)")
+    box = tab.run("document.querySelector('#scene').getBoundingClientRect().toJSON()")
+    x, y = box["x"] + box["width"] * 0.02, box["y"] + box["height"] * 0.3
+    open_dialog(tab, ["How it works"])
+    close_twice(tab, press, x, y, "the help, then outside by the sheep")
+    tab.run("passTime(750)")
+    press(tab, x, y, 1)
+    assert tab.run("document.querySelector('.notebook h2').textContent") == "Oona can see it"
+
+
+for width, height, press in [(1366, 768, click), (390, 844, click), (390, 844, tap), (1024, 768, tap)]:
+    with open_site(SAVE + STOPPED_CLOCK, width, height) as tab:
+        tab.call("Emulation.setTouchEmulationEnabled", enabled=press is tap)
+        tab.run("settle()")
+        check_dialogs(tab, press)
+        check_later_press(tab, press)
