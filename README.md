@@ -148,6 +148,9 @@ And these are proved of the tales, whatever is in a save:
 - **A player who only watches sees every talent.** site/test/diary.py watches crowded and random
   chases in six sizes of window, and times how long each heading, talent and broken promise stays in
   view.
+- **Closing a dialog does nothing to what lay beneath it.** site/test/dialogs.py closes each one by
+  each of its buttons, and from outside, with a double click and a double tap. The second half has to
+  leave the page as the first did.
 - **The rest of the page.** Page tests play it by pointer, touch and keys, read back the forecast,
   diary, table, homecoming, score, book and endings, and check the map's colors at chosen points.
   They press each button that saves in tabs that have missed a save. A generated test compares how
@@ -222,6 +225,8 @@ left.
 - Two more days come out of a tale's days, so the button is disabled when there are none left.
 - It's offered whether the homecoming would win or lose, and so gives neither away. Only the final
   spell is judged, so a shower that would have won earns no best by being kept shining.
+- A double click or tap that closes a dialog does just what one does. Its second half is any press
+  that comes within half a second and 40 pixels of the first.
 - Each tab keeps its own open tale, and a new tab opens the one that was last chosen.
 - Every bubble, and its tail, keeps off the villagers' faces, and not just a homecoming's. It takes
   the nearest room that does, however far, and covers a face only if it finds none. It doesn't dodge

@@ -235,6 +235,15 @@ body {
 dialog :is(button:not(.primary, .danger)), .steps button:not(.primary) { background: var(--paper-shade) }
 dialog { background: var(--paper); color: var(--ink) }
 dialog h2 { margin: 0 0 4px; font: 600 1.6rem/1.15 var(--font-heading) }
+/* This is wide enough for a finger, whose second tap lands a little way from its first. */
+.doormat {
+  position: fixed;
+  z-index: 100;
+  width: 80px;
+  height: 80px;
+  translate: -50% -50%;
+  touch-action: none;
+}
 .dossier header { display: flex; align-items: center; justify-content: start; gap: 16px }
 .dossier .portrait { width: 80px; height: 80px }
 .dossier p { margin: 0 }

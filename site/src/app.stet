@@ -1,12 +1,13 @@
 import widgets/dialog
 import ./game
+import ./views/doormat { Doormat }
 import ./views/map { VillageMap }
 import ./views/masthead { Masthead }
 import ./views/notebook { Notebook }
 import ./views/villagers { Villagers }
 
 view Page() {
-  <div class="game light">
+  <div class="game light" on.pointerup={doormat.lay_if_in_dialog(event)}>
     <Masthead/>
     <main>
       // Another tale's villagers begin where they belong, and don't walk over from this one's.
@@ -15,5 +16,6 @@ view Page() {
       <Notebook/>
     </main>
     <dialog.ConfirmDialog/>
+    <Doormat/>
   </div>
 }
