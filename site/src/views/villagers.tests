@@ -1,6 +1,6 @@
 import test_tabs { BrowserTab, css, wait }
-import ../helpers { heading, lure, open_game, open_tale, park, play, score }
-import ../rules/helpers as games { deluge, shower, win_at_par }
+import ../helpers { heading, lure, open_game, open_tale, park, play, score, turn_to }
+import ../rules/helpers as games { deluge, shower, soak, win_at_par }
 
 with test_tabs
 
@@ -139,4 +139,45 @@ test "a double click on Close leaves the rainbow where it was" {
   tab.click("Nuala, at a loose end")
   tab.double_click("Close")
   expect tab.count(css("dialog")) == 0 and heading(tab) == "Gran can see it"
+}
+
+const may_cost_the_tale =
+  "The leaves look only one rainbow ahead, and following them may cost the tale."
+
+const may_be_past_winning = "The tale may be past winning, so you might try Undo."
+
+test "advice that may cost the tale says so, and on a phone it's in view with Show me" {
+  set_time_limit(120s)
+  tab = open_tale(:fair)
+  tab.resize(390, 844)
+  advice = "Tadhg is a born bell-ringer. One rainbow would do it: lure just Mossie, for a shower."
+  expect read_leaves(tab, "Tadhg") == "{advice} {may_cost_the_tale}"
+  page = tab.bounding_box(css("dialog"))
+  for part in [css(".reading"), "Show me"] {
+    box = tab.bounding_box(part)
+    expect max(page.y, 0.0) <= box.y and box.y + box.height <= min(page.y + page.height, 844.0)
+  }
+
+  tab.click("Close")
+  turn_to(tab, :ballystill)
+  expect read_leaves(tab, "Tadhg") == advice
+}
+
+test "a player who is stuck is told to try Undo, but not once they've started over" {
+  set_time_limit(3m)
+  tab = open_tale(:bad_knee)
+  play(tab, [shower(950, 560), shower(50, 180), shower(300, 480), soak(510, 610), shower(660, 180)])
+  expect score(tab) == "6 of 10 in the right place, 5 rainbows" and tab.is_visible("Let it shine")
+  for name in ["Gran", "Bridie", "Fergal", "Nuala"] {
+    words = read_leaves(tab, name)
+    expect words.ends_with("Lure nobody for {name}'s sake just now. {may_be_past_winning}")
+    expect not tab.is_visible("Show me")
+    tab.click("Close")
+  }
+
+  for step in ["Start over", "Wipe it"] { tab.click(step) }
+  for who in Villager.all {
+    expect not read_leaves(tab, who.called).contains("Undo")
+    tab.click("Close")
+  }
 }
