@@ -1,7 +1,7 @@
 import random
 import ../rules/cast { first_feeling }
 import ../rules/chase { Chase, Plan, Spell, who_can_see }
-import ../rules/helpers { deluge, drawn_plans, replay, shower, soak }
+import ../rules/helpers { deluge, drawn_plans, replay, shower, soak, win_at_par }
 import ../rules/lures { parking_spot }
 import ../rules/rota { Rota }
 import ../rules/sight { Across, Down, Spot }
@@ -342,4 +342,39 @@ test "in any tale, the rainbow that a reading names can shine, and keeps the pro
   after = Telling(tale, telling.plans + [Plan { end, spell }])
   expect after.chases.size == telling.chases.size + 1 and after.fate() is not :broke_promise(_)
   expect words.contains("first step") or after.village().rota.is_in_place(who)
+}
+
+fn expect_honest_reading(tale: Tale, plans: [Plan], who: Villager) {
+  words = read_in(tale, plans, who).words
+  can_be_lost = tale != :ballystill
+  advises_a_rainbow = not told_to_lure(words).is_empty() or words.contains("park any rainbow")
+  expect advises_a_rainbow != words.contains("no single rainbow")
+  for warning in ["look only one rainbow ahead", "following them may cost the tale"] {
+    expect words.contains(warning) == (can_be_lost and advises_a_rainbow)
+  }
+
+  for warning in ["may be past winning", "Undo"] {
+    expect words.contains(warning)
+      == (can_be_lost and not advises_a_rainbow and not plans.is_empty())
+  }
+}
+
+test "in a tale that can be lost, and in no other, every reading says what the leaves can't see" (
+  tale: Tale,
+  seed: u32,
+  who: Villager,
+) {
+  set_time_limit(120s)
+  expect_honest_reading(tale, some_telling(tale, seed).plans, who)
+}
+
+test "readings are as honest on each tale's first morning, with nothing to undo, as on the way to a win" {
+  set_time_limit(120s)
+  for tale in Tale.all {
+    for count in 0..tale.par {
+      for who in Villager.all { expect_honest_reading(tale, win_at_par(tale)[..count], who) }
+    }
+  }
+
+  expect Villager.all.any(who => read_in(:topsy_turvy, [], who).words.contains("no single rainbow"))
 }
