@@ -179,6 +179,13 @@ village always gets the same reading on the same terms, and only Show me moves t
 no further than one homecoming and one villager, so its rainbow may turn someone else out of their
 place, use up the last days, or leave a tale that can no longer be won.
 
+**The leaves can't tell a dead end.** In a tale with a promise or a limit on days, they own up to it:
+
+- A reading that advises any rainbow adds that they look only one rainbow ahead, and that following
+  them may cost the tale.
+- One that sees no rainbow adds that the tale may be past winning, and suggests Undo. It leaves that
+  out before the tale's first rainbow.
+
 **A reading overlooks any patch of meadow that's too small to hold a square 10 map units wide,**
 since that's too small to find with a finger. The map is 1000 units wide.
 
@@ -201,8 +208,8 @@ vacancies too, and one that's offered sooner can use up a rival's hours, or the 
 the names explain the obstacle, and aren't a list of people to lure.
 
 A reading's words are only tested, by reading them back in random games and following them. So are
-the hours that it gives, the choice by room to park, and that it's given the right promise and days
-left.
+its warnings, the hours that it gives, the choice by room to park, and that it's given the right
+promise and days left.
 
 ## What was decided where the brief is silent
 

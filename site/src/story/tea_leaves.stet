@@ -10,11 +10,24 @@ import ./words { listed, names }
 // `lure` is the rainbow that the words name, if they name one.
 pub data Reading { words: Text, lure: Lure? }
 
-pub fn read(village: Village, terms: Terms, who: Villager) -> Reading {
+pub fn read(village: Village, terms: Terms, who: Villager, can_undo: Bool) -> Reading {
   hint = hint_for(village, terms, who)
-  Reading {
-    words: "{who.called} is a born {in_a_sentence(who.talent)}. {advice(hint, village, terms, who)}",
-    lure: if hint is :lure(lure) | :first_step(lure) { lure } else { none },
+  var words =
+    "{who.called} is a born {in_a_sentence(who.talent)}. {advice(hint, village, terms, who)}"
+  if terms != Terms {} and warning(hint, can_undo) is some(caution) { words.add(" {caution}") }
+  Reading { words, lure: if hint is :lure(lure) | :first_step(lure) { lure } else { none } }
+}
+
+// A tale that has terms can be lost, and the leaves can't tell whether it will be, or has been.
+fn warning(hint: Hint, can_undo: Bool) -> Str? {
+  match hint {
+    :holds_duty | :lure(_) | :first_step(_) =>
+      "The leaves look only one rainbow ahead, and following them may cost the tale."
+    :promise_forbids | :lacks_time | :blocked(_) => if can_undo {
+      "The tale may be past winning, so you might try Undo."
+    } else {
+      none
+    }
   }
 }
 

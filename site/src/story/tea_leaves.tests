@@ -8,8 +8,13 @@ import ../rules/sight { Across, Down, Spot }
 import ../rules/tales { Tale }
 import ../rules/telling { Telling }
 
+const may_cost_the_tale =
+  "The leaves look only one rainbow ahead, and following them may cost the tale."
+
+const may_be_past_winning = "The tale may be past winning, so you might try Undo."
+
 // The words of a reading in Ballystill, which has no terms.
-fn reading(village: Village, who: Villager) -> Text { read(village, Terms {}, who).words }
+fn reading(village: Village, who: Villager) -> Text { read(village, Terms {}, who, true).words }
 
 // Reads the words as a player would: these are the names that come straight after "lure".
 fn told_to_lure(words: Str) -> List<Villager> {
@@ -281,18 +286,18 @@ test "in any game, no roomy rainbow would have made a better reading" (
 
 fn read_in(tale: Tale, plans: [Plan], who: Villager) -> Reading {
   telling = Telling(tale, plans)
-  read(telling.village(), telling.terms_left(), who)
+  read(telling.village(), telling.terms_left(), who, not plans.is_empty())
 }
 
 test "with two days left, Oona's reading names a shower where it would have named a soak" {
   words = read_in(:fair, [deluge(50, 180)], :oona).words
-  expect words.ends_with("lure just Tom, Bridie and Mossie, for a shower.")
+  expect words.ends_with("lure just Tom, Bridie and Mossie, for a shower. {may_cost_the_tale}")
   expect spell_in(read_in(:ballystill, [deluge(50, 180)], :oona).words) == :soak
 }
 
 test "Bridie's reading doesn't send Fergal out on his bad knee" {
   expect read_in(:bad_knee, [shower(420, 480)], :bridie) == Reading {
-    words: "Bridie is a born smith. The leaves see no single rainbow that would do it yet, within the tale's terms. The way is blocked by Fergal. Lure nobody for Bridie's sake just now.",
+    words: "Bridie is a born smith. The leaves see no single rainbow that would do it yet, within the tale's terms. The way is blocked by Fergal. Lure nobody for Bridie's sake just now. {may_be_past_winning}",
     lure: none,
   }
 
@@ -301,15 +306,15 @@ test "Bridie's reading doesn't send Fergal out on his bad knee" {
 
 test "someone who holds their duty isn't told that any rainbow will do, if some would break the terms" {
   expect read_in(:bread_and_iron, [plan(730, 300, :soak)], :quill).words
-    == "Quill is a born fiddler. It only needs two days to show, with Quill at home. One way that keeps your promise is to lure just Fergal, for a shower."
+    == "Quill is a born fiddler. It only needs two days to show, with Quill at home. One way that keeps your promise is to lure just Fergal, for a shower. {may_cost_the_tale}"
   expect read_in(:fair, [plan(730, 300, :soak)], :quill).words
-    == "Quill is a born fiddler. It only needs two days to show, so park any rainbow out of Quill's sight, for a spell that fits the days left."
+    == "Quill is a born fiddler. It only needs two days to show, so park any rainbow out of Quill's sight, for a spell that fits the days left. {may_cost_the_tale}"
 }
 
 test "someone who holds their duty is told to lure nobody, if every such rainbow breaks the promise" {
   plans = [deluge(800, 200), soak(620, 160), soak(680, 540), shower(160, 430)]
   expect read_in(:wedding, plans, :bridie).words
-    == "Bridie is a born smith. The leaves see no single rainbow that would do it yet, within the tale's terms. It only needs two days to show, with Bridie at home. Lure nobody for Bridie's sake just now."
+    == "Bridie is a born smith. The leaves see no single rainbow that would do it yet, within the tale's terms. It only needs two days to show, with Bridie at home. Lure nobody for Bridie's sake just now. {may_be_past_winning}"
 
   for end in roomy_spots(Telling(:wedding, plans).village()) {
     for spell in Spell.all {
@@ -333,7 +338,7 @@ test "in any tale, the rainbow that a reading names can shine, and keeps the pro
 ) {
   set_time_limit(120s)
   telling = some_telling(tale, seed)
-  Reading { words, lure } = read(telling.village(), telling.terms_left(), who)
+  Reading { words, lure } = read_in(tale, telling.plans, who)
   seekers = told_to_lure(words)
   expect lure == spell_in(words).map(spell => Lure { seekers, spell })
   spell = spell_in(words) else return

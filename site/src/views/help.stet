@@ -47,9 +47,13 @@ pub view Help(on.close) {
       <dd>
         "A promise has to hold at setting out, on every day and after the homecoming, and the forecast only sees the first of those. Break it, or use up the days before the wish comes true, and the tale is lost."
       </dd>
+      <dt>"Read the tea leaves"</dt>
+      <dd>
+        "They give a hint, but look only one rainbow ahead. In a tale with a promise or a limit on days, following them may cost the tale. They can't tell when it's past winning either, so if they see no rainbow, you might try Undo."
+      </dd>
     </dl>
     <p>
-      "Choose a face under the map to see what that villager can do, and for clues to their talent."
+      "Choose a face under the map to see what that villager can do, for clues to their talent, and to read their tea leaves."
     </p>
     <footer><button class="primary" on.click={on.close()}>"Close"</button></footer>
   </dialog.Dialog>

@@ -16,6 +16,8 @@ test "the rules can be opened and closed" {
   tab.click("How it works")
   expect tab.has_text(role(:dialog), "After 2 days at the right duty")
   expect tab.has_text(role(:dialog), "“Two more days” makes a shower a soak")
+  expect tab.has_text(role(:dialog), "look only one rainbow ahead")
+  expect tab.has_text(role(:dialog), "following them may cost the tale")
   tab.click("Close")
   expect tab.count(role(:dialog)) == 0
 }

@@ -80,6 +80,11 @@ test "on a phone, no ability or feeling is broken over two lines" {
   }
 }
 
+const may_cost_the_tale =
+  "The leaves look only one rainbow ahead, and following them may cost the tale."
+
+const may_be_past_winning = "The tale may be past winning, so you might try Undo."
+
 fn read_leaves(tab: BrowserTab, name: Str) -> Text {
   tab.click(css(".villagers button", showing: name))
   tab.click("Read the tea leaves for a hint")
@@ -89,7 +94,7 @@ fn read_leaves(tab: BrowserTab, name: Str) -> Text {
 test "Show me parks where just those people see it, and uses no day" {
   tab = open_tale(:fair)
   play(tab, [deluge(50, 180)])
-  expect read_leaves(tab, "Oona").ends_with("lure just Tom, Bridie and Mossie, for a shower.")
+  expect read_leaves(tab, "Oona").ends_with("lure just Tom, Bridie and Mossie, for a shower. {may_cost_the_tale}")
   tab.click("Show me")
   expect tab.count(css("dialog")) == 0
   expect heading(tab) == "Tom, Bridie and Mossie can see it"
@@ -140,11 +145,6 @@ test "a double click on Close leaves the rainbow where it was" {
   tab.double_click("Close")
   expect tab.count(css("dialog")) == 0 and heading(tab) == "Gran can see it"
 }
-
-const may_cost_the_tale =
-  "The leaves look only one rainbow ahead, and following them may cost the tale."
-
-const may_be_past_winning = "The tale may be past winning, so you might try Undo."
 
 test "advice that may cost the tale says so, and on a phone it's in view with Show me" {
   set_time_limit(120s)
