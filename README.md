@@ -138,6 +138,8 @@ And these are proved of the tales, whatever is in a save:
   thousand goes at each tale as the rules do.
 - **The notebook's words.** Through the first model's games, each card of the forecast and the diary,
   and each reunion's headline and upshot, is read back and compared with what happened.
+- **The help's rule for the homecoming.** Its words are read back, and have to foretell each reunion
+  of a hundred games.
 - **The signs on the map.** site/test/signs.py plays the built page to a win, at a desktop's width
   and a phone's. At each step it reads what's written on the canvas, and checks each sign's words,
   colors and place.

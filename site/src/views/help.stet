@@ -33,7 +33,7 @@ pub view Help(on.close) {
       </dd>
       <dt>"A talent comes out"</dt>
       <dd>
-        "After {days_to_find_talent} days at the right duty, a villager drops all their others for good, and those are offered round in turn."
+        "After {days_to_find_talent} days at the right duty, a villager finds their talent, and is in the right place for as long as they hold that duty. They drop all their others, which are offered round in turn, and never have time for any other again."
       </dd>
       <dt>"Keep it shining"</dt>
       <dd>
@@ -41,7 +41,7 @@ pub view Help(on.close) {
       </dd>
       <dt>"The seekers come home"</dt>
       <dd>
-        "They want back whatever they were keen on. But a stand-in won't hand over their talent, or a duty that they're keen on and have had for {days_to_dig_in} days. A duty that neither will fight for is offered round again."
+        "A seeker wants back a duty that they're keen on or have found their talent in. But a stand-in keeps one that they've found their talent in, or are keen on and have had for {days_to_dig_in} days. A talent gives a claim only once it's found. A duty that neither claims, or that was neglected, is offered round like any other."
       </dd>
       <dt>"Keep the tale's terms"</dt>
       <dd>
