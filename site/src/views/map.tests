@@ -151,3 +151,18 @@ test "an arrow tows it a step, or a small one with Shift, and not at all in a sh
     }
   }
 }
+
+// These windows have no scroll bar. With one, they would be 332, 331 and 320 wide.
+test "a small map is drawn whole, and the pot of gold lands under the pointer" {
+  set_time_limit(120s)
+  tab = open_game()
+  for (width, height) in [(317, 700), (316, 700), (305, 568)] {
+    tab.resize(width, height)
+    tab.reload()
+    wait(1s)
+    expect paint_at(tab, 317.0, 416.0) == bridies_coat and paint_at(tab, 102.0, 563.0) == flame
+    park(tab, 200.0, 600.0)
+    wait(2s)
+    expect heading(tab) == "Fergal can see it" and paint_at(tab, 200.0, 590.0) == crock
+  }
+}
