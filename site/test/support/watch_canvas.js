@@ -12,9 +12,10 @@
     };
   }
 
+  // The canvas is stretched over the map's box, however many pixels it has each way.
   function onMap(pen, x, y) {
     const pixel = pen.getTransform().transformPoint({ x, y });
-    return [pixel.x, pixel.y].map((n) => (n * 1000) / pen.canvas.width);
+    return [(pixel.x * 1000) / pen.canvas.width, (pixel.y * 660) / pen.canvas.height];
   }
 
   watch("clearRect", () => ([lastFrame, frame, frames] = [frame, blankFrame(), frames + 1]));
@@ -27,9 +28,11 @@
     frame.words.push({ text, bounds, ink: pen.fillStyle, plate });
   });
 
-  // A villager's face is the only disc of its size, and a bubble's tail the only white triangle.
+  // A villager's face is the only disc of its size, as the pot of gold is the only oval of its own, and
+  // a bubble's tail is the only white triangle.
   watch("ellipse", (pen, x, y, across, down) => {
     if (across === 11 && down === 11) frame.faces.push([...onMap(pen, x - 11, y - 11), ...onMap(pen, x + 11, y + 11)]);
+    if (across === 18 && down === 13) frame.pot = onMap(pen, 0, 0);
   });
   watch("beginPath", () => (corners = []));
   watch("lineTo", (pen, x, y) => corners.push(onMap(pen, x, y)));
@@ -61,6 +64,6 @@
     return lastFrame.words;
   };
 
-  // The same, with the faces and the tails of the bubbles.
+  // The same, with the faces, the pot of gold and the tails of the bubbles.
   window.lookAtTheMap = () => readTheMap().then(() => lastFrame);
 })();
