@@ -143,6 +143,8 @@ And these are proved of the tales, whatever is in a save:
 - **The signs on the map.** site/test/signs.py plays the built page to a win, at a desktop's width
   and a phone's. At each step it reads what's written on the canvas, and checks each sign's words,
   colors and place.
+- **The whole map is drawn, and the rainbow's end lands where you point.** site/test/sizes.py loads
+  the page at fifteen sizes and zooms, and finds each face, each sign and the pot of gold.
 - **No words on the map cover any others.** site/test/lettering.py checks that through random
   rainbows at three widths, and that every idle villager has a name tag and every speaker a bubble,
   which at a homecoming shows the right duty. It checks that no bubble or tail is on a face, and

@@ -6,7 +6,7 @@ import ../paint/ground
 import ../paint/labels { Lettering }
 import ../paint/scene
 import ../paint/stage { Cue, Stage }
-import ../rules/sight { Spot }
+import ../rules/sight { Spot, map_height, map_width }
 import ../story/cries
 import ../story/diary { day_title }
 import ../story/news { new_duties }
@@ -123,13 +123,13 @@ fn animate(canvas: HTMLCanvasElement) {
 
 // Gives the canvas a pixel for each of the screen's, and a pen that draws in the map's units.
 fn fit_to_screen(canvas: HTMLCanvasElement, pen: CanvasRenderingContext2D) {
-  pixels = (F64(canvas.client_width) * window.device_pixel_ratio).to_int_clamped(300, 2400)
-  scale = F64(pixels) / ground.width
-  if canvas.width != pixels {
-    canvas.width = pixels
-    canvas.height = (ground.height * scale).to_int_clamped()
+  across = (F64(canvas.client_width) * window.device_pixel_ratio).to_int_clamped(300, 2400)
+  down = across * map_height / map_width
+  if (canvas.width, canvas.height) != (across, down) {
+    canvas.width = across
+    canvas.height = down
   }
 
-  pen.set_transform(scale, 0, 0, scale, 0, 0)
+  pen.set_transform(F64(across) / ground.width, 0, 0, F64(down) / ground.height, 0, 0)
   pen.clear_rect(0, 0, ground.width, ground.height)
 }
