@@ -94,7 +94,8 @@ fn read_leaves(tab: BrowserTab, name: Str) -> Text {
 test "Show me parks where just those people see it, and uses no day" {
   tab = open_tale(:fair)
   play(tab, [deluge(50, 180)])
-  expect read_leaves(tab, "Oona").ends_with("lure just Tom, Bridie and Mossie, for a shower. {may_cost_the_tale}")
+  expect read_leaves(tab, "Oona")
+    .ends_with("lure just Tom, Bridie and Mossie, for a shower. {may_cost_the_tale}")
   tab.click("Show me")
   expect tab.count(css("dialog")) == 0
   expect heading(tab) == "Tom, Bridie and Mossie can see it"
