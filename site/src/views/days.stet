@@ -57,7 +57,7 @@ fn page_through(leaf: Element, landmarks: [Element], time: Duration) {
 // The top and bottom of as much of the leaf as is on the screen.
 fn part_in_window(leaf: Element) -> (F64, F64) {
   box = leaf.get_bounding_client_rect()
-  (max(box.top, 0.0), min(box.bottom, F64(Window.size().1)))
+  (max(box.top, 0.0), min(box.bottom, F64(document.element("html").client_height)))
 }
 
 pub view Days(chase: Chase, up_to: Int) {
