@@ -153,8 +153,8 @@ And these are proved of the tales, whatever is in a save:
   chases in six sizes of window, and times how long each heading, talent and broken promise stays in
   view.
 - **Closing a dialog does nothing to what lay beneath it.** site/test/dialogs.py closes each one by
-  each of its buttons, and from outside, with a double click and a double tap. The second half has to
-  leave the page as the first did.
+  its buttons, and from outside if it can be, with a double click and a double tap. The second half
+  has to leave the page as the first did.
 - **The rest of the page.** Page tests play it by pointer, touch and keys, read back the forecast,
   diary, table, homecoming, score, book and endings, and check the map's colors at chosen points.
   They press each button that saves in tabs that have missed a save. A generated test compares how

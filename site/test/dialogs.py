@@ -59,8 +59,11 @@ def click(tab, x, y, count):
 # A finger doesn't come down twice in just the same place. The browser counts taps by their times.
 def tap(tab, x, y, count):
     when = tab.run("(performance.timeOrigin + performance.now()) / 1000")
-    for kind, fingers in [("touchStart", [dict(x=x, y=y + 20 * (count - 1))]), ("touchEnd", [])]:
-        tab.call("Input.dispatchTouchEvent", type=kind, touchPoints=fingers, timestamp=when)
+    finger = dict(x=x, y=y + 20 * (count - 1))
+
+    # On a slow machine, waiting for the first reply could make a long press of it.
+    tab.send("Input.dispatchTouchEvent", type="touchStart", touchPoints=[finger], timestamp=when)
+    tab.call("Input.dispatchTouchEvent", type="touchEnd", touchPoints=[], timestamp=when)
     tab.run("settle()")
 
 
@@ -89,7 +92,8 @@ def places_outside(tab):
 
 
 def check_dialogs(tab, press):
-    for openers, closers in DIALOGS[:-1]:
+    # Start over needs an answer, so it can't be closed from outside.
+    for openers, _ in DIALOGS[:-1]:
         open_dialog(tab, openers)
         for number, (x, y) in enumerate(places_outside(tab)):
             if number > 0:
