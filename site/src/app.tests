@@ -1,5 +1,6 @@
 import test_tabs { css, wait }
 import ./helpers { heading, lure, open_game, park, score }
+import ./rules/helpers as games { old_save }
 
 with test_tabs
 
@@ -72,12 +73,11 @@ test "a chase that another tab undoes stops here too" {
 
 test "a tab that slept while the game was won doesn't spoil it with a rainbow" {
   tab = open_game()
-  won = `{"plans":[{"end":{"x":730,"y":300},"spell":"soak"},{"end":{"x":260,"y":560},"spell":"soak"},{"end":{"x":150,"y":210},"spell":"shower"}]}`
-  tab.store(:local, "ballystill", won, is_heard: false)
+  tab.store(:local, "ballystill", old_save, is_heard: false)
   expect heading(tab) == "Gran can see it"
   tab.click("Let it shine")
   expect heading(tab) == "Ballystill is unstuck"
-  expect tab.stored(:local, "ballystill") == won
+  expect tab.stored(:local, "ballystill") == old_save
 }
 
 test "a damaged save starts a new game" {

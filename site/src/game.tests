@@ -1,32 +1,30 @@
 import json
 import test_tabs { css }
 import ./helpers { heading, open_game, to_last_day_of_shower }
-import ./rules/sight
+import ./rules/helpers as games { shower, soak }
 import ./rules/progress { Saved }
 
-fn plan(x: sight.Across, y: sight.Down, spell: Spell) -> Plan { Plan { end: Spot { x, y }, spell } }
-
 // Two of these are as long as each other, and differ only in their spell.
-const games: List<List<Plan>> = [
+const saves: List<List<Plan>> = [
   [],
-  [plan(730, 300, :soak)],
-  [plan(730, 300, :shower)],
-  [plan(730, 300, :soak), plan(260, 560, :soak)],
+  [soak(730, 300)],
+  [shower(730, 300)],
+  [soak(730, 300), soak(260, 560)],
 ]
 
 fn after_pressing(button: Str, plans: [Plan]) -> List<Plan> {
   match button {
     "Undo" => plans[..plans.size - 1]
     "Start over" => []
-    else => plans + [Plan { end: first_end, spell: :soak }]
+    else => plans + [soak(first_end.x, first_end.y)]
   }
 }
 
 test "whatever a tab has missed, a press changes only the game that it was showing" with test_tabs {
   set_time_limit(5m)
   tab = open_game()
-  for shown in games {
-    for newest in games {
+  for shown in saves {
+    for newest in saves {
       for button in ["Let it shine", "Undo", "Start over"] {
         if button != "Let it shine" and shown.is_empty() { continue }
         tab.store(:local, "ballystill", json.encode(Saved { plans: shown }))
@@ -54,14 +52,14 @@ test "whatever a tab has missed, two more days go only to the rainbow that it wa
     with test_tabs {
   set_time_limit(120s)
   tab = open_game()
-  for newest in games {
+  for newest in saves {
     tab.store(:local, "ballystill", none)
     to_last_day_of_shower(tab, 730.0, 300.0)
     tab.store(:local, "ballystill", json.encode(Saved { plans: newest }), is_heard: false)
     tab.click("Two more days")
 
-    is_up_to_date = newest == [plan(730, 300, :shower)]
-    plans: List<Plan> = if is_up_to_date { [plan(730, 300, :soak)] } else { newest }
+    is_up_to_date = newest == [shower(730, 300)]
+    plans: List<Plan> = if is_up_to_date { [soak(730, 300)] } else { newest }
     expect tab.stored(:local, "ballystill") == json.encode(Saved { plans })
     expect tab.texts(css(".next")) == [if is_up_to_date { "Skip ahead" } else { "Let it shine" }]
   }

@@ -1,11 +1,9 @@
 import ./cast { Duty, first_holder }
-import ./helpers { drawn_game, replay }
+import ./helpers { deluge, drawn_game, replay, win_at_par }
 import ./tales { Tale }
 
-fn plan(x: sight.Across, y: sight.Down, spell: Spell) -> Plan { Plan { end: Spot { x, y }, spell } }
-
 test "three rainbows are enough to unstick the village" {
-  chases = replay([plan(730, 300, :soak), plan(260, 560, :soak), plan(150, 210, :shower)])
+  chases = replay(win_at_par(:ballystill))
   expect chases.map(chase => chase.seekers) == [[:gran, :declan], [:bridie, :fergal], [:gran]]
   expect chases.map(chase => chase.after.count_in_place()) == [4, 8, 10]
   expect chases.map(chase => chase.after.is_unstuck()) == [false, false, true]
@@ -13,7 +11,7 @@ test "three rainbows are enough to unstick the village" {
 }
 
 test "a rainbow that nobody sees changes nothing" {
-  chase = Chase(Village(), plan(600, 220, :deluge))
+  chase = Chase(Village(), deluge(600, 220))
   expect chase.seekers.is_empty() and chase.reunions.is_empty()
   for duty in Duty.all {
     expect chase.after.rota.holder(duty) == first_holder(:usual, duty)

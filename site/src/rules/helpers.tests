@@ -1,4 +1,4 @@
-// Games for the rules' tests to play.
+// Rainbows and games for any test to play.
 import random
 import ./chase { Chase, Plan, Spell, who_can_see }
 import ./land { meadow_end, meadow_start }
@@ -27,6 +27,10 @@ pub fn win_at_par(tale: Tale) -> List<Plan> {
   }
 }
 
+// A win of Ballystill, as it was saved before there were tales. It's written out, so that it can't
+// follow a change to how saves are written.
+pub const old_save = `{"plans":[{"end":{"x":730,"y":300},"spell":"soak"},{"end":{"x":260,"y":560},"spell":"soak"},{"end":{"x":150,"y":210},"spell":"shower"}]}`
+
 // Unlike a telling, this plays every plan, even one that nobody sees.
 pub fn replay(plans: [Plan]) -> List<Chase> {
   var chases = List<Chase>()
@@ -36,6 +40,8 @@ pub fn replay(plans: [Plan]) -> List<Chase> {
 
   chases
 }
+
+pub fn village_after(plans: [Plan]) -> Village { replay(plans).last()?.after else Village() }
 
 fn drawn_plan(edit rng: random.Rng) -> Plan {
   end = Spot {
@@ -65,6 +71,13 @@ pub fn drawn_game(seed: u32, beginning: Beginning = :usual) -> List<Chase> {
   }
 
   chases
+}
+
+// The village after so many rainbows from a seed, whether or not anybody sees them.
+pub fn drawn_village(seed: u32, rainbows: Int) -> Village {
+  var rng = random.new(seed), plans = List<Plan>()
+  for _ in 0..rainbows { plans.push(drawn_plan(edit rng)) }
+  village_after(plans)
 }
 
 // Generated seeds are often alike, and only one chase in hundreds has three talents in a row. There

@@ -1,9 +1,7 @@
-import ./helpers { drawn_plans, shower, win_at_par }
+import ./helpers { drawn_plans, old_save, shower, win_at_par }
 
 test "a save from before the tales is Ballystill's, and counts as a best if it's won" {
-  saved = json.decode<Saved>(
-    `{"plans":[{"end":{"x":730,"y":300},"spell":"soak"},{"end":{"x":260,"y":560},"spell":"soak"},{"end":{"x":150,"y":210},"spell":"shower"}]}`
-  )
+  saved = json.decode<Saved>(old_save)
   expect saved.fewest_rainbows(:ballystill, true) == 3
 }
 

@@ -9,13 +9,6 @@ fn bakery_neglected_on(day: Int) -> Fate {
   :broke_promise(Breach { when: :day(day), lapse: :neglected([:baker]) })
 }
 
-test "every tale can be won at par" {
-  for tale in Tale.all {
-    telling = Telling(tale, win_at_par(tale))
-    expect telling.fate() == :won and telling.chases.size == tale.par
-  }
-}
-
 test "Bread and Iron is won with most of the village still stuck" {
   expect in_place(Telling(:bread_and_iron, win_at_par(:bread_and_iron))) == [:tadhg, :tom, :bridie]
 }

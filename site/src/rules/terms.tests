@@ -1,26 +1,25 @@
-import ./chase { Plan }
-import ./sight { Spot }
+import ./helpers { shower }
 import ./tales { terms_of }
 
-fn shower_at(x: sight.Across, y: sight.Down) -> Chase {
-  Chase(Village(), Plan { end: Spot { x, y }, spell: :shower })
-}
-
 test "a promise can be broken at setting out, by neglect or by going" {
-  expect terms_of(:bread_and_iron).first_breach(shower_at(440, 410))
+  expect terms_of(:bread_and_iron).first_breach(Chase(Village(), shower(440, 410)))
     == Breach { when: :day(0), lapse: :neglected([:baker]) }
-  expect terms_of(:bad_knee).first_breach(shower_at(290, 590))
+  expect terms_of(:bad_knee).first_breach(Chase(Village(), shower(290, 590)))
     == Breach { when: :day(0), lapse: :set_out(:fergal) }
 }
 
 test "neglect of another duty breaks no promise" {
-  chase = shower_at(260, 560)
+  chase = Chase(Village(), shower(260, 560))
   expect chase.days[0].rota.holder(:smith) is none
   expect terms_of(:wedding).first_breach(chase) is none
 }
 
 test "a promise that holds until the last day can be broken by the homecoming" {
-  chase = Chase { ..shower_at(722, 210), after: shower_at(440, 410).days[0] }
+  chase = Chase {
+    ..Chase(Village(), shower(722, 210)),
+    after: Chase(Village(), shower(440, 410)).days[0],
+  }
+
   expect terms_of(:bread_and_iron).first_breach(chase)
     == Breach { when: :after_homecoming, lapse: :neglected([:baker]) }
 }

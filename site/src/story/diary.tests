@@ -1,12 +1,8 @@
-import ../rules/chase { Plan, Spell, luring }
-import ../rules/helpers { a_thousand_games, drawn_game, replay }
-import ../rules/sight { Spot }
+import ../rules/chase { Spell, luring }
+import ../rules/helpers { a_thousand_games, drawn_game, replay, shower, soak }
 
 test "the diary doesn't promise that Quill keeps the big chair, the day before he hands it over" {
-  chase = replay([
-    Plan { end: Spot { x: 699, y: 313 }, spell: :shower },
-    Plan { end: Spot { x: 751, y: 355 }, spell: :soak },
-  ])[1]
+  chase = replay([shower(699, 313), soak(751, 355)])[1]
   expect entries(chase, 4).any(entry => entry.caption == "👑 Family tyrant, left by Quill")
   expect entries(chase, 3).first_where(entry => entry.headline == "Quill digs in")?.detail
     == "It won't be handed over now, unless Quill finds a talent for something else."

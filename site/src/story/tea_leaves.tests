@@ -1,10 +1,11 @@
-import random
 import ../rules/cast { first_feeling }
 import ../rules/chase { Chase, Plan, Spell, who_can_see }
-import ../rules/helpers { deluge, drawn_plans, replay, shower, soak, win_at_par }
+import ../rules/helpers {
+  deluge, drawn_plans, drawn_village, shower, soak, village_after, win_at_par,
+}
 import ../rules/lures { parking_spot }
 import ../rules/rota { Rota }
-import ../rules/sight { Across, Down, Spot }
+import ../rules/sight { Spot }
 import ../rules/tales { Tale }
 import ../rules/telling { Telling }
 
@@ -76,8 +77,6 @@ fn spare_hours(rota: Rota, who: Villager) -> Int {
   who.hours - rota.duties_of(who).sum(duty => duty.hours)
 }
 
-fn plan(x: Across, y: Down, spell: Spell) -> Plan { Plan { end: Spot { x, y }, spell } }
-
 // Shines a rainbow on a new game, and checks that it lures just those whom the reading named.
 fn follow(words: Str, rainbow: Plan) -> Rota {
   chase = Chase(Village(), rainbow)
@@ -89,21 +88,21 @@ test "Quill's reading leads to the fiddle" {
   words = reading(Village(), :quill)
   expect words
     == "Quill is a born fiddler. One rainbow would do it: lure just Gran and Declan, for a deluge."
-  expect follow(words, plan(730, 300, :deluge)).is_in_place(:quill)
+  expect follow(words, deluge(730, 300)).is_in_place(:quill)
 }
 
 test "Fergal's reading leads to the school" {
   words = reading(Village(), :fergal)
   expect words
     == "Fergal is a born teacher. One rainbow would do it: lure just Gran, Tom and Quill, for a shower."
-  expect follow(words, plan(728, 334, :shower)).is_in_place(:fergal)
+  expect follow(words, shower(728, 334)).is_in_place(:fergal)
 }
 
 test "Mossie's reading leads to the pub, though he hasn't the hours for it yet" {
   words = reading(Village(), :mossie)
   expect words
     == "Mossie is a born publican. One rainbow would do it: lure just Declan, for a shower."
-  expect follow(words, plan(826, 440, :shower)).is_in_place(:mossie)
+  expect follow(words, shower(826, 440)).is_in_place(:mossie)
 }
 
 // Gran, Tom, Mossie and Nuala would do as well, but only a sliver of meadow is seen by just them.
@@ -114,10 +113,10 @@ test "of two rainbows that are as good, a reading names the one with more room t
 
 // Only 29 spots are seen by just Gran, Tadhg and Mossie, and on a phone they come to one pixel.
 test "Tadhg's reading doesn't send the player after a sliver of meadow" {
-  village = replay([
-    plan(699, 313, :shower), plan(306, 403, :shower), plan(686, 339, :shower),
-    plan(873, 466, :shower), plan(553, 444, :soak),
-  ])[4].after
+  village = village_after([
+    shower(699, 313), shower(306, 403), shower(686, 339),
+    shower(873, 466), soak(553, 444),
+  ])
   seekers = told_to_lure(reading(village, :tadhg))
   expect seekers.is_empty() or has_a_square(village, seekers)
 }
@@ -126,11 +125,11 @@ test "Gran's reading is a first step, which frees her whole day" {
   words = reading(Village(), :gran)
   expect words
     == "Gran is a born shepherd. That takes 5 hours, with 4 to spare. As a first step, lure just Gran, for a shower."
-  expect spare_hours(follow(words, plan(714, 192, :shower)), :gran) == 8
+  expect spare_hours(follow(words, shower(714, 192)), :gran) == 8
 }
 
 test "Gran isn't sent away when she'd only be tyrant again" {
-  village = Chase(Village(), plan(299, 489, :shower)).after
+  village = village_after([shower(299, 489)])
   words = reading(village, :gran)
   expect told_to_lure(words).is_empty()
   expect words
@@ -138,12 +137,12 @@ test "Gran isn't sent away when she'd only be tyrant again" {
 }
 
 test "a reading lists every duty that takes up the hours" {
-  words = reading(Chase(Village(), plan(338, 486, :soak)).after, :gran)
+  words = reading(village_after([soak(338, 486)]), :gran)
   expect words.contains("5 hours, and being peacemaker and family tyrant leaves 1 to spare.")
 }
 
 test "a first step may bring the duty itself, with no hours left over" {
-  village = Chase(Village(), plan(847, 320, :shower)).after
+  village = village_after([shower(847, 320)])
   words = reading(village, :gran)
   expect words.contains("first step")
   after = after_following(village, words)
@@ -152,34 +151,23 @@ test "a first step may bring the duty itself, with no hours left over" {
 }
 
 test "when no rainbow would do it, a reading says who is in the way" {
-  expect reading(Chase(Village(), plan(299, 489, :shower)).after, :nuala)
+  expect reading(village_after([shower(299, 489)]), :nuala)
     == "Nuala is a born family tyrant. The leaves see no single rainbow that would do it yet. The way is blocked by Gran and Bridie. Lure nobody for Nuala's sake just now."
 }
 
 test "someone who holds their duty only has to stay at home" {
-  expect reading(Chase(Village(), plan(730, 300, :soak)).after, :quill)
+  expect reading(village_after([soak(730, 300)]), :quill)
     == "Quill is a born fiddler. It only needs two days to show, so park any rainbow out of Quill's sight."
 }
 
 type Rainbows = Int where 0 <= it <= 8
-
-// Generated plans lean toward the map's corners, where nobody sees them, so these come from a seed.
-fn some_village(seed: u32, rainbows: Rainbows) -> Village {
-  var rng = random.new(seed), plans = List<Plan>()
-  for _ in 0..rainbows {
-    end = Spot { x: 20 + rng.below(961), y: 150 + rng.below(496) }
-    plans.push(Plan { end, spell: Spell.all[rng.below(Spell.all.size)] })
-  }
-
-  replay(plans).last()?.after else Village()
-}
 
 test "in any game, there's room to park where just those whom a reading names see it" (
   seed: u32,
   rainbows: Rainbows,
 ) {
   set_time_limit(5m)
-  village = some_village(seed, rainbows)
+  village = drawn_village(seed, rainbows)
   for who in Villager.all {
     seekers = told_to_lure(reading(village, who))
     if not seekers.is_empty() { expect has_a_square(village, seekers) }
@@ -191,7 +179,7 @@ test "in any game, what a reading promises comes true for a player who follows i
   rainbows: Rainbows,
   who: Villager,
 ) {
-  village = some_village(seed, rainbows)
+  village = drawn_village(seed, rainbows)
   words = reading(village, who)
   if told_to_lure(words).is_empty() { return }
 
@@ -221,7 +209,7 @@ test "in any game, a reading gives the true hours, and names just those who are 
   rainbows: Rainbows,
 ) {
   set_time_limit(120s)
-  village = some_village(seed, rainbows)
+  village = drawn_village(seed, rainbows)
   for who in Villager.all.filter(who => village.rota.holder(who.talent) != who) {
     words = reading(village, who)
     (hours, spare) = (who.talent.hours, spare_hours(village.rota, who))
@@ -256,7 +244,7 @@ test "in any game, no roomy rainbow would have made a better reading" (
   rainbows: Rainbows,
 ) {
   set_time_limit(5m)
-  village = some_village(seed, rainbows)
+  village = drawn_village(seed, rainbows)
   chases = roomy_spots(village)
     .flat_map(end => Spell.all.map(spell => Chase(village, Plan { end, spell })))
 
@@ -305,9 +293,9 @@ test "Bridie's reading doesn't send Fergal out on his bad knee" {
 }
 
 test "someone who holds their duty isn't told that any rainbow will do, if some would break the terms" {
-  expect read_in(:bread_and_iron, [plan(730, 300, :soak)], :quill).words
+  expect read_in(:bread_and_iron, [soak(730, 300)], :quill).words
     == "Quill is a born fiddler. It only needs two days to show, with Quill at home. One way that keeps your promise is to lure just Fergal, for a shower. {may_cost_the_tale}"
-  expect read_in(:fair, [plan(730, 300, :soak)], :quill).words
+  expect read_in(:fair, [soak(730, 300)], :quill).words
     == "Quill is a born fiddler. It only needs two days to show, so park any rainbow out of Quill's sight, for a spell that fits the days left. {may_cost_the_tale}"
 }
 

@@ -1,9 +1,8 @@
-import ../rules/chase { Plan }
-import ../rules/sight { Spot }
+import ../rules/helpers { shower }
 import ../rules/village { Village }
 
 test "the tunes follow the story" {
-  chase = Chase(Village(), Plan { end: Spot { x: 722, y: 210 }, spell: :shower })
+  chase = Chase(Village(), shower(722, 210))
   expect [0, 1, 2].map(day => on_day(chase, day)) == [setting_out, another_day, discovery]
   expect at_homecoming(chase) == quarrel
 }

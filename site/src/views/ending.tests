@@ -4,18 +4,9 @@ import ../rules/helpers as games { deluge, shower, soak, win_at_par }
 
 with test_tabs
 
-fn win(tab: BrowserTab) {
-  for (x, y, spell) in [
-    (730.0, 300.0, "A soak"), (260.0, 560.0, "A soak"), (150.0, 210.0, "A shower"),
-  ] {
-    lure(tab, x, y, spell)
-    tab.click("Carry on")
-  }
-}
-
 test "the game can be won, stays won after a reload, and can be played again" {
   tab = open_game()
-  win(tab)
+  play(tab, win_at_par(:ballystill))
   expect score(tab) == "10 of 10 in the right place, 3 rainbows"
   expect tab.texts(css(".verdict"))
     == ["It took 3 rainbows and 10 days. No leprechaun you know of has done better."]
@@ -31,7 +22,7 @@ test "a longer game is told that it can be done in fewer, and the ending can be 
   tab = open_game()
   lure(tab, 470.0, 160.0, "A deluge")
   tab.click("Carry on")
-  win(tab)
+  play(tab, win_at_par(:ballystill))
   expect tab.has_text(
     css(".verdict"),
     "It took 4 rainbows and 16 days. Your cousin in Kerry claims that it can be done in 3",
@@ -44,7 +35,7 @@ fn in_place(tab: BrowserTab) -> List<Text> { tab.texts(css(".in-place strong")) 
 
 test "Bread and Iron is won with only three in their right places" {
   tab = open_tale(:bread_and_iron)
-  play(tab, [shower(290, 590), shower(270, 240)])
+  play(tab, win_at_par(:bread_and_iron))
   expect heading(tab) == "There's bread, and there's iron" and tab.is_visible("The tale is won")
   expect in_place(tab) == ["Tadhg", "Tom", "Bridie"]
   expect tab.texts(css(".entries strong")) == ["Old Tadhg Rooney", "Tom Doran", "Bridie Keogh"]

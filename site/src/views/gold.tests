@@ -3,7 +3,7 @@ import test_tabs { BrowserTab, css }
 import ../helpers {
   heading, in_the_book, open_game, open_tale, park, play, to_last_day_of_shower, turn_to,
 }
-import ../rules/helpers as games { shower, soak, win_at_par }
+import ../rules/helpers as games { old_save, shower, soak, win_at_par }
 import ../rules/progress { Saved }
 import ../rules/tales { Tale }
 
@@ -16,7 +16,7 @@ fn start_over(tab: BrowserTab) {
 test "a best at par earns a pot of gold, which outlasts Undo, Start over and a reload" {
   set_time_limit(120s)
   tab = open_tale(:bread_and_iron)
-  play(tab, [shower(290, 590), shower(270, 240)])
+  play(tab, win_at_par(:bread_and_iron))
   expect tab.is_visible("A pot of gold")
   marks = "Par 2 | Best 2 | A pot of gold"
   expect in_the_book(tab, :bread_and_iron) == "Won with 2 rainbows | {marks}"
@@ -42,7 +42,7 @@ test "a best only improves" {
   expect not tab.is_visible("A pot of gold")
   expect in_the_book(tab, :ballystill) == "Won with 4 rainbows | Par 3 | Best 4"
   start_over(tab)
-  play(tab, [soak(730, 300), soak(260, 560), shower(150, 210)])
+  play(tab, win_at_par(:ballystill))
   expect in_the_book(tab, :ballystill) == "Won with 3 rainbows | Par 3 | Best 3 | A pot of gold"
   start_over(tab)
   play(tab, win_at_par(:bad_knee))
@@ -90,12 +90,7 @@ test "a shower that would win can be kept shining, and is no best until its seek
 
 test "a save from before the tales opens as Ballystill, won, and its best is kept" {
   tab = open_game()
-  tab.store(
-    :local,
-    "ballystill",
-    `{"plans":[{"end":{"x":730,"y":300},"spell":"soak"},{"end":{"x":260,"y":560},"spell":"soak"},{"end":{"x":150,"y":210},"spell":"shower"}]}`,
-    is_heard: false,
-  )
+  tab.store(:local, "ballystill", old_save, is_heard: false)
   tab.reload()
   expect heading(tab) == "Ballystill is unstuck"
   tab.click("Chronicle")
