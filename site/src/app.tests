@@ -1,13 +1,13 @@
 import test_tabs { css, wait }
-import ./helpers { heading, lure, open_game, park, score }
-import ./rules/helpers as games { old_save }
+import ./helpers { heading, open_game, park, play, play_to_homecoming, score, shine, start_over }
+import ./rules/helpers as games { deluge, old_save, shower, soak }
 
 with test_tabs
 
 test "the score counts rainbows, and doesn't run ahead of the diary" {
   tab = open_game()
   expect score(tab) == "0 of 10 in the right place, 0 rainbows"
-  park(tab, 730.0, 300.0)
+  park(tab, 730, 300)
   tab.click("Let it shine")
   expect score(tab) == "0 of 10 in the right place, 1 rainbow"
   tab.click("Skip ahead")
@@ -17,11 +17,8 @@ test "the score counts rainbows, and doesn't run ahead of the diary" {
 test "Undo takes back a rainbow, even halfway through, and parks it where it was" {
   tab = open_game()
   expect tab.is_disabled("Undo")
-  lure(tab, 730.0, 300.0, "A deluge")
-  tab.click("Carry on")
-  park(tab, 260.0, 560.0)
-  tab.click("A shower, 2 days")
-  tab.click("Let it shine")
+  play(tab, [deluge(730, 300)])
+  shine(tab, shower(260, 560))
   tab.click("Undo")
   wait(10s)
   expect heading(tab) == "Bridie and Fergal can see it"
@@ -35,12 +32,11 @@ test "Undo takes back a rainbow, even halfway through, and parks it where it was
 
 test "starting over asks first" {
   tab = open_game()
-  lure(tab, 730.0, 300.0, "A soak")
+  play_to_homecoming(tab, soak(730, 300))
   tab.click("Start over")
   tab.press("escape")
   expect score(tab) == "4 of 10 in the right place, 1 rainbow"
-  tab.click("Start over")
-  tab.click("Wipe it")
+  start_over(tab)
   expect score(tab) == "0 of 10 in the right place, 0 rainbows"
   expect heading(tab) == "Gran can see it"
 }
@@ -92,7 +88,7 @@ test "a damaged save starts a new game" {
 test "the game goes on when the browser can't save it" {
   tab = open_game()
   tab.set_storage_full(true)
-  lure(tab, 722.0, 210.0, "A shower")
+  play_to_homecoming(tab, shower(722, 210))
   expect score(tab) == "1 of 10 in the right place, 1 rainbow"
   for step in ["Carry on", "Let it shine"] { tab.click(step) }
   expect heading(tab) == "Gran and Nuala set off after the gold"
@@ -107,7 +103,7 @@ test "the page fits a phone, with the map and the next step both on the screen" 
   expect not tab.overflows_horizontally(css("html"))
   button = tab.bounding_box("Let it shine")
   expect tab.bounding_box(css(".map")).y >= 0.0 and button.y + button.height <= 800.0
-  park(tab, 260.0, 560.0)
+  park(tab, 260, 560)
   expect tab.texts(css(".watching strong")) == ["Bridie", "Fergal"]
 }
 

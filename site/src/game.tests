@@ -1,6 +1,6 @@
 import json
 import test_tabs { css }
-import ./helpers { heading, open_game, to_last_day_of_shower }
+import ./helpers { heading, open_game, play_to_last_day }
 import ./rules/helpers as games { shower, soak }
 import ./rules/progress { Saved }
 
@@ -54,7 +54,7 @@ test "whatever a tab has missed, two more days go only to the rainbow that it wa
   tab = open_game()
   for newest in saves {
     tab.store(:local, "ballystill", none)
-    to_last_day_of_shower(tab, 730.0, 300.0)
+    play_to_last_day(tab, shower(730, 300))
     tab.store(:local, "ballystill", json.encode(Saved { plans: newest }), is_heard: false)
     tab.click("Two more days")
 

@@ -1,4 +1,4 @@
-import test_tabs { BrowserTab, TestColor, css, open_blank_tab, wait }
+import test_tabs { BrowserTab, TestColor, css, open_blank_tab }
 import ./rules/chase { Plan }
 import ./rules/tales { Tale }
 
@@ -48,32 +48,40 @@ pub fn color_on_map(tab: BrowserTab, x: F64, y: F64) -> TestColor {
   tab.color_at(scene, x * scale, y * scale)
 }
 
-pub fn park(tab: BrowserTab, x: F64, y: F64) {
-  point_on_map(tab, x, y)
+pub fn park(tab: BrowserTab, x: Int, y: Int) {
+  point_on_map(tab, F64(x), F64(y))
   tab.pointer_down()
   tab.pointer_up()
 }
 
 pub fn heading(tab: BrowserTab) -> Text { tab.texts(css(".notebook h2")).join(" | ") }
 
-// Plays one rainbow as far as the homecoming.
-pub fn lure(tab: BrowserTab, x: F64, y: F64, spell: Str) {
-  park(tab, x, y)
-  tab.click(css(".spells button", showing: spell))
-  for step in ["Let it shine", "Skip ahead", "Welcome them home"] { tab.click(step) }
+// Each of these plays a rainbow one step further than the one before it does.
+pub fn shine(tab: BrowserTab, plan: Plan) {
+  park(tab, plan.end.x, plan.end.y)
+  tab.click("{plan.spell.title}, {plan.spell.days} days")
+  tab.click("Let it shine")
 }
 
-// Plays a shower as far as its last day.
-pub fn to_last_day_of_shower(tab: BrowserTab, x: F64, y: F64) {
-  park(tab, x, y)
-  for step in ["A shower, 2 days", "Let it shine", "Skip ahead"] { tab.click(step) }
+pub fn play_to_last_day(tab: BrowserTab, plan: Plan) {
+  shine(tab, plan)
+  tab.click("Skip ahead")
+}
+
+pub fn play_to_homecoming(tab: BrowserTab, plan: Plan) {
+  play_to_last_day(tab, plan)
+  tab.click("Welcome them home")
 }
 
 pub fn play(tab: BrowserTab, plans: [Plan]) {
   for plan in plans {
-    lure(tab, F64(plan.end.x), F64(plan.end.y), plan.spell.title)
+    play_to_homecoming(tab, plan)
     tab.click("Carry on")
   }
+}
+
+pub fn start_over(tab: BrowserTab) {
+  for step in ["Start over", "Wipe it"] { tab.click(step) }
 }
 
 pub fn score(tab: BrowserTab) -> Text { tab.texts(css(".score > span")).join(", ") }

@@ -1,5 +1,5 @@
 import test_tabs { BrowserTab, css, wait }
-import ../helpers { heading, in_the_book, open_game, open_tale, park, play, score, turn_to }
+import ../helpers { heading, in_the_book, open_game, open_tale, park, play, score, shine, turn_to }
 import ../rules/helpers as games { deluge, shower, soak }
 
 with test_tabs
@@ -36,8 +36,7 @@ test "a tale that's left during a chase is found with everyone home, and the oth
   set_time_limit(120s)
   tab = open_tale(:topsy_turvy)
   play(tab, [shower(270, 240)])
-  park(tab, 790.0, 330.0)
-  for step in ["A soak, 4 days", "Let it shine"] { tab.click(step) }
+  shine(tab, soak(790, 330))
   expect tab.texts(css(".villagers .away strong")) == ["Gran", "Bridie", "Mossie"]
   expect in_the_book(tab, :topsy_turvy) == "A chase is under way | Par 5 | No best yet"
 
@@ -89,7 +88,7 @@ test "the book tells how each tale stands, and Undo and Start over touch only th
 
 test "the book doesn't mark a tale as lost until the seekers are home" {
   tab = open_tale(:bread_and_iron)
-  park(tab, 440.0, 410.0)
+  park(tab, 440, 410)
   for step in ["Let it shine", "Skip ahead", "Tales"] { tab.click(step) }
   expect tab.count(css(".lost")) == 0
   for step in ["Close", "Welcome them home", "Tales"] { tab.click(step) }

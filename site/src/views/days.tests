@@ -1,5 +1,6 @@
 import test_tabs { BrowserTab, css, wait }
-import ../helpers { heading, open_game, park }
+import ../helpers { heading, open_game, park, play_to_last_day, shine }
+import ../rules/helpers as games { shower, soak }
 
 with test_tabs
 
@@ -18,7 +19,7 @@ test "the days pass by themselves, and the last one waits" {
 
 test "the diary tells of neglect, and of a stand-in who digs in without any talent" {
   tab = open_game()
-  park(tab, 260.0, 560.0)
+  park(tab, 260, 560)
   tab.click("Let it shine")
   tab.click("Skip ahead")
   expect tab.texts(css(".day h3")) == ["Setting out", "Day 1", "Day 2", "Day 3", "Day 4"]
@@ -28,10 +29,7 @@ test "the diary tells of neglect, and of a stand-in who digs in without any tale
 
 test "the diary follows a gap from one villager to the next" {
   tab = open_game()
-  park(tab, 730.0, 300.0)
-  tab.click("A shower, 2 days")
-  tab.click("Let it shine")
-  tab.click("Skip ahead")
+  play_to_last_day(tab, shower(730, 300))
   expect tab.texts(css(".day:last-child strong"))
     == ["Mossie finds a talent!", "Nuala finds a talent!", "Tadhg steps in", "Oona steps in"]
   expect tab.texts(css(".day:last-child .ordinary small"))
@@ -41,7 +39,7 @@ test "the diary follows a gap from one villager to the next" {
 test "a rainbow that nobody can see can't be wasted" {
   tab = open_game()
   expect tab.is_enabled("Let it shine")
-  park(tab, 635.0, 345.0)
+  park(tab, 635, 345)
   expect tab.is_disabled("Let it shine")
 }
 
@@ -74,18 +72,17 @@ fn watch(tab: BrowserTab, height: Int) -> List<Text> {
   seen
 }
 
-fn shine(width: Int, height: Int, x: F64, y: F64, spell: Str) -> BrowserTab {
+fn open_window(width: Int, height: Int) -> BrowserTab {
   tab = open_game()
   tab.set_frame_rate(1)
   tab.resize(width, height)
-  park(tab, x, y)
-  for step in [spell, "Let it shine"] { tab.click(step) }
   tab
 }
 
 test "on a phone, both of a day's talents are seen, and so are those of two more days" {
   set_time_limit(120s)
-  tab = shine(390, 844, 730.0, 300.0, "A shower, 2 days")
+  tab = open_window(390, 844)
+  shine(tab, shower(730, 300))
   expect watch(tab, 844)
     == ["Setting out", "Day 1", "Day 2", "Mossie finds a talent!", "Nuala finds a talent!"]
   tab.click("Two more days")
@@ -95,7 +92,8 @@ test "on a phone, both of a day's talents are seen, and so are those of two more
 
 test "on a laptop, a day's talents are seen before the next day takes their place" {
   set_time_limit(120s)
-  tab = shine(1366, 768, 450.0, 500.0, "A soak, 4 days")
+  tab = open_window(1366, 768)
+  shine(tab, soak(450, 500))
   expect watch(tab, 768) == [
     "Setting out",
     "Day 1",
@@ -109,7 +107,8 @@ test "on a laptop, a day's talents are seen before the next day takes their plac
 
 test "every talent is seen on a day that's taller than the notebook" {
   set_time_limit(120s)
-  tab = shine(390, 844, 525.0, 410.0, "A shower, 2 days")
+  tab = open_window(390, 844)
+  shine(tab, shower(525, 410))
   expect heading(tab) == "Gran, Tom, Bridie, Mossie and Nuala set off after the gold"
   expect watch(tab, 844) == [
     "Setting out",
@@ -123,7 +122,8 @@ test "every talent is seen on a day that's taller than the notebook" {
 
 test "a tall day ends on its last card, unless the player has scrolled back to read" {
   set_time_limit(120s)
-  tab = shine(390, 844, 525.0, 410.0, "A shower, 2 days")
+  tab = open_window(390, 844)
+  shine(tab, shower(525, 410))
   (first_day, last_card) = (css(".day:first-child"), css(".day:last-child li:last-child"))
   wait(7s)
   expect not is_below_the_fold(tab, last_card)
@@ -138,7 +138,8 @@ test "a tall day ends on its last card, unless the player has scrolled back to r
 
 test "the diary doesn't pull a short window away from the map" {
   set_time_limit(120s)
-  tab = shine(320, 568, 525.0, 410.0, "A shower, 2 days")
+  tab = open_window(320, 568)
+  shine(tab, shower(525, 410))
   tab.scroll_by(css(".next"), 0.0, -1000.0)
   wait(20s)
   expect tab.is_visible("Welcome them home") and tab.bounding_box(css(".masthead")).y == 0.0

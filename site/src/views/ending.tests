@@ -1,5 +1,7 @@
 import test_tabs { BrowserTab, css }
-import ../helpers { heading, lure, open_game, open_tale, play, score, to_last_day_of_shower }
+import ../helpers {
+  heading, open_game, open_tale, play, play_to_homecoming, play_to_last_day, score, start_over,
+}
 import ../rules/helpers as games { deluge, shower, soak, win_at_par }
 
 with test_tabs
@@ -20,8 +22,7 @@ test "the game can be won, stays won after a reload, and can be played again" {
 
 test "a longer game is told that it can be done in fewer, and the ending can be undone" {
   tab = open_game()
-  lure(tab, 470.0, 160.0, "A deluge")
-  tab.click("Carry on")
+  play(tab, [deluge(470, 160)])
   play(tab, win_at_par(:ballystill))
   expect tab.has_text(
     css(".verdict"),
@@ -46,7 +47,7 @@ test "Bread and Iron is won with only three in their right places" {
 test "a broken promise loses after the homecoming, and Undo reopens the tale" {
   set_time_limit(120s)
   tab = open_tale(:bread_and_iron)
-  lure(tab, 440.0, 410.0, "A shower")
+  play_to_homecoming(tab, shower(440, 410))
   expect heading(tab).ends_with("came home with no gold")
   tab.click("Carry on")
   expect heading(tab) == "The tale is lost"
@@ -85,7 +86,7 @@ test "two more days come out of the days left, and can't be had once those are g
   set_time_limit(120s)
   tab = open_tale(:fair)
   play(tab, [soak(740, 250)])
-  to_last_day_of_shower(tab, 160.0, 500.0)
+  play_to_last_day(tab, shower(160, 500))
   expect tab.is_visible("2 days left")
   for step in ["Two more days", "Skip ahead"] { tab.click(step) }
   expect tab.is_visible("0 days left") and tab.is_disabled("Two more days")
@@ -101,7 +102,7 @@ test "the wedding is lost by a gap that the homecoming fills, and can be won at 
     == ["You broke your promise in chase 3: the bakery was neglected on day 2."]
   expect tab.is_visible("Nuala, baker")
 
-  for step in ["Start over", "Wipe it"] { tab.click(step) }
+  start_over(tab)
   play(tab, win_at_par(:wedding))
   expect heading(tab) == "The wedding goes ahead"
   expect tab.has_text(css(".verdict"), "It took 4 rainbows and 12 days. No leprechaun")

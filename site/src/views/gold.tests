@@ -1,17 +1,13 @@
 import json
 import test_tabs { BrowserTab, css }
 import ../helpers {
-  heading, in_the_book, open_game, open_tale, park, play, to_last_day_of_shower, turn_to,
+  heading, in_the_book, open_game, open_tale, park, play, play_to_last_day, start_over, turn_to,
 }
 import ../rules/helpers as games { old_save, shower, soak, win_at_par }
 import ../rules/progress { Saved }
 import ../rules/tales { Tale }
 
 with test_tabs
-
-fn start_over(tab: BrowserTab) {
-  for step in ["Start over", "Wipe it"] { tab.click(step) }
-}
 
 test "a best at par earns a pot of gold, which outlasts Undo, Start over and a reload" {
   set_time_limit(120s)
@@ -54,7 +50,7 @@ test "a best only improves" {
 test "a winning rainbow counts once its seekers are home, and not if it's taken back before" {
   tab = open_tale(:bread_and_iron)
   play(tab, [shower(290, 590)])
-  park(tab, 270.0, 240.0)
+  park(tab, 270, 240)
   for step in ["Let it shine", "Skip ahead"] { tab.click(step) }
   expect in_the_book(tab, :bread_and_iron) == "A chase is under way | Par 2 | No best yet"
   tab.click("Undo")
@@ -68,8 +64,8 @@ test "a winning rainbow counts once its seekers are home, and not if it's taken 
 test "a rainbow that's kept shining counts once against par" {
   set_time_limit(120s)
   tab = open_game()
-  for (x, y) in [(730.0, 300.0), (260.0, 560.0)] {
-    to_last_day_of_shower(tab, x, y)
+  for plan in [shower(730, 300), shower(260, 560)] {
+    play_to_last_day(tab, plan)
     for step in ["Two more days", "Skip ahead", "Welcome them home", "Carry on"] { tab.click(step) }
   }
 
@@ -81,7 +77,7 @@ test "a rainbow that's kept shining counts once against par" {
 test "a shower that would win can be kept shining, and is no best until its seekers are home" {
   tab = open_tale(:bread_and_iron)
   play(tab, [shower(290, 590)])
-  to_last_day_of_shower(tab, 270.0, 240.0)
+  play_to_last_day(tab, shower(270, 240))
   tab.click("Two more days")
   expect in_the_book(tab, :bread_and_iron) == "A chase is under way | Par 2 | No best yet"
   tab.click("Undo")

@@ -1,7 +1,7 @@
 import test_tabs { css, role }
-import ../helpers { lure, open_game }
+import ../helpers { open_game, play, play_to_homecoming }
 import ../rules/cast { Duty, Villager, first_feeling }
-import ../rules/helpers as games { drawn_game }
+import ../rules/helpers as games { drawn_game, shower }
 import ../rules/rota { Rota }
 
 with test_tabs
@@ -9,8 +9,7 @@ with test_tabs
 test "the welcome shows until the first rainbow has shone" {
   tab = open_game()
   expect tab.is_visible("Drag your rainbow")
-  lure(tab, 722.0, 210.0, "A shower")
-  tab.click("Carry on")
+  play(tab, [shower(722, 210)])
   expect not tab.is_visible("Drag your rainbow")
 }
 
@@ -27,9 +26,8 @@ test "the rules can be opened and closed" {
 
 test "Quill hands the fiddle back, since he hasn't found his talent, and the help says as much" {
   tab = open_game()
-  lure(tab, 40.0, 170.0, "A shower")
-  tab.click("Carry on")
-  lure(tab, 550.0, 430.0, "A shower")
+  play(tab, [shower(40, 170)])
+  play_to_homecoming(tab, shower(550, 430))
   expect tab.texts(css(".reunion strong")).has("Tadhg wants it back, and Quill gives way")
   tab.click("How it works")
   for rule in [

@@ -1,11 +1,12 @@
 import test_tabs { css }
-import ../helpers { heading, lure, open_game }
+import ../helpers { heading, open_game, play_to_homecoming }
+import ../rules/helpers as games { deluge, shower, soak }
 
 with test_tabs
 
 test "Gran wants her old life back, and Nuala won't hand it over" {
   tab = open_game()
-  lure(tab, 722.0, 210.0, "A shower")
+  play_to_homecoming(tab, shower(722, 210))
   expect heading(tab) == "Gran came home with no gold"
   expect tab.texts(css(".quarrel strong")) == ["Gran wants it back, but Nuala won't hand it over"]
   expect tab.texts(css("q")) == [
@@ -17,7 +18,7 @@ test "Gran wants her old life back, and Nuala won't hand it over" {
 
 test "a duty can be passed on gladly, or offered round again" {
   tab = open_game()
-  lure(tab, 260.0, 560.0, "A soak")
+  play_to_homecoming(tab, soak(260, 560))
   expect tab.texts(css(".reunion strong"))
     == ["Bridie doesn't miss it, and Mossie wouldn't part with it", "Fergal doesn't miss it"]
   expect tab.texts(css(".upshot"))
@@ -27,7 +28,7 @@ test "a duty can be passed on gladly, or offered round again" {
 
 test "a duty can be handed back, and then the next rainbow can be planned" {
   tab = open_game()
-  lure(tab, 720.0, 640.0, "A deluge")
+  play_to_homecoming(tab, deluge(720, 640))
   expect tab.texts(css(".reunion strong")) == ["Tadhg wants it back, and Declan gives way"]
   expect tab.texts(css(".upshot")) == ["Tadhg has it again."]
   tab.click("Carry on")
@@ -36,16 +37,16 @@ test "a duty can be handed back, and then the next rainbow can be planned" {
 
 test "a gap that opened during the chase is filled by a seeker who comes home" {
   tab = open_game()
-  lure(tab, 730.0, 300.0, "A soak")
+  play_to_homecoming(tab, soak(730, 300))
   expect tab.count(css(".entries li")) == 0
   tab.click("Carry on")
-  lure(tab, 260.0, 560.0, "A soak")
+  play_to_homecoming(tab, soak(260, 560))
   expect tab.texts(css(".entries small")) == ["📚 Teacher"]
   expect tab.texts(css(".entries strong")) == ["Fergal steps in"]
 }
 
 test "a seeker who had no duty has nothing to settle" {
   tab = open_game()
-  lure(tab, 470.0, 160.0, "A shower")
+  play_to_homecoming(tab, shower(470, 160))
   expect tab.is_visible("No duty was left behind, so there's nothing to settle.")
 }

@@ -1,5 +1,6 @@
 import test_tabs { css, wait }
-import ../helpers { color_on_map, heading, open_game, paint_at, park, point_on_map, scene }
+import ../helpers { color_on_map, heading, open_game, paint_at, park, point_on_map, scene, shine }
+import ../rules/helpers as games { shower }
 
 with test_tabs
 
@@ -36,7 +37,7 @@ test "the rainbow follows a drag, and stays where it's let go" {
 
 test "a rainbow that's parked in a tree is seen by nobody" {
   tab = open_game()
-  park(tab, 635.0, 345.0)
+  park(tab, 635, 345)
   expect heading(tab) == "Nobody can see it from here"
 }
 
@@ -65,7 +66,7 @@ test "a second finger doesn't steal the rainbow" {
 
 test "the arrow keys tow it too, and it stops at the meadow's edge" {
   tab = open_game()
-  park(tab, 980.0, 260.0)
+  park(tab, 980, 260)
   for _ in 0..3 { tab.press_in(scene, "right") }
   expect heading(tab) == "Quill can see it"
   for _ in 0..15 { tab.press_in(scene, "down") }
@@ -74,7 +75,7 @@ test "the arrow keys tow it too, and it stops at the meadow's edge" {
 
 test "the light falls on open ground, and not behind a house or out of range" {
   tab = open_game()
-  park(tab, 255.0, 320.0)
+  park(tab, 255, 320)
   wait(1s)
   is_lit =
     [(150.0, 350.0), (255.0, 470.0), (10.0, 350.0)].map(((x, y)) => color_on_map(tab, x, y).r > 200)
@@ -84,7 +85,7 @@ test "the light falls on open ground, and not behind a house or out of range" {
 test "the rainbow can't be moved while it's being chased" {
   tab = open_game()
   tab.click("Let it shine")
-  park(tab, 100.0, 320.0)
+  park(tab, 100, 320)
   tab.press_in(scene, "left")
   for step in ["Skip ahead", "Welcome them home", "Carry on"] { tab.click(step) }
   wait(2s)
@@ -93,7 +94,7 @@ test "the rainbow can't be moved while it's being chased" {
 
 test "a seeker leaves her doorstep, her stand-in takes it, and a neglected forge goes out" {
   tab = open_game()
-  park(tab, 260.0, 560.0)
+  park(tab, 260, 560)
   wait(1s)
   expect paint_at(tab, 317.0, 416.0) == bridies_coat
   expect paint_at(tab, 102.0, 563.0) == flame and paint_at(tab, 121.0, 596.0) == plain_sign
@@ -109,7 +110,7 @@ test "only those who can see the rainbow stand on gold" {
   tab = open_game()
   wait(1s)
   expect paint_at(tab, 644.0, 246.0) == gold and paint_at(tab, 149.0, 256.0) != gold
-  park(tab, 100.0, 320.0)
+  park(tab, 100, 320)
   wait(1s)
   expect paint_at(tab, 644.0, 246.0) != gold and paint_at(tab, 149.0, 256.0) == gold
 }
@@ -117,9 +118,7 @@ test "only those who can see the rainbow stand on gold" {
 test "with reduced motion, the map jumps to each day, and a sign turns gold only once a talent is found" {
   tab = open_game()
   tab.set_reduced_motion(true)
-  park(tab, 730.0, 300.0)
-  tab.click("A shower, 2 days")
-  tab.click("Let it shine")
+  shine(tab, shower(730, 300))
   wait(600ms)
   expect paint_at(tab, 616.0, 256.0) == plain_sign
   tab.click("Skip ahead")
@@ -132,7 +131,7 @@ test "with reduced motion, the map jumps to each day, and a sign turns gold only
 
 test "Alt with the left arrow is the browser's Back, and doesn't tow the rainbow" {
   tab = open_game()
-  park(tab, 260.0, 560.0)
+  park(tab, 260, 560)
   for _ in 0..5 { tab.press_in(scene, "alt+left") }
   expect heading(tab) == "Bridie and Fergal can see it"
 }
@@ -161,7 +160,7 @@ test "a small map is drawn whole, and the pot of gold lands under the pointer" {
     tab.reload()
     wait(1s)
     expect paint_at(tab, 317.0, 416.0) == bridies_coat and paint_at(tab, 102.0, 563.0) == flame
-    park(tab, 200.0, 600.0)
+    park(tab, 200, 600)
     wait(2s)
     expect heading(tab) == "Fergal can see it" and paint_at(tab, 200.0, 590.0) == crock
   }

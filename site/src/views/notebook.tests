@@ -1,5 +1,8 @@
 import test_tabs { BrowserTab, css, wait }
-import ../helpers { heading, lure, open_game, park, score, to_last_day_of_shower }
+import ../helpers {
+  heading, open_game, park, play, play_to_homecoming, play_to_last_day, score, shine,
+}
+import ../rules/helpers as games { deluge, shower, soak }
 
 with test_tabs
 
@@ -17,7 +20,7 @@ test "the table has each duty's hours, its one holder and who is next in line" {
 
 test "while the seekers are away, the table shows stand-ins and neglect" {
   tab = open_game()
-  park(tab, 260.0, 560.0)
+  park(tab, 260, 560)
   tab.click("Let it shine")
   tab.click("Duties")
   expect column(tab, 3) == "Mossie Tom Gran Declan Oona Quill Mossie Tadhg Mossie Neglected"
@@ -33,8 +36,7 @@ test "taking the next step turns back to the rainbow's leaf" {
 
 test "the chronicle keeps finished chases, and doesn't give away the one under way" {
   tab = open_game()
-  lure(tab, 730.0, 300.0, "A soak")
-  tab.click("Carry on")
+  play(tab, [soak(730, 300)])
   tab.click("Let it shine")
   tab.click("Chronicle")
   expect tab.texts(css("summary strong")) == ["1. Gran and Declan, for 4 days"]
@@ -61,8 +63,7 @@ fn chases_in_chronicle(tab: BrowserTab) -> List<Text> {
 test "two more days make a shower a soak, and the diary carries on at its usual pace" {
   set_time_limit(120s)
   tab = open_game()
-  park(tab, 730.0, 300.0)
-  for step in ["A shower, 2 days", "Let it shine"] { tab.click(step) }
+  shine(tab, shower(730, 300))
   expect heading(tab) == "Gran and Declan set off after the gold"
   expect today(tab) == "Setting out" and not tab.is_visible(more_days)
   wait(6s)
@@ -96,12 +97,12 @@ fn whole_chronicle(tab: BrowserTab) -> List<Text> {
 test "two more again make a deluge, which reads as one that was chosen at first" {
   set_time_limit(120s)
   tab = open_game()
-  lure(tab, 730.0, 300.0, "A deluge")
+  play_to_homecoming(tab, deluge(730, 300))
   chosen_at_first = whole_chronicle(tab)
   expect chosen_at_first.size == 9
   tab.click("Undo")
 
-  to_last_day_of_shower(tab, 730.0, 300.0)
+  play_to_last_day(tab, shower(730, 300))
   for step in [more_days, "Skip ahead", more_days, "Skip ahead"] { tab.click(step) }
   expect today(tab) == "Day 6" and finders_today(tab) == ["Quill finds a talent!"]
   expect tab.texts(css(".notebook > footer button")) == ["Welcome them home"]
@@ -113,7 +114,7 @@ test "two more again make a deluge, which reads as one that was chosen at first"
 test "with two more days, the keen dig in" {
   tab = open_game()
   peacemaking = css(".reunion strong", showing: "Tom")
-  to_last_day_of_shower(tab, 440.0, 410.0)
+  play_to_last_day(tab, shower(440, 410))
   tab.click(more_days)
   expect today(tab) == "Day 3"
   expect tab.has_text(css(".day:last-child li", showing: "Peacemaker"), "Gran digs in")
@@ -121,13 +122,13 @@ test "with two more days, the keen dig in" {
   expect tab.texts(peacemaking) == ["Tom doesn't miss it, and Gran wouldn't part with it"]
 
   tab.click("Undo")
-  lure(tab, 440.0, 410.0, "A shower")
+  play_to_homecoming(tab, shower(440, 410))
   expect tab.texts(peacemaking) == ["Tom doesn't miss it, and Gran won't fight for it"]
 }
 
 test "Undo takes back the extra days with their rainbow, and a reload keeps them" {
   tab = open_game()
-  to_last_day_of_shower(tab, 730.0, 300.0)
+  play_to_last_day(tab, shower(730, 300))
   for step in [more_days, "Undo"] { tab.click(step) }
   expect score(tab) == "0 of 10 in the right place, 0 rainbows"
   expect tab.count(css(".villagers .away")) == 0
@@ -143,7 +144,7 @@ test "Undo takes back the extra days with their rainbow, and a reload keeps them
 
 test "both buttons can be read whole, side by side, however narrow the notebook is" {
   tab = open_game()
-  to_last_day_of_shower(tab, 730.0, 300.0)
+  play_to_last_day(tab, shower(730, 300))
   for (width, height) in [(320, 800), (390, 800), (800, 700), (1366, 768)] {
     tab.resize(width, height)
     (left, right) = (tab.bounding_box(more_days), tab.bounding_box("Welcome them home"))
@@ -158,7 +159,7 @@ test "both buttons can be read whole, side by side, however narrow the notebook 
 test "a double click adds two days and no more, and one on Skip ahead adds none" {
   tab = open_game()
   tab.resize(390, 800)
-  to_last_day_of_shower(tab, 730.0, 300.0)
+  play_to_last_day(tab, shower(730, 300))
   tab.double_click(more_days)
   expect today(tab) == "Day 3"
 

@@ -12,7 +12,7 @@ test "the forecast says who would step in, and why not someone keener" {
 
 test "the forecast has a line for each of a seeker's duties, and warns of neglect" {
   tab = open_game()
-  park(tab, 260.0, 560.0)
+  park(tab, 260, 560)
   expect tab.texts(css(".entries small"))
     == ["🍞 Baker, left by Bridie", "🔨 Smith, left by Fergal"]
   expect tab.texts(css(".entries strong")) == ["Mossie (keen)", "Neglected"]
@@ -21,7 +21,7 @@ test "the forecast has a line for each of a seeker's duties, and warns of neglec
 
 test "luring someone who has no duty leaves nothing to forecast" {
   tab = open_game()
-  park(tab, 470.0, 160.0)
+  park(tab, 470, 160)
   expect tab.is_visible("Nuala can see it")
   expect tab.is_visible("No duty would be left behind, so nobody would step in.")
 }

@@ -1,5 +1,7 @@
 import test_tabs { BrowserTab, css, wait }
-import ../helpers { heading, lure, open_game, open_tale, park, play, score, turn_to }
+import ../helpers {
+  heading, open_game, open_tale, park, play, play_to_homecoming, score, start_over, turn_to,
+}
 import ../rules/helpers as games { deluge, shower, soak, win_at_par }
 
 with test_tabs
@@ -48,15 +50,14 @@ test "a reading leaves the rainbow where it is, and comes true when it's followe
   expect heading(tab) == "Gran can see it"
   expect tab.attribute("A soak, 4 days", "aria-pressed") == "true"
 
-  lure(tab, 730.0, 300.0, "A deluge")
+  play_to_homecoming(tab, deluge(730, 300))
   expect tab.is_visible("Quill, fiddler, and born to it")
 }
 
 test "someone who was lured out of their right place pines for it" {
   tab = open_game()
-  lure(tab, 722.0, 210.0, "A shower")
-  tab.click("Carry on")
-  lure(tab, 500.0, 330.0, "A soak")
+  play(tab, [shower(722, 210)])
+  play_to_homecoming(tab, soak(500, 330))
   tab.click("Nuala, pining to be family tyrant again")
   expect tab.is_visible("Has no time now for anything but being family tyrant")
 }
@@ -122,7 +123,8 @@ test "a reading that names no rainbow has nothing to show, though the tale can b
   expect read_leaves(tab, "Bridie").contains("no single rainbow")
   expect not tab.is_visible("Show me")
 
-  for step in ["Close", "Start over", "Wipe it"] { tab.click(step) }
+  tab.click("Close")
+  start_over(tab)
   play(tab, win_at_par(:bad_knee))
   expect heading(tab) == "Unstuck, and the knee is rested" and tab.is_visible("A pot of gold")
 }
@@ -135,7 +137,7 @@ test "a double click on Show me does what one does, and a later click still park
   expect heading(tab) == "Gran can see it" and score(tab).ends_with(", 0 rainbows")
   expect tab.attribute("A shower, 2 days", "aria-pressed") == "true"
   wait(1s)
-  park(tab, 730.0, 300.0)
+  park(tab, 730, 300)
   expect heading(tab) == "Gran and Declan can see it"
 }
 
@@ -176,7 +178,7 @@ test "a player who is stuck is told to try Undo, but not once they've started ov
     tab.click("Close")
   }
 
-  for step in ["Start over", "Wipe it"] { tab.click(step) }
+  start_over(tab)
   for who in Villager.all {
     expect not read_leaves(tab, who.called).contains("Undo")
     tab.click("Close")
