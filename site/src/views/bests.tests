@@ -1,7 +1,8 @@
 // A tale's best and its pot of gold, as the book and the ending show them.
 import test_tabs { css }
 import ../helpers {
-  in_the_book, open_game, open_tale, park, play, play_to_last_day, start_over, turn_to,
+  heading, in_the_book, open_game, open_tale, park, play, play_to_last_day, shine, start_over,
+  turn_to,
 }
 import ../rules/helpers as games { shower, soak, win_at_par }
 
@@ -56,6 +57,15 @@ test "a winning rainbow counts once its seekers are home, and not if it's taken 
 
   tab.click("Let it shine")
   turn_to(tab, :fair)
+  expect in_the_book(tab, :bread_and_iron) == "Won with 2 rainbows | Par 2 | Best 2 | A pot of gold"
+}
+
+test "a winning rainbow that's left by a reload wins, and is a best" {
+  tab = open_tale(:bread_and_iron)
+  play(tab, [shower(290, 590)])
+  shine(tab, shower(270, 240))
+  tab.reload()
+  expect heading(tab) == "There's bread, and there's iron"
   expect in_the_book(tab, :bread_and_iron) == "Won with 2 rainbows | Par 2 | Best 2 | A pot of gold"
 }
 

@@ -1,6 +1,6 @@
 import test_tabs { BrowserTab, css, wait }
-import ../helpers { heading, open_game, park, play_to_last_day, shine }
-import ../rules/helpers as games { shower, soak }
+import ../helpers { heading, open_game, park, play, play_to_last_day, shine }
+import ../rules/helpers as games { deluge, shower, soak }
 
 with test_tabs
 
@@ -34,6 +34,40 @@ test "the diary follows a gap from one villager to the next" {
     == ["Mossie finds a talent!", "Nuala finds a talent!", "Tadhg steps in", "Oona steps in"]
   expect tab.texts(css(".day:last-child .ordinary small"))
     == ["🔔 Bell-ringer, left by Mossie", "✉️ Postie, left by Mossie"]
+}
+
+test "a quiet chase has small news on every day, of its seeker first" {
+  tab = open_game()
+  play_to_last_day(tab, deluge(470, 160))
+  expect heading(tab) == "Nuala set off after the gold"
+  rain = "It rains a little, in a friendly sort of way."
+  hen = "Somebody's hen has got into somebody else's kitchen."
+  expect tab.texts(css(".day .small-news")) == [
+    "No duty is left behind.",
+    "Out on the hills, Nuala has eaten a whole meal sitting down.",
+    rain,
+    hen,
+    "The gold is always one field further on.",
+    rain,
+    hen,
+  ]
+}
+
+test "a day lasts longer for its cards, and longer again for a fifth talent" {
+  set_time_limit(120s)
+  tab = open_game()
+  play(tab, [shower(691, 402), deluge(296, 354)])
+  shine(tab, soak(328, 636))
+  for day, (cards, time) in [(5, 8s), (0, 3s), (7, 8s), (0, 3s)] {
+    expect tab.count(css(".day:last-child li")) == cards
+    wait(time - 1ms)
+    expect tab.count(css(".day")) == day + 1
+    wait(1ms)
+    expect tab.count(css(".day")) == day + 2
+  }
+
+  expect tab.texts(css(".day:nth-child(3) .golden strong"))
+    == ["Gran", "Tadhg", "Tom", "Bridie", "Oona"].map(name => "{name} finds a talent!")
 }
 
 test "a rainbow that nobody can see can't be wasted" {

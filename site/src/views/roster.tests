@@ -1,5 +1,6 @@
 import test_tabs { BrowserTab, css }
-import ../helpers { open_game, park }
+import ../helpers { open_game, park, shine }
+import ../rules/helpers as games { soak }
 
 with test_tabs
 
@@ -21,4 +22,13 @@ test "while the seekers are away, the table shows stand-ins and neglect" {
   tab.click("Let it shine")
   tab.click("Duties")
   expect column(tab, 3) == "Mossie Tom Gran Declan Oona Quill Mossie Tadhg Mossie Neglected"
+}
+
+test "during a chase, only those at home are next in line, and only a holder is marked as neglected" {
+  tab = open_game()
+  shine(tab, soak(260, 560))
+  tab.click("Duties")
+  expect column(tab, 4) == "Tom Gran Nuala nobody nobody Nuala Tadhg Declan Nuala nobody"
+  expect tab.texts(css(".roster .neglected")) == ["Neglected"]
+  expect tab.has_text(css(".roster tr:has(td:nth-child(3) > .neglected)"), "Smith")
 }

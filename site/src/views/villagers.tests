@@ -184,3 +184,36 @@ test "a player who is stuck is told to try Undo, but not once they've started ov
     tab.click("Close")
   }
 }
+
+test "under the faces, someone who pines is told from the idle, and has a way back" {
+  set_time_limit(120s)
+  tab = open_game()
+  play(tab, [shower(722, 210), soak(500, 330)])
+  expect score(tab) == "0 of 10 in the right place, 2 rainbows"
+  badges = tab.texts(css(".villagers small"))
+  expect [Villager.nuala, :tom, :bridie].map(who => badges[Int(who)]) == ["pining", "idle", "idle"]
+  expect read_leaves(tab, "Nuala")
+    == "Nuala is a born family tyrant. One rainbow would do it: lure just Gran, for a shower."
+}
+
+test "with nothing to undo, a reading doesn't suggest it, but still warns of its own advice" {
+  set_time_limit(120s)
+  tab = open_tale(:topsy_turvy)
+  expect read_leaves(tab, "Quill")
+    == "Quill is a born fiddler. The leaves see no single rainbow that would do it yet, within the tale's terms. The way is blocked by Declan and Oona. Lure nobody for Quill's sake just now."
+  expect not tab.is_visible("Show me")
+  tab.click("Close")
+  expect read_leaves(tab, "Gran")
+    == "Gran is a born shepherd. That takes 5 hours, with 1 to spare. As a first step, lure just Gran, for a soak. {may_cost_the_tale}"
+  expect tab.is_visible("Show me")
+}
+
+test "once a villager's page is closed by Escape, the very next click parks the rainbow" {
+  tab = open_game()
+  tab.resize(1366, 768)
+  tab.click("Nuala, at a loose end")
+  tab.press("escape")
+  wait(100ms)
+  park(tab, 730, 300)
+  expect heading(tab) == "Gran and Declan can see it"
+}
