@@ -26,7 +26,6 @@ def press(tab, selector, *place):
     element = f"document.querySelector({selector!r})"
     tab.run(f"{element}.scrollIntoView({{block: 'center'}})")
     click(tab, element, *place)
-    tab.run("settle()")
 
 
 def next_step(tab):

@@ -84,7 +84,6 @@ def play_a_rainbow(tab, rng, story):
     while True:
         step = f"park {rng.randint(20, 980)} {rng.randint(150, 645)}"
         take(tab, step)
-        tab.run("readTheMap()")
         if texts(tab, ".watching"):
             break
     spell = rng.randrange(3)

@@ -84,7 +84,7 @@ def play(game, width, is_phone):
         for number, line in enumerate(game.strip().splitlines(), 1):
             step, holders = (part.strip() for part in line.split("|"))
             take(tab, step)
-            written = tab.run("readTheMap()")
+            written = tab.run("lookAtTheMap()")["words"]
             try:
                 check_signs(written, holders.split(), is_phone)
                 check_nothing_is_covered(written)

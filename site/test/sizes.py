@@ -44,7 +44,7 @@ with open_game(1366, 768) as tab:
         screen = dict(width=width, height=height, deviceScaleFactor=ratio, mobile=False)
         tab.call("Emulation.setDeviceMetricsOverride", **screen)
         tab.visit(tab.run("location.href"))
-        tab.run("readTheMap().then(() => document.querySelector('#scene').scrollIntoView({block: 'end'}))")
+        tab.run("settle().then(() => document.querySelector('#scene').scrollIntoView({block: 'end'}))")
         try:
             check(tab, usual_faces)
         except AssertionError as error:

@@ -16,11 +16,11 @@ BUBBLE = "#ffffff"
 
 @contextlib.contextmanager
 def open_game(width, height=900):
-    with open_site(WATCH_CANVAS, width, height) as tab:
+    with open_site(STOPPED_CLOCK + WATCH_CANVAS, width, height) as tab:
         # Everyone is then drawn where they belong, and not wherever they've walked to so far.
         stillness = {"name": "prefers-reduced-motion", "value": "reduce"}
         tab.call("Emulation.setEmulatedMedia", features=[stillness])
-        tab.run("readTheMap()")
+        tab.run("settle()")
         yield tab
 
 
@@ -29,6 +29,15 @@ def click(tab, element, across=0.5, down=0.5):
     place = dict(x=box["x"] + box["width"] * across, y=box["y"] + box["height"] * down)
     for kind in ["mousePressed", "mouseReleased"]:
         tab.call("Input.dispatchMouseEvent", type=kind, button="left", clickCount=1, **place)
+    tab.run("settle()")
+
+
+def end_the_day(tab):
+    days_shown = "document.querySelectorAll('.day').length"
+    today = tab.run(days_shown)
+    while tab.run(days_shown) == today:
+        assert tab.run("untilNextTimer() < Infinity"), "the day never ends"
+        tab.run("passTime(untilNextTimer())")
 
 
 def take(tab, step):
@@ -36,7 +45,7 @@ def take(tab, step):
         case ["park", x, y]:
             click(tab, "document.querySelector('#scene')", int(x) / 1000, int(y) / 660)
         case ["Day", _]:
-            tab.run("endTheDay()")
+            end_the_day(tab)
         case _:
             buttons = "[...document.querySelectorAll('button')]"
             click(tab, f"{buttons}.find(button => button.textContent == {step!r})")
@@ -45,7 +54,7 @@ def take(tab, step):
 def open_tale(tab, title):
     take(tab, "Tales")
     tab.run(f"document.querySelector('[aria-label=\"Open {title}\"]').click()")
-    tab.run("readTheMap()")
+    tab.run("settle()")
 
 
 # Plays one rainbow as far as the homecoming.
@@ -54,7 +63,6 @@ def play(tab, x, y, spell):
     click(tab, f"document.querySelector('[aria-label^=\"A {spell}\"]')")
     for step in ["Let it shine", "Skip ahead", "Welcome them home"]:
         take(tab, step)
-        tab.run("readTheMap()")
 
 
 # A box is its left, top, right and bottom, in the map's units.

@@ -12,10 +12,17 @@
     return lastId;
   };
 
-  // Painting the map would take most of the time, so the page gets no frames.
+  // Painting the map would take most of the time, so the page gets a frame only when a script says.
   const nextFrame = requestAnimationFrame.bind(window);
-  window.requestAnimationFrame = () => 0;
+  const painters = new Map();
+  window.requestAnimationFrame = (paint) => (painters.set(++lastId, paint), lastId);
+  window.cancelAnimationFrame = (id) => painters.delete(id);
+  window.giveFrame = async () => {
+    for (const [id, paint] of [...painters]) if (painters.delete(id)) paint(now);
+    await settle();
+  };
 
+  // Waits until the page has answered whatever was done to it. No time passes on its clock.
   window.settle = async () => {
     await new Promise(nextFrame);
     for (const animation of document.getAnimations()) animation.finish();

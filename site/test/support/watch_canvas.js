@@ -1,8 +1,8 @@
-// Runs before the page does. It notes what's written on the map, and holds back the end of each day.
+// Runs after stopped_clock.js, and notes what's drawn on the map.
 (() => {
   const pens = CanvasRenderingContext2D.prototype;
   const blankFrame = () => ({ words: [], faces: [], tails: [] });
-  let frame = blankFrame(), lastFrame, frames = 0, outline, plate, corners;
+  let frame = blankFrame(), outline, plate, corners;
 
   function watch(method, note) {
     const real = pens[method];
@@ -18,7 +18,7 @@
     return [(pixel.x * 1000) / pen.canvas.width, (pixel.y * 660) / pen.canvas.height];
   }
 
-  watch("clearRect", () => ([lastFrame, frame, frames] = [frame, blankFrame(), frames + 1]));
+  watch("clearRect", () => (frame = blankFrame()));
   watch("roundRect", (pen, x, y, w, h) => (outline = [...onMap(pen, x, y), ...onMap(pen, x + w, y + h)]));
   watch("fill", (pen) => (plate = { outline, color: pen.fillStyle }));
   watch("fillText", (pen, text, x, y) => {
@@ -38,32 +38,12 @@
   watch("lineTo", (pen, x, y) => corners.push(onMap(pen, x, y)));
   watch("fill", (pen) => corners.length === 3 && pen.fillStyle === "#ffffff" && frame.tails.push(corners));
 
-  // A day lasts for seconds. Its timer waits here, so that a slow machine can't miss the day.
-  const [realSetTimeout, realNow] = [setTimeout.bind(window), performance.now.bind(performance)];
-  const realClearTimeout = clearTimeout.bind(window);
-  const held = new Map();
-  let skipped = 0, lastId = 1e9;
-  performance.now = () => realNow() + skipped;
-  window.clearTimeout = (id) => held.delete(id) || realClearTimeout(id);
-  window.setTimeout = (ring, delay, ...args) => {
-    if (!(delay >= 2000)) return realSetTimeout(ring, delay, ...args);
-    held.set(++lastId, ring);
-    return lastId;
+  // Has the map painted afresh. Gives its words in the order of drawing, its faces, the pot of gold
+  // and the tails of the bubbles.
+  window.lookAtTheMap = async () => {
+    await giveFrame(); // A new map's first frame has everyone where they were when it opened.
+    frame = blankFrame();
+    await giveFrame();
+    return frame;
   };
-
-  window.endTheDay = () => {
-    const timers = [...held.values()];
-    held.clear();
-    skipped += 10000;
-    for (const ring of timers) ring();
-  };
-
-  // Everything that's written in a whole frame that began after this call, in the order of drawing.
-  window.readTheMap = async () => {
-    for (const start = frames; frames < start + 3; ) await new Promise(requestAnimationFrame);
-    return lastFrame.words;
-  };
-
-  // The same, with the faces, the pot of gold and the tails of the bubbles.
-  window.lookAtTheMap = () => readTheMap().then(() => lastFrame);
 })();
