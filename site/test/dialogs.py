@@ -7,8 +7,7 @@ in the same place.
 import sys
 
 sys.dont_write_bytecode = True
-from support.chromium import open_site
-from support.game import STOPPED_CLOCK
+from support.game import box_of, button, click, element, open_game, pass_time, press, reach, reload, settle, texts
 
 SAVE = """localStorage.ballystill = '{"plans":[{"end":{"x":714,"y":192},"spell":"shower"}]}';"""
 
@@ -34,26 +33,18 @@ ALL_THAT_SHOWS = """({
 })"""
 
 
-def button(name):
-    names = f"[each.ariaLabel, each.textContent.trim()].includes({name!r})"
-    return f"[...document.querySelectorAll('button')].findLast(each => {names})"
-
-
 def is_dialog_open(tab):
     return tab.run("!!document.querySelector('dialog[open]')")
 
 
 def open_dialog(tab, openers):
-    tab.run("passTime(1000)")
-    for name in openers:
-        tab.run(f"{button(name)}.click(), settle()")
+    pass_time(tab, 1000)
+    press(tab, *openers)
+
+    # Every dialog is tried over the top of the page, and well after the presses that opened it.
+    tab.run("scrollTo(0, 0)")
+    pass_time(tab, 1000)
     assert is_dialog_open(tab), openers
-
-
-def click(tab, x, y, count):
-    for kind in ["mousePressed", "mouseReleased"]:
-        tab.call("Input.dispatchMouseEvent", type=kind, button="left", clickCount=count, x=x, y=y)
-    tab.run("settle()")
 
 
 # A finger doesn't come down twice in just the same place. The browser counts taps by their times.
@@ -64,23 +55,23 @@ def tap(tab, x, y, count):
     # On a slow machine, waiting for the first reply could make a long press of it.
     tab.send("Input.dispatchTouchEvent", type="touchStart", touchPoints=[finger], timestamp=when)
     tab.call("Input.dispatchTouchEvent", type="touchEnd", touchPoints=[], timestamp=when)
-    tab.run("settle()")
+    settle(tab)
 
 
-def close_twice(tab, press, x, y, story):
-    press(tab, x, y, 1)
+def close_twice(tab, gesture, x, y, story):
+    gesture(tab, x, y, 1)
     assert not is_dialog_open(tab), f"{story} didn't close it"
-    tab.run("passTime(250)")
+    pass_time(tab, 250)
     after_one = tab.run(ALL_THAT_SHOWS)
-    press(tab, x, y, 2)
+    gesture(tab, x, y, 2)
     changed = [part for part, now in tab.run(ALL_THAT_SHOWS).items() if now != after_one[part]]
     if changed:
-        sys.exit(f"{story}: the second {press.__name__} changed the page's {' and '.join(changed)}")
+        sys.exit(f"{story}: the second {gesture.__name__} changed the page's {' and '.join(changed)}")
 
 
 def places_outside(tab):
     boxes = f"[...document.querySelectorAll({BENEATH!r})].map(each => each.getBoundingClientRect().toJSON())"
-    dialog = tab.run("document.querySelector('dialog[open]').getBoundingClientRect().toJSON()")
+    dialog = box_of(tab, element("dialog[open]"))
     places = [(box["left"] + 10, box["top"] + box["height"] / 2) for box in tab.run(boxes)]
     height = tab.run("innerHeight")
     return [
@@ -91,39 +82,39 @@ def places_outside(tab):
     ]
 
 
-def check_dialogs(tab, press):
+def check_dialogs(tab, gesture):
     # Start over needs an answer, so it can't be closed from outside.
     for openers, _ in DIALOGS[:-1]:
         open_dialog(tab, openers)
         for number, (x, y) in enumerate(places_outside(tab)):
             if number > 0:
                 open_dialog(tab, openers)
-            close_twice(tab, press, x, y, f"{openers}, then outside at ({x:.0f}, {y:.0f})")
-        tab.run("document.querySelector('dialog[open] footer .primary')?.click(), settle()")
+            close_twice(tab, gesture, x, y, f"{openers}, then outside at ({x:.0f}, {y:.0f})")
+        if is_dialog_open(tab):
+            press(tab, "Close")
 
     for openers, closers in DIALOGS:
         for name in closers:
             open_dialog(tab, openers)
-            tab.run(f"{button(name)}.scrollIntoView({{block: 'nearest'}})")
-            box = tab.run(f"{button(name)}.getBoundingClientRect().toJSON()")
-            x, y = box["x"] + box["width"] / 2, box["y"] + box["height"] / 2
-            close_twice(tab, press, x, y, f"{openers}, then {name}")
+            x, y = reach(tab, button(name))
+            close_twice(tab, gesture, x, y, f"{openers}, then {name}")
 
 
-def check_later_press(tab, press):
+def check_later_press(tab, gesture):
     tab.run("scrollTo(0, 0)")
-    box = tab.run("document.querySelector('#scene').getBoundingClientRect().toJSON()")
+    box = box_of(tab, element("#scene"))
     x, y = box["x"] + box["width"] * 0.02, box["y"] + box["height"] * 0.3
     open_dialog(tab, ["How it works"])
-    close_twice(tab, press, x, y, "the help, then outside by the sheep")
-    tab.run("passTime(750)")
-    press(tab, x, y, 1)
-    assert tab.run("document.querySelector('.notebook h2').textContent") == "Oona can see it"
+    close_twice(tab, gesture, x, y, "the help, then outside by the sheep")
+    pass_time(tab, 750)
+    gesture(tab, x, y, 1)
+    assert texts(tab, ".notebook h2") == ["Oona can see it"]
 
 
-for width, height, press in [(1366, 768, click), (390, 844, click), (390, 844, tap), (1024, 768, tap)]:
-    with open_site(SAVE + STOPPED_CLOCK, width, height) as tab:
-        tab.call("Emulation.setTouchEmulationEnabled", enabled=press is tap)
-        tab.run("settle()")
-        check_dialogs(tab, press)
-        check_later_press(tab, press)
+for width, height, gesture in [(1366, 768, click), (390, 844, click), (390, 844, tap), (1024, 768, tap)]:
+    with open_game(width, height, has_motion=True) as tab:
+        tab.call("Emulation.setTouchEmulationEnabled", enabled=gesture is tap)
+        tab.run(SAVE)
+        reload(tab)
+        check_dialogs(tab, gesture)
+        check_later_press(tab, gesture)

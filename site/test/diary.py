@@ -8,8 +8,7 @@ import random
 import sys
 
 sys.dont_write_bytecode = True
-from support.chromium import open_site
-from support.game import STOPPED_CLOCK, WATCH_DIARY, click
+from support.game import choose_spell, next_step, open_game, open_tale, park, press
 
 NEWS = ".day :is(h3, .golden strong, .breach)"
 WINDOWS = [(320, 568), (390, 844), (568, 320), (844, 390), (800, 600), (1366, 768)]
@@ -21,18 +20,7 @@ CROWDED_GAMES = [
 ]
 
 
-# In a small window, a player has to scroll to what they press.
-def press(tab, selector, *place):
-    element = f"document.querySelector({selector!r})"
-    tab.run(f"{element}.scrollIntoView({{block: 'center'}})")
-    click(tab, element, *place)
-
-
-def next_step(tab):
-    return tab.run("document.querySelector('#next:enabled')?.textContent")
-
-
-def watch(tab, story):
+def watch_chase(tab, story):
     sightings = tab.run(f"watchTheDiary({NEWS!r})")
     assert next_step(tab) == "Welcome them home", f"{story}: the chase never reached its last day"
     for seen in sightings:
@@ -42,20 +30,17 @@ def watch(tab, story):
     return [seen["text"] for seen in sightings]
 
 
-def play(tab, window, tale, rainbows):
-    for selector in [".open-tale button", f'[aria-label="Open {tale}"]']:
-        tab.run(f"document.querySelector({selector!r}).click()")
-        tab.run("settle()")
+def watch_tale(tab, window, tale, rainbows):
+    open_tale(tab, tale)
     news = []
     for x, y, spell in rainbows:
-        press(tab, "#scene", x / 1000, y / 660)
-        press(tab, f'[aria-label^="A {spell}"]')
+        park(tab, x, y)
+        choose_spell(tab, spell)
         if next_step(tab) != "Let it shine":
             continue
-        press(tab, "#next")
-        news += watch(tab, f"{window}, in {tale}, at ({x}, {y}) of {rainbows}")
-        press(tab, "#next")
-        press(tab, "#next")
+        press(tab, "Let it shine")
+        news += watch_chase(tab, f"{window}, in {tale}, at ({x}, {y}) of {rainbows}")
+        press(tab, "Welcome them home", "Carry on")
         if next_step(tab) in ["Play again", "Try again"]:
             break
     return news
@@ -64,9 +49,8 @@ def play(tab, window, tale, rainbows):
 for seed, window in enumerate(WINDOWS):
     rng = random.Random(seed)
     drawn = [(rng.randint(200, 800), rng.randint(250, 600), "soak") for _ in range(3)]
-    with open_site(STOPPED_CLOCK + WATCH_DIARY, *window) as tab:
-        tab.run("settle()")
-        talents, breach = (play(tab, window, *game) for game in CROWDED_GAMES)
+    with open_game(*window, has_motion=True) as tab:
+        talents, breach = (watch_tale(tab, window, *game) for game in CROWDED_GAMES)
         assert sum(text.endswith("finds a talent!") for text in talents) >= 5, talents
         assert any(text.startswith("Your promise is broken") for text in breach), breach
-        play(tab, window, "Topsy-turvy", drawn)
+        watch_tale(tab, window, "Topsy-turvy", drawn)

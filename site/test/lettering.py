@@ -9,13 +9,10 @@ import random
 import sys
 
 sys.dont_write_bytecode = True
-from support.game import BUBBLE, check_nothing_is_covered, click, holds, open_game, open_tale, overlap, play, take
+from support.canvas import BUBBLE, WHOLE_MAP, check_nothing_is_covered, holds, look_at_the_map, overlap
+from support.game import SPELL_DAYS, choose_spell, open_game, open_tale, play_to_homecoming, take, texts
 
 TAG_INK = "#fdf8e9"
-
-
-def texts(tab, selector):
-    return tab.run(f"[...document.querySelectorAll({selector!r})].map(each => each.textContent)")
 
 
 def count_speakers(tab):
@@ -28,12 +25,12 @@ def count_speakers(tab):
 
 
 def check_lettering(tab):
-    frame = tab.run("lookAtTheMap()")
+    frame = look_at_the_map(tab)
     written = frame["words"]
     check_nothing_is_covered(written)
     check_faces(frame)
     for words in written:
-        assert holds([0, 0, 1000, 660], words["plate"]["outline"]), f"off the map: {words}"
+        assert holds(WHOLE_MAP, words["plate"]["outline"]), f"off the map: {words}"
 
     badges = dict(zip(texts(tab, ".villagers strong"), texts(tab, ".villagers small"), strict=True))
     idle = [name for name, badge in badges.items() if badge in ["idle", "pining"]]
@@ -80,15 +77,15 @@ def check_topics(tab, bubbles, villagers):
         assert bubble.startswith(start), f"{bubble!r} should be about {duty}"
 
 
-def play_a_rainbow(tab, rng, story):
+def check_a_rainbow(tab, rng, story):
     while True:
         step = f"park {rng.randint(20, 980)} {rng.randint(150, 645)}"
         take(tab, step)
         if texts(tab, ".watching"):
             break
-    spell = rng.randrange(3)
-    click(tab, f"document.querySelectorAll('.spells button')[{spell}]")
-    days = [f"Day {n + 1}" for n in range(2 + 2 * spell)]
+    spell = rng.choice(list(SPELL_DAYS))
+    choose_spell(tab, spell)
+    days = [f"Day {n + 1}" for n in range(SPELL_DAYS[spell])]
     story.append(f"{step} for {len(days)} days")
     for step in ["Let it shine", *days, "Welcome them home", "Carry on"]:
         take(tab, step)
@@ -105,11 +102,11 @@ for seed, (width, tale) in enumerate(GAMES):
     with open_game(width) as tab:
         open_tale(tab, tale)
         while len(story) < 6 and texts(tab, ".next") == ["Let it shine"]:
-            play_a_rainbow(tab, rng, story)
+            check_a_rainbow(tab, rng, story)
 
 # Tom comes home idle, to his haunt at (236, 296), and Oona's face is level with his bubble.
 with open_game(1366, 768) as tab:
-    play(tab, 500, 380, "deluge")
+    play_to_homecoming(tab, 500, 380, "deluge")
     check_lettering(tab)
-    tips = {bubble["text"]: tail[2] for bubble, tail in speech(tab.run("lookAtTheMap()"))}
+    tips = {bubble["text"]: tail[2] for bubble, tail in speech(look_at_the_map(tab))}
     assert math.dist(tips["🕊️ Peacemaker? I don't miss it."], (236, 239)) < 1, tips

@@ -6,7 +6,8 @@ A page test can only read a canvas's pixels, so this script watches what the pag
 import sys
 
 sys.dont_write_bytecode = True
-from support.game import BUBBLE, check_nothing_is_covered, holds, open_game, take
+from support.canvas import BUBBLE, WHOLE_MAP, check_nothing_is_covered, holds, look_at_the_map
+from support.game import open_game, take
 
 # Each duty's emblem, and where on the map it's done.
 DUTIES = {
@@ -76,15 +77,15 @@ def check_signs(written, holders, is_phone):
         left, top, right, _ = plate["outline"]
         assert left < x < right and y < top < y + 50, f"not below its workplace: {sign}"
         assert holds(plate["outline"], sign["bounds"]), f"off its plate: {sign}"
-        assert holds([0, 0, 1000, 660], plate["outline"]), f"off the map: {sign}"
+        assert holds(WHOLE_MAP, plate["outline"]), f"off the map: {sign}"
 
 
-def play(game, width, is_phone):
+def check_game(game, width, is_phone):
     with open_game(width) as tab:
         for number, line in enumerate(game.strip().splitlines(), 1):
             step, holders = (part.strip() for part in line.split("|"))
             take(tab, step)
-            written = tab.run("lookAtTheMap()")["words"]
+            written = look_at_the_map(tab)["words"]
             try:
                 check_signs(written, holders.split(), is_phone)
                 check_nothing_is_covered(written)
@@ -95,5 +96,5 @@ def play(game, width, is_phone):
 
 
 for game in [WINNING_GAME, CROWDED_HOMECOMING]:
-    play(game, 1280, is_phone=False)
-    play(game, 390, is_phone=True)
+    check_game(game, 1280, is_phone=False)
+    check_game(game, 390, is_phone=True)

@@ -1,80 +1,115 @@
-"""Plays the built game, and reads what's written on its map."""
+"""Plays the built game. Each step waits for the page to answer, and time passes only when asked to."""
 import contextlib
-import itertools
 import pathlib
 
 from .chromium import open_site
 
-WATCH_CANVAS, STOPPED_CLOCK, WATCH_DIARY = (
+FIRST_SCRIPT = "".join(
     (pathlib.Path(__file__).parent / name).read_text()
-    for name in ["watch_canvas.js", "stopped_clock.js", "watch_diary.js"]
+    for name in ["stopped_clock.js", "watch_canvas.js", "watch_diary.js"]
 )
 
-# The color of a speech bubble's plate.
-BUBBLE = "#ffffff"
+SPELL_DAYS = {"shower": 2, "soak": 4, "deluge": 6}
 
 
 @contextlib.contextmanager
-def open_game(width, height=900):
-    with open_site(STOPPED_CLOCK + WATCH_CANVAS, width, height) as tab:
-        # Everyone is then drawn where they belong, and not wherever they've walked to so far.
-        stillness = {"name": "prefers-reduced-motion", "value": "reduce"}
-        tab.call("Emulation.setEmulatedMedia", features=[stillness])
-        tab.run("settle()")
+def open_game(width, height=900, has_motion=False):
+    """Without motion, everyone is drawn where they belong, and not wherever they've walked to so far."""
+    with open_site(FIRST_SCRIPT, width, height) as tab:
+        motion = {"name": "prefers-reduced-motion", "value": "no-preference" if has_motion else "reduce"}
+        tab.call("Emulation.setEmulatedMedia", features=[motion])
+        settle(tab)
         yield tab
 
 
-def click(tab, element, across=0.5, down=0.5):
-    box = tab.run(f"{element}.getBoundingClientRect().toJSON()")
-    place = dict(x=box["x"] + box["width"] * across, y=box["y"] + box["height"] * down)
-    for kind in ["mousePressed", "mouseReleased"]:
-        tab.call("Input.dispatchMouseEvent", type=kind, button="left", clickCount=1, **place)
+def reload(tab):
+    tab.visit(tab.run("location.href"))
+    settle(tab)
+
+
+def settle(tab):
     tab.run("settle()")
 
 
+def pass_time(tab, milliseconds):
+    tab.run(f"passTime({milliseconds})")
+
+
+def texts(tab, selector):
+    return tab.run(f"[...document.querySelectorAll({selector!r})].map(each => each.textContent)")
+
+
+# These two give JavaScript for an element. A dialog's buttons come after those that it covers.
+def element(selector):
+    return f"document.querySelector({selector!r})"
+
+
+def button(name):
+    is_it = f"[each.ariaLabel, each.textContent.trim()].includes({name!r})"
+    return f"[...document.querySelectorAll('button')].findLast(each => {is_it})"
+
+
+def box_of(tab, target):
+    return tab.run(f"{target}.getBoundingClientRect().toJSON()")
+
+
+def reach(tab, target, across=0.5, down=0.5):
+    """Scrolls to an element, as a player in a small window has to, and gives a place on it."""
+    tab.run(f"{target}.scrollIntoView({{block: 'center'}})")
+    box = box_of(tab, target)
+    return box["x"] + box["width"] * across, box["y"] + box["height"] * down
+
+
+def click(tab, x, y, count=1):
+    for kind in ["mousePressed", "mouseReleased"]:
+        tab.call("Input.dispatchMouseEvent", type=kind, button="left", clickCount=count, x=x, y=y)
+    settle(tab)
+
+
+def press(tab, *names):
+    for name in names:
+        click(tab, *reach(tab, button(name)))
+
+
+def park(tab, x, y):
+    click(tab, *reach(tab, element("#scene"), x / 1000, y / 660))
+
+
+def choose_spell(tab, spell):
+    press(tab, f"A {spell}, {SPELL_DAYS[spell]} days")
+
+
+def next_step(tab):
+    """Gives the words on the notebook's main button, or None while it's disabled."""
+    return tab.run(f"{element('#next:enabled')}?.textContent")
+
+
+def open_tale(tab, title):
+    press(tab, "Tales", f"Open {title}")
+
+    # Any sooner, a press in the same place would be taken for the second half of a double click.
+    pass_time(tab, 1000)
+
+
 def end_the_day(tab):
-    days_shown = "document.querySelectorAll('.day').length"
-    today = tab.run(days_shown)
-    while tab.run(days_shown) == today:
+    days_shown = texts(tab, ".day h3")
+    while texts(tab, ".day h3") == days_shown:
         assert tab.run("untilNextTimer() < Infinity"), "the day never ends"
         tab.run("passTime(untilNextTimer())")
 
 
+def play_to_homecoming(tab, x, y, spell):
+    park(tab, x, y)
+    choose_spell(tab, spell)
+    press(tab, "Let it shine", "Skip ahead", "Welcome them home")
+
+
 def take(tab, step):
+    """Takes one step of a game that's written out: "park 730 300", "Day 2" or the name of a button."""
     match step.split():
         case ["park", x, y]:
-            click(tab, "document.querySelector('#scene')", int(x) / 1000, int(y) / 660)
+            park(tab, int(x), int(y))
         case ["Day", _]:
             end_the_day(tab)
         case _:
-            buttons = "[...document.querySelectorAll('button')]"
-            click(tab, f"{buttons}.find(button => button.textContent == {step!r})")
-
-
-def open_tale(tab, title):
-    take(tab, "Tales")
-    tab.run(f"document.querySelector('[aria-label=\"Open {title}\"]').click()")
-    tab.run("settle()")
-
-
-# Plays one rainbow as far as the homecoming.
-def play(tab, x, y, spell):
-    take(tab, f"park {x} {y}")
-    click(tab, f"document.querySelector('[aria-label^=\"A {spell}\"]')")
-    for step in ["Let it shine", "Skip ahead", "Welcome them home"]:
-        take(tab, step)
-
-
-# A box is its left, top, right and bottom, in the map's units.
-def holds(outer, inner):
-    return all(outer[i] <= inner[i] and inner[i + 2] <= outer[i + 2] for i in (0, 1))
-
-
-def overlap(a, b):
-    return all(a[i] < b[i + 2] and b[i] < a[i + 2] for i in (0, 1))
-
-
-def check_nothing_is_covered(written):
-    for earlier, later in itertools.combinations(written, 2):
-        is_covered = overlap(later["plate"]["outline"], earlier["bounds"])
-        assert not is_covered, f"{later['text']!r} covers {earlier['text']!r}"
+            press(tab, step)
