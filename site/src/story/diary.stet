@@ -3,39 +3,28 @@ import ../rules/cast { Duty, Villager }
 import ../rules/chase { Chase }
 import ../rules/homecoming { is_dug_in }
 import ../rules/rota { Rota, days_to_find_talent }
-import ../rules/village { Village }
+import ./card { Card }
 import ./duties { as_label, in_a_sentence }
 import ./news { Handover, handovers }
 import ./people
 
-pub type Tone = ordinary | golden | alarming
-
-// One card in the notebook. `who` is the villager that it's about, if there is one.
-pub data Entry {
-  who: Villager?,
-  caption: Text,
-  headline: Text,
-  detail: Text? = none,
-  tone: Tone = :ordinary,
-}
-
 // Day 0 is the morning on which the seekers leave.
-pub fn entries(chase: Chase, day: Int) -> List<Entry> {
+pub fn cards_on(chase: Chase, day: Int) -> List<Card> {
   today = chase.days[day].rota
   if day == 0 {
-    return handovers(chase.before.rota, today).map(handover_entry)
+    return handovers(chase.before.rota, today).map(handover_card)
   }
 
   yesterday = chase.days[day - 1].rota
-  talents_found(yesterday, today).map(talent_entry)
-    + handovers(yesterday, today).map(handover_entry)
-    + Duty.all.filter_map(duty => stand_in_entry(chase.before.rota, today, duty))
+  talents_found(yesterday, today).map(talent_card)
+    + handovers(yesterday, today).map(handover_card)
+    + Duty.all.filter_map(duty => stand_in_card(chase.before.rota, today, duty))
 }
 
 // There's over a second for the day's heading, for each talent and for its end, even if the
 // notebook is too small to show any two of them together.
 pub fn time_to_read(chase: Chase, day: Int) -> Duration {
-  cards = entries(chase, day)
+  cards = cards_on(chase, day)
   talents = cards.count(card => card.tone == :golden)
   3s + 1s * max(min(cards.size, 4), talents) + if day == 0 { 1s } else { 0s }
 }
@@ -44,8 +33,8 @@ pub fn talents_found(before: Rota, after: Rota) -> List<Villager> {
   Villager.all.filter(who => after.awakened.has(who) and not before.awakened.has(who))
 }
 
-fn talent_entry(who: Villager) -> Entry {
-  Entry {
+fn talent_card(who: Villager) -> Card {
+  Card {
     who,
     caption: as_label(who.talent),
     headline: "{who.called} finds a talent!",
@@ -54,9 +43,9 @@ fn talent_entry(who: Villager) -> Entry {
   }
 }
 
-pub fn handover_entry(handover: Handover) -> Entry {
+pub fn handover_card(handover: Handover) -> Card {
   caption = handover.caption()
-  who = handover.to else return Entry {
+  who = handover.to else return Card {
     who: none,
     caption,
     headline: "Neglected",
@@ -64,18 +53,18 @@ pub fn handover_entry(handover: Handover) -> Entry {
     tone: :alarming,
   }
 
-  Entry { who, caption, headline: "{who.called} steps in" }
+  Card { who, caption, headline: "{who.called} steps in" }
 }
 
 // Tells when a stand-in turns out to have no talent for a duty, and when one digs in all the same.
-fn stand_in_entry(before: Rota, today: Rota, duty: Duty) -> Entry? {
+fn stand_in_card(before: Rota, today: Rota, duty: Duty) -> Card? {
   post = try today.posts.get(duty)
   who = post.holder
   if before.holder(duty) == who or who.talent == duty { return none }
 
   if post.days == days_to_find_talent {
     headline = "{who.called} is no born {in_a_sentence(duty)}"
-    return Entry {
+    return Card {
       who,
       caption: as_label(duty),
       headline,
@@ -85,7 +74,7 @@ fn stand_in_entry(before: Rota, today: Rota, duty: Duty) -> Entry? {
 
   if post.days != homecoming.days_to_dig_in or not is_dug_in(today, duty) { return none }
   detail = "It won't be handed over now, unless {who.called} finds a talent for something else."
-  Entry { who, caption: as_label(duty), headline: "{who.called} digs in", detail }
+  Card { who, caption: as_label(duty), headline: "{who.called} digs in", detail }
 }
 
 const quiet_days = [
@@ -98,27 +87,11 @@ const quiet_days = [
 pub fn small_news(chase: Chase, day: Int) -> Str {
   if day == 0 { return "No duty is left behind." }
   quiet_days_so_far =
-    List.filled_by(day - 1, n => entries(chase, n + 1)).count(told => told.is_empty())
+    List.filled_by(day - 1, n => cards_on(chase, n + 1)).count(told => told.is_empty())
   if chase.seekers.get(quiet_days_so_far) is some(who) { return people.on_the_road(who) }
   quiet_days[quiet_days_so_far % quiet_days.size]
 }
 
 pub fn day_title(day: Int) -> Text {
   if day == 0 { "Setting out" } else { "Day {day}" }
-}
-
-// The first morning, as the leprechaun foresees it. Talents can't be foreseen.
-pub fn forecast(village: Village, seekers: [Villager]) -> List<Entry> {
-  morning = village.after_setting_out(seekers).rota
-  handovers(village.rota, morning).map(handover => Entry {
-    who: handover.to,
-    caption: handover.caption(),
-    headline: if handover.to is some(who) {
-      "{who.called} ({morning.feeling(who, handover.duty).words})"
-    } else {
-      "Neglected"
-    },
-    detail: handover.reason(),
-    tone: if handover.to is none { :alarming } else { :ordinary },
-  })
 }

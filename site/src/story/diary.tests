@@ -1,73 +1,49 @@
 import ../rules/chase { Spell, luring }
-import ../rules/helpers { a_thousand_games, drawn_game, replay, shower, soak }
+import ../rules/helpers as games { a_thousand_games, drawn_game, replay, shower, soak }
+import ./helpers { duty_on, says }
 
 test "the diary doesn't promise that Quill keeps the big chair, the day before he hands it over" {
   chase = replay([shower(699, 313), soak(751, 355)])[1]
-  expect entries(chase, 4).any(entry => entry.caption == "👑 Family tyrant, left by Quill")
-  expect entries(chase, 3).first_where(entry => entry.headline == "Quill digs in")?.detail
+  expect cards_on(chase, 4).any(card => card.caption == "👑 Family tyrant, left by Quill")
+  expect cards_on(chase, 3).first_where(card => card.headline == "Quill digs in")?.detail
     == "It won't be handed over now, unless Quill finds a talent for something else."
 }
 
 // Reads a card as a player would, and says whether the village bears it out.
-fn is_true(entry: Entry, chase: Chase, day: Int) -> Bool {
-  duty = duty_on(entry)
+fn is_true(card: Card, chase: Chase, day: Int) -> Bool {
+  duty = duty_on(card)
   (today, at_last) = (chase.days[day].rota, chase.after.rota)
-  who = entry.who else return entry.headline == "Neglected" and today.holder(duty) is none
+  who = card.who else return card.headline == "Neglected" and today.holder(duty) is none
   if today.holder(duty) != who { return false }
 
-  match entry.headline.strip_prefix("{who.called} ") else "" {
+  match card.headline.strip_prefix("{who.called} ") else "" {
     "steps in" => true
     "finds a talent!" => duty == who.talent and at_last.is_in_place(who)
     "digs in" => at_last.holder(duty) == who
-      or (says(entry, "unless {who.called} finds a talent") and at_last.is_in_place(who))
+      or (says(card, "unless {who.called} finds a talent") and at_last.is_in_place(who))
     news => news == "is no born {duty.title.lower_ascii()}" and duty != who.talent
   }
-}
-
-fn duty_on(entry: Entry) -> Duty {
-  Duty.all.first_where(duty => entry.caption.contains(duty.title)) else panic("it names no duty")
-}
-
-fn says(entry: Entry, words: Str) -> Bool {
-  entry.detail is some(detail) and detail.contains(words)
 }
 
 test "in a thousand games, every card in the diary is true, and what it promises comes true" {
   for chase in a_thousand_games() {
     for day in 0..=chase.last_day() {
-      expect entries(chase, day).filter(entry => not is_true(entry, chase, day)) == []
+      expect cards_on(chase, day).filter(card => not is_true(card, chase, day)) == []
     }
   }
 }
 
 test "in a thousand games, a quiet morning says that no duty is empty only if none is" {
-  for chase in a_thousand_games().filter(chase => entries(chase, 0).is_empty()) {
+  for chase in a_thousand_games().filter(chase => cards_on(chase, 0).is_empty()) {
     is_any_empty = Duty.all.any(duty => chase.days[0].rota.holder(duty) is none)
     expect not (is_any_empty and small_news(chase, 0).contains("empty"))
     expect chase.seekers.all(who => chase.before.rota.duties_of(who).is_empty())
   }
 }
 
-test "in a thousand games, the forecast is the morning that follows, and its reasons are true" {
-  for chase in a_thousand_games() {
-    (cards, morning) = (forecast(chase.before, chase.seekers), chase.days[0].rota)
-    expect cards.map(card => (card.caption[..], card.who))
-      == entries(chase, 0).map(entry => (entry.caption[..], entry.who))
-
-    for card in cards {
-      duty = duty_on(card)
-      to_beat = card.who.map(holder => morning.feeling(holder, duty).willingness) else 0
-      for who in Villager.all.filter(who => says(card, who.called)) {
-        expect not chase.seekers.has(who) and morning.feeling(who, duty).willingness > to_beat
-        expect morning.busy_hours(who) + duty.hours > who.hours
-      }
-    }
-  }
-}
-
 // What's written under a day's heading.
-fn page_of(chase: Chase, day: Int) -> (List<Entry>, Text) {
-  (entries(chase, day), small_news(chase, day))
+fn page_of(chase: Chase, day: Int) -> (List<Card>, Text) {
+  (cards_on(chase, day), small_news(chase, day))
 }
 
 test "in any game, two more days change no word of the days before them" (seed: u32) {

@@ -2,7 +2,8 @@
 import ../rules/cast { Duty, Villager }
 import ../rules/chase { Chase }
 import ../rules/homecoming { Reunion, wants_back }
-import ./diary { Entry }
+import ./card { Card }
+import ./diary
 import ./duties { token }
 import ./news { handovers }
 import ./voices
@@ -71,8 +72,8 @@ fn upshot(reunion: Reunion, holder: Villager?) -> Text {
 }
 
 // Gaps that opened during the chase can be filled too, now that everyone is home.
-pub fn other_handovers(chase: Chase) -> List<Entry> {
+pub fn other_handovers(chase: Chase) -> List<Card> {
   handovers(chase.days[chase.last_day()].rota, chase.after.rota)
     .filter(handover => not chase.reunions.any(reunion => reunion.duty == handover.duty))
-    .map(diary.handover_entry)
+    .map(diary.handover_card)
 }

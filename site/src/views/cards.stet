@@ -1,19 +1,19 @@
-import ../story/diary { Entry }
+import ../story/card { Card }
 import ./portrait { Portrait }
 
-pub view Cards(entries: List<Entry>) {
+pub view Cards(cards: List<Card>) {
   <ul class="entries">
-    for i, entry in entries key i {
-      <li class={entry.tone.name}>
-        if entry.who is some(who) {
-          <Portrait who={who} face={if entry.tone == :golden { :glad } else { :plain }}/>
+    for i, card in cards key i {
+      <li class={card.tone.name}>
+        if card.who is some(who) {
+          <Portrait who={who} face={if card.tone == :golden { :glad } else { :plain }}/>
         } else {
           <span class="portrait" aria-hidden="true">"?"</span>
         }
         <div>
-          <small>{entry.caption}</small>
-          <strong>{entry.headline}</strong>
-          if entry.detail is some(detail) { <p>{detail}</p> }
+          <small>{card.caption}</small>
+          <strong>{card.headline}</strong>
+          if card.detail is some(detail) { <p>{detail}</p> }
         </div>
       </li>
     }

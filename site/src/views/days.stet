@@ -62,13 +62,13 @@ fn part_in_window(leaf: Element) -> (F64, F64) {
 
 pub view Days(chase: Chase, up_to: Int) {
   for day in 0..=up_to {
-    entries = diary.entries(chase, day)
+    cards = diary.cards_on(chase, day)
     <section class="day">
       <h3>{diary.day_title(day)}</h3>
-      if entries.is_empty() {
+      if cards.is_empty() {
         <p class="small-news">{diary.small_news(chase, day)}</p>
       } else {
-        <Cards entries={entries}/>
+        <Cards cards={cards}/>
       }
       <BreachMark chase={chase} when={:day(day)}/>
     </section>

@@ -3,7 +3,7 @@ import ../game
 import ../rules/cast { Villager }
 import ../rules/tales { wish_of }
 import ../story/blurbs
-import ../story/diary { Entry }
+import ../story/card { Card }
 import ../story/duties { as_label }
 import ../story/people
 import ../story/promises
@@ -32,7 +32,7 @@ view Win() {
     "It took {@used.with_noun("rainbow", "rainbows")} and {game.telling.days_used()} days. {verdict(@used, game.tale.par)}"
   </p>
   if @used <= game.tale.par { <p><PotOfGold/>", for winning at par."</p> }
-  <Cards entries={Villager.all.filter(who => game.village.rota.is_in_place(who)).map(epilogue)}/>
+  <Cards cards={Villager.all.filter(who => game.village.rota.is_in_place(who)).map(epilogue)}/>
 }
 
 view Loss(reason: Text) {
@@ -51,8 +51,8 @@ fn verdict(used: Int, par: Int) -> Text {
   "Your cousin in Kerry claims that it can be done in {par}, and for once he isn't lying."
 }
 
-fn epilogue(who: Villager) -> Entry {
-  Entry {
+fn epilogue(who: Villager) -> Card {
+  Card {
     who,
     caption: as_label(who.talent),
     headline: people.full_name(who),

@@ -20,7 +20,7 @@ pub view Reunions(chase: Chase) {
 
   <BreachMark chase={chase} when={:after_homecoming}/>
   for exchange in exchanges(chase) { <Conversation exchange={exchange}/> }
-  if not @others.is_empty() { <Cards entries={@others}/> }
+  if not @others.is_empty() { <Cards cards={@others}/> }
   if chase.reunions.is_empty() {
     <p class="small-news">"No duty was left behind, so there's nothing to settle."</p>
   }

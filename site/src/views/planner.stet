@@ -1,14 +1,14 @@
 // The leaf of the notebook on which a rainbow is planned.
 import ../game
 import ../rules/chase { Spell }
-import ../story/diary
+import ../story/forecast { forecast }
 import ../story/words { names }
 import ./breach { Warning }
 import ./cards { Cards }
 import ./help { Welcome }
 
 pub view Planner() {
-  live forecast = diary.forecast(game.village, game.watchers)
+  live cards = forecast(game.village, game.watchers)
 
   <div class="leaf">
     if game.chases.is_empty() { <Welcome/> }
@@ -24,11 +24,11 @@ pub view Planner() {
       <p class="aside">
         "Tow it until its light falls at someone's feet. Houses and trees get in the way."
       </p>
-    } else if @forecast.is_empty() {
+    } else if @cards.is_empty() {
       <p class="aside">"No duty would be left behind, so nobody would step in."</p>
     } else {
       <p class="aside">"On the first morning, this is who would step in."</p>
-      <Cards entries={@forecast}/>
+      <Cards cards={@cards}/>
     }
   </div>
 }
