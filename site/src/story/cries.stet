@@ -1,21 +1,18 @@
 // The few words that appear over people's heads on the map.
 import ../rules/cast { Duty, Villager }
 import ../rules/chase { Chase }
-import ./diary { talents_found }
-import ./news { handovers }
+import ./news { handovers_on, talents_found_on }
 import ./reunions { Stance, exchanges }
 
 // At a homecoming, the speaker may be standing far from the duty that they're talking about.
 pub data Cry { who: Villager, words: Text, about: Duty? = none }
 
 pub fn on_day(chase: Chase, day: Int) -> List<Cry> {
-  before = if day == 0 { chase.before.rota } else { chase.days[day - 1].rota }
-  today = chase.days[day].rota
   leaders = if day == 0 { chase.seekers[..min(chase.seekers.size, 1)] } else { [] }
-  stand_ins = handovers(before, today).filter_map(handover => handover.to)
+  stand_ins = handovers_on(chase, day).filter_map(handover => handover.to)
   one_each(
     leaders.map(who => Cry { who, words: "Gold!" })
-      + talents_found(before, today).map(who => Cry { who, words: "I'm good at this!" })
+      + talents_found_on(chase, day).map(who => Cry { who, words: "I'm good at this!" })
       + stand_ins.map(who => Cry { who, words: "I'll do it." })
   )
 }

@@ -5,20 +5,14 @@ import ../rules/homecoming { is_dug_in }
 import ../rules/rota { Rota, days_to_find_talent }
 import ./card { Card }
 import ./duties { as_label, in_a_sentence }
-import ./news { Handover, handovers }
+import ./news { handovers_on, talents_found_on }
 import ./people
 
 // Day 0 is the morning on which the seekers leave.
 pub fn cards_on(chase: Chase, day: Int) -> List<Card> {
-  today = chase.days[day].rota
-  if day == 0 {
-    return handovers(chase.before.rota, today).map(handover_card)
-  }
-
-  yesterday = chase.days[day - 1].rota
-  talents_found(yesterday, today).map(talent_card)
-    + handovers(yesterday, today).map(handover_card)
-    + Duty.all.filter_map(duty => stand_in_card(chase.before.rota, today, duty))
+  talents_found_on(chase, day).map(talent_card)
+    + handovers_on(chase, day).map(handover => handover.card())
+    + Duty.all.filter_map(duty => stand_in_card(chase.before.rota, chase.days[day].rota, duty))
 }
 
 // There's over a second for the day's heading, for each talent and for its end, even if the
@@ -29,10 +23,6 @@ pub fn time_to_read(chase: Chase, day: Int) -> Duration {
   3s + 1s * max(min(cards.size, 4), talents) + if day == 0 { 1s } else { 0s }
 }
 
-pub fn talents_found(before: Rota, after: Rota) -> List<Villager> {
-  Villager.all.filter(who => after.awakened.has(who) and not before.awakened.has(who))
-}
-
 fn talent_card(who: Villager) -> Card {
   Card {
     who,
@@ -41,19 +31,6 @@ fn talent_card(who: Villager) -> Card {
     detail: people.on_finding_talent(who),
     tone: :golden,
   }
-}
-
-pub fn handover_card(handover: Handover) -> Card {
-  caption = handover.caption()
-  who = handover.to else return Card {
-    who: none,
-    caption,
-    headline: "Neglected",
-    detail: duties.when_neglected(handover.duty),
-    tone: :alarming,
-  }
-
-  Card { who, caption, headline: "{who.called} steps in" }
 }
 
 // Tells when a stand-in turns out to have no talent for a duty, and when one digs in all the same.

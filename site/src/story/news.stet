@@ -1,7 +1,9 @@
 // What has changed between one rota and the next, and how to tell it.
 import ../rules/cast { Duty, Villager }
+import ../rules/chase { Chase }
 import ../rules/rota { Rota }
-import ./duties { as_label }
+import ./card { Card }
+import ./duties { as_label, when_neglected }
 import ./words { names }
 
 // `passed_over` are those at home who are more willing than the new holder, but have no time.
@@ -14,6 +16,20 @@ pub fn handovers(before: Rota, after: Rota) -> List<Handover> {
     to: after.holder(duty),
     passed_over: passed_over(after, duty),
   })
+}
+
+// The rota that a day starts from. Day 0 is setting out, so it starts with everyone at home.
+fn eve_of(chase: Chase, day: Int) -> read Rota {
+  if day == 0 { chase.before.rota } else { chase.days[day - 1].rota }
+}
+
+pub fn handovers_on(chase: Chase, day: Int) -> List<Handover> {
+  handovers(eve_of(chase, day), chase.days[day].rota)
+}
+
+pub fn talents_found_on(chase: Chase, day: Int) -> List<Villager> {
+  eve = eve_of(chase, day)
+  Villager.all.filter(who => chase.days[day].rota.awakened.has(who) and not eve.awakened.has(who))
 }
 
 // For each stand-in, one of the duties that they've taken on.
@@ -38,6 +54,20 @@ fn passed_over(rota: Rota, duty: Duty) -> List<Villager> {
 
 pub fn Handover.caption(self) -> Text {
   if @from is some(who) { "{as_label(@duty)}, left by {who.called}" } else { as_label(@duty) }
+}
+
+// Tells of it once it has happened.
+pub fn Handover.card(self) -> Card {
+  caption = @caption()
+  who = @to else return Card {
+    who: none,
+    caption,
+    headline: "Neglected",
+    detail: when_neglected(@duty),
+    tone: :alarming,
+  }
+
+  Card { who, caption, headline: "{who.called} steps in" }
 }
 
 // Explains a choice that might surprise the player.

@@ -3,7 +3,6 @@ import ../rules/cast { Duty, Villager }
 import ../rules/chase { Chase }
 import ../rules/homecoming { Reunion, wants_back }
 import ./card { Card }
-import ./diary
 import ./duties { token }
 import ./news { handovers }
 import ./voices
@@ -75,5 +74,5 @@ fn upshot(reunion: Reunion, holder: Villager?) -> Text {
 pub fn other_handovers(chase: Chase) -> List<Card> {
   handovers(chase.days[chase.last_day()].rota, chase.after.rota)
     .filter(handover => not chase.reunions.any(reunion => reunion.duty == handover.duty))
-    .map(diary.handover_card)
+    .map(handover => handover.card())
 }

@@ -1,6 +1,6 @@
 // The little tunes that mark each turn of the story, in semitones above middle C.
 import ../rules/chase { Chase }
-import ./diary { talents_found }
+import ./news { talents_found_on }
 
 const setting_out: List<Int> = [2, 4, 6, 9, 11, 14, 16]
 const discovery: List<Int> = [14, 18, 21, 26]
@@ -12,8 +12,7 @@ pub const lament: List<Int> = [14, 12, 10, 9, 5, 4, 2]
 
 pub fn on_day(chase: Chase, day: Int) -> List<Int> {
   if day == 0 { return setting_out }
-  finders = talents_found(chase.days[day - 1].rota, chase.days[day].rota)
-  if finders.is_empty() { another_day } else { discovery }
+  if talents_found_on(chase, day).is_empty() { another_day } else { discovery }
 }
 
 pub fn at_homecoming(chase: Chase) -> List<Int> {
