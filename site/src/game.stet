@@ -9,7 +9,7 @@ import ./rules/sight { Spot }
 import ./rules/tales { Tale }
 import ./rules/telling { Telling }
 import ./shelf
-import ./story/diary
+import ./story/pace
 
 // The rainbow starts where only Gran can see it, which makes a good first story.
 const first_end = Spot { x: 714, y: 192 }
@@ -158,6 +158,6 @@ task pass_days {
   restart on @phase
 
   (some(chase), :away(day)) = (@latest, @phase) else return
-  await sleep(diary.time_to_read(chase, day))
+  await sleep(pace.time_to_read(chase, day))
   @reached = :away(day + 1)
 }

@@ -15,14 +15,6 @@ pub fn cards_on(chase: Chase, day: Int) -> List<Card> {
     + Duty.all.filter_map(duty => stand_in_card(chase.before.rota, chase.days[day].rota, duty))
 }
 
-// There's over a second for the day's heading, for each talent and for its end, even if the
-// notebook is too small to show any two of them together.
-pub fn time_to_read(chase: Chase, day: Int) -> Duration {
-  cards = cards_on(chase, day)
-  talents = cards.count(card => card.tone == :golden)
-  3s + 1s * max(min(cards.size, 4), talents) + if day == 0 { 1s } else { 0s }
-}
-
 fn talent_card(who: Villager) -> Card {
   Card {
     who,

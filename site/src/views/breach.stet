@@ -5,6 +5,9 @@ import ../rules/chase { Chase }
 import ../rules/terms { When }
 import ../story/promises
 
+// A selector for either of the notices below.
+pub const breach_notice = ".breach"
+
 // Only the first morning can be foreseen.
 pub view Warning() {
   live lapse = game.terms.lapse_in(game.village.after_setting_out(game.watchers))

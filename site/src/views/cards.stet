@@ -1,5 +1,9 @@
-import ../story/card { Card }
+import ../story/card { Card, Tone }
 import ./portrait { Portrait }
+
+// Selectors for the markup below. In the diary, the golden cards are the talents.
+pub const golden_card = ".{Tone.golden.name}"
+pub const last_card = "li:last-child"
 
 pub view Cards(cards: List<Card>) {
   <ul class="entries">

@@ -1,6 +1,7 @@
 import test_tabs { BrowserTab, css, wait }
-import ../helpers { heading, open_game, park, play, play_to_last_day, shine }
+import ../helpers { heading, open_game, open_tale, park, play, play_to_last_day, shine }
 import ../rules/helpers as games { deluge, shower, soak }
+import ../rules/telling { Telling }
 
 with test_tabs
 
@@ -68,6 +69,25 @@ test "a day lasts longer for its cards, and longer again for a fifth talent" {
 
   expect tab.texts(css(".day:nth-child(3) .golden strong"))
     == ["Gran", "Tadhg", "Tom", "Bridie", "Oona"].map(name => "{name} finds a talent!")
+}
+
+test "a day has time for each landmark, even with talents, other cards and a broken promise" {
+  set_time_limit(120s)
+  plans = [deluge(196, 520), shower(246, 470), deluge(605, 521)]
+  chase = Telling(:wedding, plans).chases[2]
+  tab = open_tale(:wedding)
+  play(tab, plans[..2])
+  shine(tab, plans[2])
+
+  var is_limit_reached = false
+  for day in 0..=chase.last_day() {
+    (found, allowed) = (tab.count(css(landmarks_of(day))), pace.most_landmarks(chase, day))
+    expect tab.count(css(".day")) == day + 1 and found <= allowed
+    if found == allowed { is_limit_reached = true }
+    wait(pace.time_to_read(chase, day))
+  }
+
+  expect is_limit_reached
 }
 
 test "a rainbow that nobody can see can't be wasted" {
@@ -158,12 +178,12 @@ test "a tall day ends on its last card, unless the player has scrolled back to r
   set_time_limit(120s)
   tab = open_window(390, 844)
   shine(tab, shower(525, 410))
-  (first_day, last_card) = (css(".day:first-child"), css(".day:last-child li:last-child"))
+  (first_day, days_end) = (css(".day:first-child"), css(".day:last-child li:last-child"))
   wait(7s)
-  expect not is_below_the_fold(tab, last_card)
+  expect not is_below_the_fold(tab, days_end)
 
   wait(5s)
-  expect is_below_the_fold(tab, last_card)
+  expect is_below_the_fold(tab, days_end)
   tab.scroll_by(css(".leaf"), 0.0, -200.0)
   read_from = tab.bounding_box(first_day).y
   wait(8s)
