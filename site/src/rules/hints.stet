@@ -10,11 +10,17 @@ import ./village { Village }
 // A villager gets the first of these that applies. Only rainbows that keep the terms are counted.
 pub type Hint =
   | holds_duty               // They have the duty that they're born to, and no promise is at stake.
-  | lure(Lure)               // This leaves them in their right place.
+  | safe_lure(Lure)          // They have the duty, and this keeps the promise while it shows.
   | promise_forbids          // They have the duty, but no rainbow that they'd miss is safe.
+  | lure(Lure)               // They haven't the duty, and this leaves them in their right place.
   | first_step(Lure)         // They haven't the hours, and this gives them the hours or the duty.
   | lacks_time               // No one rainbow would do it, and they haven't the hours.
   | blocked(List<Villager>)  // No one rainbow would do it, and these people are in the way.
+
+// The rainbow that a hint names, if it names one.
+pub fn Hint.named_lure(self) -> Lure? {
+  if self is :safe_lure(lure) | :lure(lure) | :first_step(lure) { lure } else { none }
+}
 
 spec fn keeps_terms(village: Village, terms: Terms, plan: Plan) -> Bool {
   terms.hold_through(Chase(village, plan))
@@ -25,21 +31,19 @@ pub fn hint_for(village: Village, terms: Terms, who: Villager) -> Hint {
   require village.rota.away.is_empty()
   spec has_duty = village.rota.holder(who.talent) == who
   claim (result == :holds_duty) == (has_duty and terms.promise is none)
-  claim if result == :promise_forbids { has_duty }
-  claim if result is :first_step(_) | :lacks_time | :blocked(_) { not has_duty }
+  claim if result is :safe_lure(_) | :promise_forbids { has_duty }
+  claim if result is :lure(_) | :first_step(_) | :lacks_time | :blocked(_) { not has_duty }
   claim if result is :first_step(_) | :lacks_time { not village.rota.has_time(who, who.talent) }
   claim if result is :blocked(_) { village.rota.has_time(who, who.talent) }
   claim if result is :blocked(people) { people == in_the_way(village.rota, who) }
 
   // A hint can be followed.
-  claim if result is :lure(lure) | :first_step(lure) { can_lure(village, lure.seekers) }
+  claim if result.named_lure() is some(lure) { can_lure(village, lure.seekers) }
 
   // Following it never breaks the terms, wherever the player finds to park.
   claim every end: Spot {
-    match result {
-      :lure(lure) | :first_step(lure) if who_can_see(village, end) == lure.seekers =>
-        keeps_terms(village, terms, Plan { end, spell: lure.spell })
-      else => true
+    if result.named_lure() is some(lure) and who_can_see(village, end) == lure.seekers {
+      keeps_terms(village, terms, Plan { end, spell: lure.spell })
     }
   }
 
@@ -49,7 +53,7 @@ pub fn hint_for(village: Village, terms: Terms, who: Villager) -> Hint {
       :holds_duty if not who_can_see(village, end).has(who) => every spell: Spell {
         Chase(village, Plan { end, spell }).after.rota.is_in_place(who)
       }
-      :lure(lure) if who_can_see(village, end) == lure.seekers =>
+      :safe_lure(lure) | :lure(lure) if who_can_see(village, end) == lure.seekers =>
         Chase(village, Plan { end, spell: lure.spell }).after.rota.is_in_place(who)
       :first_step(lure) if who_can_see(village, end) == lure.seekers =>
         has_time_or_duty(Chase(village, Plan { end, spell: lure.spell }).after.rota, who)
@@ -65,7 +69,8 @@ pub fn hint_for(village: Village, terms: Terms, who: Villager) -> Hint {
       if can_lure(village, rival.seekers) and keeps_terms(village, terms, Plan { end, spell }) {
         match result {
           :holds_duty => true
-          :lure(lure) => not after.is_in_place(who) or lure.is_no_harder_than(rival)
+          :safe_lure(lure) | :lure(lure) =>
+            not after.is_in_place(who) or lure.is_no_harder_than(rival)
           :first_step(lure) => not after.is_in_place(who)
             and (not has_time_or_duty(after, who) or lure.is_no_harder_than(rival))
           :lacks_time => not has_time_or_duty(after, who)
@@ -80,16 +85,16 @@ pub fn hint_for(village: Village, terms: Terms, who: Villager) -> Hint {
   if is_holder and terms.promise is none { return :holds_duty }
   if easiest_lure(
     village,
-    lure => outcome(village, terms, lure) is some(after) and after.is_in_place(who),
+    lure => rota_after(village, terms, lure) is some(after) and after.is_in_place(who),
   ) is some(lure) {
-    return :lure(lure)
+    return if is_holder { :safe_lure(lure) } else { :lure(lure) }
   }
 
   if is_holder { return :promise_forbids }
   if village.rota.has_time(who, who.talent) { return :blocked(in_the_way(village.rota, who)) }
   if easiest_lure(
     village,
-    lure => outcome(village, terms, lure) is some(after) and has_time_or_duty(after, who),
+    lure => rota_after(village, terms, lure) is some(after) and has_time_or_duty(after, who),
   ) is some(lure) {
     return :first_step(lure)
   }
@@ -102,7 +107,7 @@ fn has_time_or_duty(rota: Rota, who: Villager) -> Bool {
 }
 
 // The rota after the homecoming, or none if the lure would break the terms.
-fn outcome(village: Village, terms: Terms, lure: Lure) -> Rota? {
+fn rota_after(village: Village, terms: Terms, lure: Lure) -> Rota? {
   if not terms.have_time_for(lure.spell) { return none }
   chase = luring(village, lure.seekers, lure.spell)
   if terms.first_breach(chase) is none { chase.after.rota } else { none }

@@ -15,13 +15,13 @@ pub fn read(village: Village, terms: Terms, who: Villager, can_undo: Bool) -> Re
   var words =
     "{who.called} is a born {in_a_sentence(who.talent)}. {advice(hint, village, terms, who)}"
   if terms != Terms {} and warning(hint, can_undo) is some(caution) { words.add(" {caution}") }
-  Reading { words, lure: if hint is :lure(lure) | :first_step(lure) { lure } else { none } }
+  Reading { words, lure: hint.named_lure() }
 }
 
 // A tale that has terms can be lost, and the leaves can't tell whether it will be, or has been.
 fn warning(hint: Hint, can_undo: Bool) -> Str? {
   match hint {
-    :holds_duty | :lure(_) | :first_step(_) =>
+    :holds_duty | :safe_lure(_) | :lure(_) | :first_step(_) =>
       "The leaves look only one rainbow ahead, and following them may cost the tale."
     :promise_forbids | :lacks_time | :blocked(_) => if can_undo {
       "The tale may be past winning, so you might try Undo."
@@ -38,10 +38,10 @@ fn advice(hint: Hint, village: Village, terms: Terms, who: Villager) -> Text {
       limit = if terms.days is none { "" } else { ", for a spell that fits the days left" }
       "It only needs two days to show, so park any rainbow out of {who.called}'s sight{limit}."
     }
-    :lure(lure) if village.rota.holder(who.talent) == who => "It only needs two days to show, with {who.called} at home. One way that keeps your promise is to {directions(lure)}."
-    :lure(lure) => "One rainbow would do it: {directions(lure)}."
+    :safe_lure(lure) => "It only needs two days to show, with {who.called} at home. One way that keeps your promise is to {directions(lure)}."
     :promise_forbids =>
       no_rainbow_yet(who, terms, "It only needs two days to show, with {who.called} at home")
+    :lure(lure) => "One rainbow would do it: {directions(lure)}."
     :first_step(lure) =>
       "That takes {hours} hours, with {spare} to spare. As a first step, {directions(lure)}."
     :lacks_time => {
