@@ -57,6 +57,8 @@ pub fn Telling.village(self) -> Village {
 
 pub fn Telling.days_used(self) -> Int { @plans.sum(plan => plan.spell.days) }
 
+pub fn Telling.can_undo(self) -> Bool { not @chases.is_empty() }
+
 // The terms that the next rainbow has to keep: the same promise, and the days that are left.
 pub fn Telling.terms_left(self) -> Terms {
   terms = terms_of(@tale)
@@ -71,6 +73,7 @@ pub fn Telling.fate(self) -> Fate {
   claim (result is :broke_promise(_)) == not is_kept
   claim (result == :won) == (is_kept and is_granted)
   claim (result == :out_of_days) == (is_kept and not is_granted and terms.days == days_used)
+  claim if result is :broke_promise(_) | :out_of_days { terms.can_lose_tale() }
   claim if result is :broke_promise(breach) {
     @chases.last() is some(chase) and terms.first_breach(chase) == breach
   }

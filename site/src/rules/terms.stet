@@ -7,6 +7,9 @@ pub type Promise = never_neglected(List<Duty>) | never_sets_out(Villager)
 
 pub data Terms { promise: Promise? = none, days: Int? = none }
 
+// With no promise to break and no days to use up, a tale can't be lost.
+pub fn Terms.can_lose_tale(self) -> Bool { @promise is not none or @days is not none }
+
 // What's amiss in a village that breaks a promise.
 pub type Lapse = neglected(List<Duty>) | set_out(Villager)
 

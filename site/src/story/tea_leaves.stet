@@ -2,6 +2,7 @@
 import ../rules/cast { Villager }
 import ../rules/hints { Hint, hint_for }
 import ../rules/lures { Lure }
+import ../rules/telling { Telling }
 import ../rules/terms { Terms }
 import ../rules/village { Village }
 import ./duties { in_a_sentence }
@@ -10,25 +11,30 @@ import ./words { listed, names }
 // `lure` is the rainbow that the words name, if they name one.
 pub data Reading { words: Text, lure: Lure? }
 
-pub fn read(village: Village, terms: Terms, who: Villager, can_undo: Bool) -> Reading {
+pub fn read(telling: Telling, who: Villager) -> Reading {
+  (village, terms) = (telling.village(), telling.terms_left())
   hint = hint_for(village, terms, who)
-  var words =
-    "{who.called} is a born {in_a_sentence(who.talent)}. {advice(hint, village, terms, who)}"
-  if terms != Terms {} and warning(hint, can_undo) is some(caution) { words.add(" {caution}") }
+  var words = in_words(hint, village, terms, who)
+  if warning(hint, telling) is some(caution) { words.add(" {caution}") }
   Reading { words, lure: hint.named_lure() }
 }
 
-// A tale that has terms can be lost, and the leaves can't tell whether it will be, or has been.
-fn warning(hint: Hint, can_undo: Bool) -> Str? {
+// The leaves can't tell whether a tale will be lost, or is past winning already.
+fn warning(hint: Hint, telling: Telling) -> Str? {
+  if not telling.terms_left().can_lose_tale() { return none }
   match hint {
     :holds_duty | :safe_lure(_) | :lure(_) | :first_step(_) =>
       "The leaves look only one rainbow ahead, and following them may cost the tale."
-    :promise_forbids | :lacks_time | :blocked(_) => if can_undo {
+    :promise_forbids | :lacks_time | :blocked(_) => if telling.can_undo() {
       "The tale may be past winning, so you might try Undo."
     } else {
       none
     }
   }
+}
+
+fn in_words(hint: Hint, village: Village, terms: Terms, who: Villager) -> Text {
+  "{who.called} is a born {in_a_sentence(who.talent)}. {advice(hint, village, terms, who)}"
 }
 
 fn advice(hint: Hint, village: Village, terms: Terms, who: Villager) -> Text {
@@ -61,6 +67,6 @@ fn directions(lure: Lure) -> Text {
 }
 
 fn no_rainbow_yet(who: Villager, terms: Terms, reason: Str) -> Text {
-  limit = if terms == Terms {} { "" } else { ", within the tale's terms" }
+  limit = if terms.can_lose_tale() { ", within the tale's terms" } else { "" }
   "The leaves see no single rainbow that would do it yet{limit}. {reason}. Lure nobody for {who.called}'s sake just now."
 }

@@ -7,15 +7,21 @@ import ../rules/lures { parking_spot }
 import ../rules/rota { Rota }
 import ../rules/sight { Spot }
 import ../rules/tales { Tale }
-import ../rules/telling { Telling }
 
 const may_cost_the_tale =
   "The leaves look only one rainbow ahead, and following them may cost the tale."
 
 const may_be_past_winning = "The tale may be past winning, so you might try Undo."
 
+fn read_in(tale: Tale, plans: [Plan], who: Villager) -> Reading { read(Telling(tale, plans), who) }
+
 // The words of a reading in Ballystill, which has no terms.
-fn reading(village: Village, who: Villager) -> Text { read(village, Terms {}, who, true).words }
+fn reading(plans: [Plan], who: Villager) -> Text { read_in(:ballystill, plans, who).words }
+
+// The same for any village, even one that no telling leads to.
+fn reading_of(village: Village, who: Villager) -> Text {
+  in_words(hint_for(village, Terms {}, who), village, Terms {}, who)
+}
 
 // Reads the words as a player would: these are the names that come straight after "lure".
 fn told_to_lure(words: Str) -> List<Villager> {
@@ -85,21 +91,21 @@ fn follow(words: Str, rainbow: Plan) -> Rota {
 }
 
 test "Quill's reading leads to the fiddle" {
-  words = reading(Village(), :quill)
+  words = reading([], :quill)
   expect words
     == "Quill is a born fiddler. One rainbow would do it: lure just Gran and Declan, for a deluge."
   expect follow(words, deluge(730, 300)).is_in_place(:quill)
 }
 
 test "Fergal's reading leads to the school" {
-  words = reading(Village(), :fergal)
+  words = reading([], :fergal)
   expect words
     == "Fergal is a born teacher. One rainbow would do it: lure just Gran, Tom and Quill, for a shower."
   expect follow(words, shower(728, 334)).is_in_place(:fergal)
 }
 
 test "Mossie's reading leads to the pub, though he hasn't the hours for it yet" {
-  words = reading(Village(), :mossie)
+  words = reading([], :mossie)
   expect words
     == "Mossie is a born publican. One rainbow would do it: lure just Declan, for a shower."
   expect follow(words, shower(826, 440)).is_in_place(:mossie)
@@ -107,56 +113,55 @@ test "Mossie's reading leads to the pub, though he hasn't the hours for it yet" 
 
 // Gran, Tom, Mossie and Nuala would do as well, but only a sliver of meadow is seen by just them.
 test "of two rainbows that are as good, a reading names the one with more room to park" {
-  words = reading(Village(), :declan)
+  words = reading([], :declan)
   expect told_to_lure(words) == [:gran, :tom, :bridie, :nuala] and spell_in(words) == :shower
 }
 
 // Only 29 spots are seen by just Gran, Tadhg and Mossie, and on a phone they come to one pixel.
 test "Tadhg's reading doesn't send the player after a sliver of meadow" {
-  village = village_after([
+  plans = [
     shower(699, 313), shower(306, 403), shower(686, 339),
     shower(873, 466), soak(553, 444),
-  ])
-  seekers = told_to_lure(reading(village, :tadhg))
-  expect seekers.is_empty() or has_a_square(village, seekers)
+  ]
+  seekers = told_to_lure(reading(plans, :tadhg))
+  expect seekers.is_empty() or has_a_square(village_after(plans), seekers)
 }
 
 test "Gran's reading is a first step, which frees her whole day" {
-  words = reading(Village(), :gran)
+  words = reading([], :gran)
   expect words
     == "Gran is a born shepherd. That takes 5 hours, with 4 to spare. As a first step, lure just Gran, for a shower."
   expect spare_hours(follow(words, shower(714, 192)), :gran) == 8
 }
 
 test "Gran isn't sent away when she'd only be tyrant again" {
-  village = village_after([shower(299, 489)])
-  words = reading(village, :gran)
+  words = reading([shower(299, 489)], :gran)
   expect told_to_lure(words).is_empty()
   expect words
     == "Gran is a born shepherd. The leaves see no single rainbow that would do it yet. It takes 5 hours, and being family tyrant leaves 4 to spare. Lure nobody for Gran's sake just now."
 }
 
 test "a reading lists every duty that takes up the hours" {
-  words = reading(village_after([soak(338, 486)]), :gran)
+  words = reading([soak(338, 486)], :gran)
   expect words.contains("5 hours, and being peacemaker and family tyrant leaves 1 to spare.")
 }
 
 test "a first step may bring the duty itself, with no hours left over" {
-  village = village_after([shower(847, 320)])
-  words = reading(village, :gran)
+  plans = [shower(847, 320)]
+  words = reading(plans, :gran)
   expect words.contains("first step")
-  after = after_following(village, words)
+  after = after_following(village_after(plans), words)
   expect after.holder(:shepherd) == :gran and not after.is_in_place(:gran)
   expect spare_hours(after, :gran) < 5
 }
 
 test "when no rainbow would do it, a reading says who is in the way" {
-  expect reading(village_after([shower(299, 489)]), :nuala)
+  expect reading([shower(299, 489)], :nuala)
     == "Nuala is a born family tyrant. The leaves see no single rainbow that would do it yet. The way is blocked by Gran and Bridie. Lure nobody for Nuala's sake just now."
 }
 
 test "someone who holds their duty only has to stay at home" {
-  expect reading(village_after([soak(730, 300)]), :quill)
+  expect reading([soak(730, 300)], :quill)
     == "Quill is a born fiddler. It only needs two days to show, so park any rainbow out of Quill's sight."
 }
 
@@ -169,7 +174,7 @@ test "in any game, there's room to park where just those whom a reading names se
   set_time_limit(5m)
   village = drawn_village(seed, rainbows)
   for who in Villager.all {
-    seekers = told_to_lure(reading(village, who))
+    seekers = told_to_lure(reading_of(village, who))
     if not seekers.is_empty() { expect has_a_square(village, seekers) }
   }
 }
@@ -180,7 +185,7 @@ test "in any game, what a reading promises comes true for a player who follows i
   who: Villager,
 ) {
   village = drawn_village(seed, rainbows)
-  words = reading(village, who)
+  words = reading_of(village, who)
   if told_to_lure(words).is_empty() { return }
 
   after = after_following(village, words)
@@ -211,7 +216,7 @@ test "in any game, a reading gives the true hours, and names just those who are 
   set_time_limit(120s)
   village = drawn_village(seed, rainbows)
   for who in Villager.all.filter(who => village.rota.holder(who.talent) != who) {
-    words = reading(village, who)
+    words = reading_of(village, who)
     (hours, spare) = (who.talent.hours, spare_hours(village.rota, who))
     if words.contains("first step") {
       expect words.contains("takes {hours} hours, with {spare} to spare.")
@@ -249,7 +254,7 @@ test "in any game, no roomy rainbow would have made a better reading" (
     .flat_map(end => Spell.all.map(spell => Chase(village, Plan { end, spell })))
 
   for who in Villager.all.filter(who => village.rota.holder(who.talent) != who) {
-    words = reading(village, who)
+    words = reading_of(village, who)
     kind = if words.contains("no single") {
       3
     } else if words.contains("first step") {
@@ -272,15 +277,10 @@ test "in any game, no roomy rainbow would have made a better reading" (
   }
 }
 
-fn read_in(tale: Tale, plans: [Plan], who: Villager) -> Reading {
-  telling = Telling(tale, plans)
-  read(telling.village(), telling.terms_left(), who, not plans.is_empty())
-}
-
 test "with two days left, Oona's reading names a shower where it would have named a soak" {
   words = read_in(:fair, [deluge(50, 180)], :oona).words
   expect words.ends_with("lure just Tom, Bridie and Mossie, for a shower. {may_cost_the_tale}")
-  expect spell_in(read_in(:ballystill, [deluge(50, 180)], :oona).words) == :soak
+  expect spell_in(reading([deluge(50, 180)], :oona)) == :soak
 }
 
 test "Bridie's reading doesn't send Fergal out on his bad knee" {
@@ -289,7 +289,7 @@ test "Bridie's reading doesn't send Fergal out on his bad knee" {
     lure: none,
   }
 
-  expect told_to_lure(read_in(:ballystill, [shower(420, 480)], :bridie).words) == [:fergal]
+  expect told_to_lure(reading([shower(420, 480)], :bridie)) == [:fergal]
 }
 
 test "someone who holds their duty isn't told that any rainbow will do, if some would break the terms" {

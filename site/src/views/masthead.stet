@@ -17,7 +17,7 @@ pub view Masthead() {
       <span>{game.chases.size.with_noun("rainbow", "rainbows")}</span>
     </p>
     <div class="tools">
-      <button disabled={game.chases.is_empty()} on.click={game.take_back()}>
+      <button disabled={not game.telling.can_undo()} on.click={game.take_back()}>
         <Icon name={icons.undo_2}/><span>"Undo"</span>
       </button>
       <button disabled={game.chases.is_empty()} on.click={game.start_over()}>

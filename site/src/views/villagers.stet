@@ -125,12 +125,7 @@ view Hearts(feeling: Feeling) {
 
 view TeaLeaves(who: Villager, on.show: Lure) {
   var is_read = false
-  live can_undo = not game.chases.is_empty()
-  live reading = if @is_read {
-    some(tea_leaves.read(game.village, game.terms, who, @can_undo))
-  } else {
-    none
-  }
+  live reading = if @is_read { some(tea_leaves.read(game.telling, who)) } else { none }
 
   <p class="reading" role="status">
     if @reading is some(reading) { {reading.words} }
