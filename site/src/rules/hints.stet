@@ -7,6 +7,8 @@ import ./sight { Spot }
 import ./terms { Terms }
 import ./village { Village }
 
+part proofs/hints
+
 // A villager gets the first of these that applies. Only rainbows that keep the terms are counted.
 pub type Hint =
   | holds_duty               // They have the duty that they're born to, and no promise is at stake.
@@ -141,35 +143,4 @@ fn in_the_way(rota: Rota, who: Villager) -> List<Villager> {
 
   prove rota.holder(duty) is some(holder) and people.has(holder)
   people
-}
-
-proof fn only_those_ahead_matter(rota: Rota, who: Villager, people: [Villager], gone: [Villager]) {
-  spec duty = who.talent
-
-  require rota.could_take(who, duty)
-  require every other: Villager {
-    people.has(other)
-      == (rota.holder(duty) == other
-        or (rota.could_take(other, duty) and rota.outranks(other, who, duty)))
-  }
-
-  claim hangs_on(people, gone, rota.without(gone), who)
-
-  if gone.has(who) { return }
-  left = rota.without(gone)
-  prove every other: Villager {
-    left.could_take(other, duty) == (rota.could_take(other, duty) and not gone.has(other))
-  }
-
-  prove every other: Villager {
-    left.outranks(other, who, duty) == rota.outranks(other, who, duty)
-  }
-
-  prove every other: Villager {
-    other == who or left.outranks(other, who, duty) or left.outranks(who, other, duty)
-  }
-
-  prove (left.successor(duty) == who) == every other: Villager {
-    not (left.could_take(other, duty) and left.outranks(other, who, duty))
-  }
 }
