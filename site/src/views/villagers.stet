@@ -5,10 +5,10 @@ import ../paint/figures { face_of }
 import ../rules/cast { Duty, Feeling, Villager, is_capable }
 import ../rules/lures { Lure }
 import ../rules/rota { Rota }
-import ../story/duties { as_label, emblem, in_a_sentence }
+import ../story/duties { as_label, in_a_sentence }
 import ../story/people
+import ../story/standings { badges, standing }
 import ../story/tea_leaves
-import ../story/words { listed }
 import ./portrait { Portrait }
 
 pub view Villagers() {
@@ -48,21 +48,6 @@ pub view Villagers() {
   if @opened is some(who) {
     <Dossier now={@now} who={who} on.close={@opened = none} on.show={show(value)}/>
   }
-}
-
-fn standing(now: Rota, who: Villager) -> Text {
-  if now.away.has(who) { return "away after the gold" }
-  if now.is_in_place(who) { return "{in_a_sentence(who.talent)}, and born to it" }
-  if now.awakened.has(who) { return "pining to be {in_a_sentence(who.talent)} again" }
-  held = now.duties_of(who)
-  if held.is_empty() { "at a loose end" } else { listed(held.map(in_a_sentence)) }
-}
-
-fn badges(now: Rota, who: Villager) -> Text {
-  held = now.duties_of(who)
-  if now.away.has(who) { return "away" }
-  if not held.is_empty() { return held.map(emblem).join(" ") }
-  if now.awakened.has(who) { "pining" } else { "idle" }
 }
 
 view Dossier(now: Rota, who: Villager, on.close, on.show: Lure) {
