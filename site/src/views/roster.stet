@@ -3,30 +3,27 @@ import fields
 import extra/data_table
 import ../game
 import ../rules/cast { Duty, Villager }
-import ../rules/rota { Rota }
+import ../rules/village { Village }
 import ../story/duties { as_label }
 
-const neglected = "Neglected"
-
-data Line { duty: Text, hours: Int, holder: Text, next: Text }
+data Line { duty: Text, hours: Int, holder: Text, next: Text, is_neglected: Bool }
 Line is fields.Fields
 
-fn line_for(now: Rota, duty: Duty) -> Line {
-  holder = now.holder(duty)
+fn line_for(village: Village, duty: Duty) -> Line {
+  holder = village.rota.holder(duty)
   Line {
     duty: as_label(duty),
     hours: duty.hours,
-    holder: holder?.called else neglected,
-    next: next_in_line(now, duty)?.called else "nobody",
+    holder: holder?.called else "Neglected",
+    next: next_in_line(village, duty)?.called else "nobody",
+    is_neglected: holder is none,
   }
 }
 
 // Whoever would step in if the holder were the only one to leave.
-fn next_in_line(now: Rota, duty: Duty) -> Villager? {
-  var without = copy now
-  without.send_away([try now.holder(duty)])
-  without.fill_vacancies()
-  without.holder(duty)
+fn next_in_line(village: Village, duty: Duty) -> Villager? {
+  holder = try village.rota.holder(duty)
+  village.after_setting_out([holder]).rota.holder(duty)
 }
 
 pub view Roster() {
@@ -36,14 +33,14 @@ pub view Roster() {
     data_table.column("holder", "Holder", sortable: false, width: 86),
     data_table.column("next", "Next", sortable: false, width: 66),
   ]
-  live lines = Duty.all.map(duty => line_for(game.village.rota, duty))
+  live lines = Duty.all.map(duty => line_for(game.village, duty))
   live table = data_table.table(@lines, line => line.duty, @columns, is_paged: false)
 
   <div class="leaf roster">
     <data_table.Table table={@table} label="Duties" cards={false}>
       view cell(line, field) {
-        text = @table.cell_text(line, field)
-        <span class.neglected={text == neglected}>{text}</span>
+        is_marked = field == "holder" and line.is_neglected
+        <span class.neglected={is_marked}>{@table.cell_text(line, field)}</span>
       }
     </data_table.Table>
     <p class="aside">"“Next” is who would step in if the holder set out alone."</p>
