@@ -37,7 +37,7 @@ view Book(on.close) {
     <h2 tabindex="-1" autofocus>"The book of tales"</h2>
     <ul>
       for tale in Tale.all {
-        <Entry
+        <Listing
           tale={tale}
           on.choose={
             game.open(tale)
@@ -50,7 +50,7 @@ view Book(on.close) {
   </dialog.Dialog>
 }
 
-view Entry(tale: Tale, on.choose) {
+view Listing(tale: Tale, on.choose) {
   live is_open = tale == game.tale
   live best = game.best_in(tale)
   live telling = game.telling_of(tale)

@@ -1,20 +1,7 @@
+// The dialog that says how the game works.
 import widgets/dialog
-import ../game
 import ../rules/homecoming { days_to_dig_in }
 import ../rules/rota { days_to_find_talent }
-import ../story/blurbs
-
-// This opens the notebook, until the tale's first rainbow has shone.
-pub view Welcome() {
-  <p class="welcome">
-    {blurbs.opening(game.tale)}
-    if game.tale == :ballystill {
-      " "
-      <b>"Drag your rainbow"</b>
-      " to lure someone off after the gold. Whoever fills their place may find a talent for it."
-    }
-  </p>
-}
 
 pub view Help(on.close) {
   <dialog.Dialog class="light help" aria-label="How it works" on.close={on.close()}>

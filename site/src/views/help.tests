@@ -6,13 +6,6 @@ import ../rules/rota { Rota }
 
 with test_tabs
 
-test "the welcome shows until the first rainbow has shone" {
-  tab = open_game()
-  expect tab.is_visible("Drag your rainbow")
-  play(tab, [shower(722, 210)])
-  expect not tab.is_visible("Drag your rainbow")
-}
-
 test "the rules can be opened and closed" {
   tab = open_game()
   tab.click("How it works")

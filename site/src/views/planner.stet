@@ -1,11 +1,11 @@
 // The leaf of the notebook on which a rainbow is planned.
 import ../game
 import ../rules/chase { Spell }
+import ../story/blurbs
 import ../story/forecast { forecast }
 import ../story/words { names }
 import ./breach { Warning }
 import ./cards { Cards }
-import ./help { Welcome }
 
 pub view Planner() {
   live cards = forecast(game.village, game.watchers)
@@ -31,6 +31,18 @@ pub view Planner() {
       <Cards cards={@cards}/>
     }
   </div>
+}
+
+// This opens the notebook, until the tale's first rainbow has shone.
+view Welcome() {
+  <p class="welcome">
+    {blurbs.opening(game.tale)}
+    if game.tale == :ballystill {
+      " "
+      <b>"Drag your rainbow"</b>
+      " to lure someone off after the gold. Whoever fills their place may find a talent for it."
+    }
+  </p>
 }
 
 table advice(spell: Spell) -> Str {

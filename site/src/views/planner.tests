@@ -1,7 +1,15 @@
 import test_tabs { css }
-import ../helpers { open_game, park }
+import ../helpers { open_game, park, play }
+import ../rules/helpers as games { shower }
 
 with test_tabs
+
+test "the welcome shows until the first rainbow has shone" {
+  tab = open_game()
+  expect tab.is_visible("Drag your rainbow")
+  play(tab, [shower(722, 210)])
+  expect not tab.is_visible("Drag your rainbow")
+}
 
 test "the forecast says who would step in, and why not someone keener" {
   tab = open_game()
