@@ -8,7 +8,7 @@ import ./rules/progress { Change }
 import ./rules/sight { Spot }
 import ./rules/tales { Tale }
 import ./rules/telling { Telling }
-import ./shelf
+import ./shelf { shelf_of_saves }
 import ./story/pace
 
 // The rainbow starts where only Gran can see it, which makes a good first story.
@@ -22,10 +22,14 @@ pub type Phase = planning | away(day: Int) | homecoming | ended
 live bookmark = storage.slot("bookmark", Tale.ballystill, area: :session, shows_notice: false)
 live last_opened = storage.slot("last_opened", Tale.ballystill, shows_notice: false)
 
+live shelf = shelf_of_saves(on.hear: hear_of(value))
+
 pub var tale = @bookmark.found else @last_opened.value
-var reached = Phase.planning
 pub var end = first_end
 var chosen_spell = first_spell
+
+// How far this tab has got in showing the latest chase. It isn't saved, and is never `:ended`.
+var reached = Phase.planning
 
 task keep_place {
   restart on @tale
@@ -33,7 +37,7 @@ task keep_place {
   @bookmark.set(@tale)
 }
 
-pub fn telling_of(tale: Tale) -> Telling { Telling(tale, shelf.saved(tale).plans) }
+pub fn telling_of(tale: Tale) -> Telling { Telling(tale, @shelf.saved(tale).plans) }
 
 pub live telling = telling_of(@tale)
 pub live chases = @telling.chases
@@ -41,6 +45,8 @@ pub live latest = @chases.last()
 pub live fate = @telling.fate()
 pub live terms = @telling.terms_left()
 
+// This is `reached`, except that a finished tale has ended where it would be planning. That's
+// worked out from the save, so a reload, an Undo or another tab can end or reopen a tale.
 pub live phase: Phase = if @reached == :planning and @fate != :unfinished {
   :ended
 } else {
@@ -71,23 +77,23 @@ pub live is_last_day = @latest is some(chase) and @phase == :away(chase.last_day
 // A win isn't given away, or counted, while its seekers are still out.
 fn are_home_in(tale: Tale) -> Bool { tale != @tale or @phase is not :away(_) }
 
-pub fn best_in(tale: Tale) -> Int? { shelf.saved(tale).fewest_rainbows(tale, are_home_in(tale)) }
+pub fn best_in(tale: Tale) -> Int? { @shelf.saved(tale).fewest_rainbows(tale, are_home_in(tale)) }
 
 // Whatever chase was being shown is over, even if this tab turns out to have missed a save.
 fn save(plans: [Plan]) -> Bool {
   change = Change {
     tale: @tale,
-    from: shelf.saved(@tale).plans,
+    from: @shelf.saved(@tale).plans,
     are_home: are_home_in(@tale),
     to: plans,
   }
 
   @reached = :planning
-  shelf.save(change)
+  @shelf.save(change)
 }
 
 // If another tab moves the open tale on, this one stops showing a chase that may no longer exist.
-pub fn hear_of(changed: Tale) {
+fn hear_of(changed: Tale) {
   if changed == @tale { @reached = :planning }
 }
 
