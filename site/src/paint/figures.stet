@@ -1,7 +1,15 @@
-// The villagers and the leprechaun. A figure is drawn about its feet, and is some 52 units tall.
+// The villagers and the leprechaun. A figure is drawn about its feet.
 import ../rules/cast { Villager }
 import ../rules/rota { Rota }
 import ./brush { Brush, ink, shadow }
+import ./layout { Rect }
+import ./point { Point }
+
+// A villager's measurements at full size. The height is to the top of the tallest hair or hat.
+const height = 57.0
+const width = 40.0
+const head_y = -38.0
+const head_radius = 11.0
 
 pub type Face = glum | plain | glad | greedy
 
@@ -30,11 +38,26 @@ pub fn face_of(rota: Rota, who: Villager) -> Face {
   if is_weary or rota.awakened.has(who) { :glum } else { :plain }
 }
 
+// Where a speech bubble's tail points.
+pub fn top_of_head(feet: Point, scale: F64) -> Point { feet.shifted(0.0, -height * scale) }
+
+// The room that a speaker takes up. It's reckoned at full size, even out on the hills.
+pub fn figure_under(head: Point) -> Rect {
+  Rect { left: head.x - width / 2.0, top: head.y, width, height }
+}
+
+// The box round a villager's face, with a unit to spare on each side.
+pub fn face_over(feet: Point, scale: F64) -> Rect {
+  reach = head_radius + 1.0
+  corner = feet.shifted(-reach * scale, (head_y - reach) * scale)
+  Rect { left: corner.x, top: corner.y, width: 2.0 * reach * scale, height: 2.0 * reach * scale }
+}
+
 pub fn villager(brush: Brush, who: Villager, pose: Pose) {
   look = look_of(who)
   body(brush, look, pose)
   hair_behind(brush, who, look.hair)
-  brush.disc(0.0, -38.0, 11.0, look.skin)
+  brush.disc(0.0, head_y, head_radius, look.skin)
   features(brush, who, look.hair, pose.gaze)
   face(brush, pose)
 }
@@ -43,7 +66,7 @@ pub fn leprechaun(brush: Brush, pose: Pose) {
   body(brush, Look { coat: "#1f8a4c", hair: "", skin: "#f8cba6", girth: 10.0 }, pose)
   brush.box(-9.5, -15.0, 19.0, 3.5, ink)
   brush.disc(0.0, -34.5, 13.0, "#e8772a")
-  brush.disc(0.0, -38.0, 10.0, "#f8cba6")
+  brush.disc(0.0, head_y, 10.0, "#f8cba6")
   face(brush, pose)
   brush.box(-9.0, -63.0, 18.0, 18.0, "#17713d", corner: 2.5)
   brush.box(-9.0, -51.5, 18.0, 4.5, ink)
@@ -81,7 +104,7 @@ fn hair_behind(brush: Brush, who: Villager, color: Str) {
 
 // Everyone has something to know them by from across the village.
 fn features(brush: Brush, who: Villager, hair: Str, gaze: F64) {
-  if who is not :tom | :fergal { brush.curve(0.0, -38.0, 9.6, (0.55, 0.95), 5.0, hair) }
+  if who is not :tom | :fergal { brush.curve(0.0, head_y, 9.6, (0.55, 0.95), 5.0, hair) }
   match who {
     :gran => spectacles(brush, gaze)
     :quill => {
@@ -93,7 +116,7 @@ fn features(brush: Brush, who: Villager, hair: Str, gaze: F64) {
       brush.oval(1.5, -47.0, 13.0, 4.6, "#5f6b4a")
     }
     :bridie => {
-      brush.curve(0.0, -38.0, 10.5, (0.6, 0.9), 4.0, "#fff3dc")
+      brush.curve(0.0, head_y, 10.5, (0.6, 0.9), 4.0, "#fff3dc")
       brush.disc(6.0, -50.5, 2.8, "#fff3dc")
     }
     :declan => brush.oval(gaze * 1.5, -34.6, 5.5, 1.7, hair)

@@ -9,6 +9,9 @@ pub const height = F64(map_height)
 // The meadow begins here, and above it are the far hills.
 pub const horizon = 138.0
 
+// The middle of the gap in the hedge, where the lane leaves for the hills.
+pub const gap_x = 478.0
+
 pub fn draw(brush: Brush) {
   wash(brush, 0.0, horizon, "#8fbfdc", "#eef3dc")
   ridge(brush, 84.0, 24.0, 0.011, "#9db4c4")
@@ -41,11 +44,10 @@ fn ridge(brush: Brush, level: F64, swell: F64, frequency: F64, color: Str) {
   brush.shape(outline, color)
 }
 
-// The hedge has a gap in it, where the lane leaves for the hills.
 fn hedgerow(brush: Brush) {
   for n in 0..112 {
     x = F64(n) * 9.0
-    if (x - 478.0).abs() < 24.0 { continue }
+    if (x - gap_x).abs() < 24.0 { continue }
     color = if n % 3 == 0 { "#5f9658" } else { "#6aa05e" }
     brush.oval(x, horizon + scatter(n) * 3.0, 8.0, 3.5 + scatter(n + 200) * 3.5, color)
   }
@@ -61,7 +63,7 @@ fn patches(brush: Brush) {
 
 // Each lane is a start, a point that it bends toward, and an end.
 const lane_curves: List<((F64, F64), (F64, F64), (F64, F64))> = [
-  ((478.0, 143.0), (440.0, 220.0), (462.0, 292.0)),
+  ((gap_x, 143.0), (440.0, 220.0), (462.0, 292.0)),
   ((462.0, 292.0), (480.0, 350.0), (495.0, 410.0)),
   ((-10.0, 300.0), (220.0, 262.0), (462.0, 292.0)),
   ((462.0, 292.0), (760.0, 270.0), (1010.0, 316.0)),
@@ -72,10 +74,8 @@ const lane_curves: List<((F64, F64), (F64, F64), (F64, F64))> = [
 ]
 
 fn lanes(brush: Brush) {
-  brush.shape(
-    [(469.0, 144.0), (490.0, 126.0), (512.0, 118.0), (496.0, 129.0), (487.0, 144.0)],
-    "#dfcd9b",
-  )
+  beyond_the_gap = [(-9.0, 144.0), (12.0, 126.0), (34.0, 118.0), (18.0, 129.0), (9.0, 144.0)]
+  brush.shape(beyond_the_gap.map(((right, y)) => (gap_x + right, y)), "#dfcd9b")
   for layer in [(22.0, "#b5b072"), (16.0, "#dfcd9b")] {
     for (start, bend, end) in lane_curves {
       brush.pen.begin_path()

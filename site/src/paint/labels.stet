@@ -4,6 +4,7 @@ import ../rules/cast { Duty, Villager }
 import ../story/cries { Cry }
 import ../story/duties { as_label, emblem }
 import ./brush { Brush, ink }
+import ./figures { figure_under }
 import ./layout { Rect, room_for_bubble, room_near }
 import ./point { Point }
 
@@ -89,10 +90,6 @@ pub fn Lettering.write(self, fixed: [Plate], loose: [Plate], faces: [Rect]) {
 
   for plate in plates { @draw_tail(plate) }
   for plate in plates { @draw(plate) }
-}
-
-fn figure_under(head: Point) -> Rect {
-  Rect { left: head.x - 20.0, top: head.y, width: 40.0, height: 57.0 }
 }
 
 fn Lettering.draw_tail(self, plate: Plate) {

@@ -5,9 +5,8 @@ import ../rules/land
 import ../rules/rota { Rota }
 import ./brush { Brush }
 import ./buildings
-import ./figures { Pose }
+import ./figures { Pose, face_over, top_of_head }
 import ./labels { Lettering, Plate }
-import ./layout { Rect }
 import ./light
 import ./point { Point, point_at }
 import ./rainbow
@@ -42,14 +41,12 @@ pub fn draw(lettering: Lettering, stage: Stage, cue: Cue) {
   if cue.is_feast { sky.confetti(brush, stage.time) }
   var fixed = signs(lettering, cue.rota)
   if cue.caption is some(caption) { fixed.push(lettering.caption(caption)) }
-  faces = Villager.all.map(who => face_over(stage.walker(who).place))
-  lettering.write(fixed, tags_and_cries(lettering, stage, cue), faces)
-}
+  faces = Villager.all.map(who => {
+    feet = stage.walker(who).place
+    face_over(feet, perspective(feet))
+  })
 
-fn face_over(feet: Point) -> Rect {
-  scale = perspective(feet)
-  corner = feet.shifted(-12.0 * scale, -50.0 * scale)
-  Rect { left: corner.x, top: corner.y, width: 24.0 * scale, height: 24.0 * scale }
+  lettering.write(fixed, tags_and_cries(lettering, stage, cue), faces)
 }
 
 fn pieces(stage: Stage) -> List<(Point, Piece)> {
@@ -128,6 +125,6 @@ fn tags_and_cries(lettering: Lettering, stage: Stage, cue: Cue) -> List<Plate> {
     Villager.all.filter(who => cue.rota.duties_of(who).is_empty() and not cue.rota.away.has(who))
   idle.map(who => lettering.name_tag(stage.walker(who).place, who)) + cue.cries.map(cry => {
     feet = stage.walker(cry.who).place
-    lettering.bubble(feet.shifted(0.0, -57.0 * perspective(feet)), cry)
+    lettering.bubble(top_of_head(feet, perspective(feet)), cry)
   })
 }

@@ -26,8 +26,8 @@ const walking_speed = 150.0
 const seekers_gap = 50.0
 const night_seconds = 1.4
 
-// The way out to the hills is through this gap in the hedge.
-const gate = Point { x: 478.0, y: 146.0 }
+// The way out to the hills is through the gap in the hedge.
+const gate = Point { x: ground.gap_x, y: 146.0 }
 
 const square = Point { x: 508.0, y: 438.0 }
 
