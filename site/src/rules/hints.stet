@@ -40,12 +40,15 @@ pub fn hint_for(village: Village, terms: Terms, who: Villager) -> Hint {
   claim if result is :blocked(people) { people == in_the_way(village.rota, who) }
 
   // A hint can be followed.
-  claim if result.named_lure() is some(lure) { can_lure(village, lure.seekers) }
+  claim if result is :safe_lure(lure) | :lure(lure) | :first_step(lure) {
+    can_lure(village, lure.seekers)
+  }
 
   // Following it never breaks the terms, wherever the player finds to park.
   claim every end: Spot {
-    if result.named_lure() is some(lure) and who_can_see(village, end) == lure.seekers {
-      keeps_terms(village, terms, Plan { end, spell: lure.spell })
+    if result is :safe_lure(lure) | :lure(lure) | :first_step(lure) {
+      who_can_see(village, end) != lure.seekers
+        or keeps_terms(village, terms, Plan { end, spell: lure.spell })
     }
   }
 
