@@ -4,6 +4,27 @@ import ./rules/helpers as games { deluge, old_save, shower, soak }
 
 with test_tabs
 
+test "the README's first rainbow goes as it's told there" {
+  tab = open_game()
+  expect heading(tab) == "Gran can see it"
+  expect tab.texts(css(".entries strong")) == ["Nuala (if needs must)"]
+  for step in ["A shower, 2 days", "Let it shine"] { tab.click(step) }
+  expect tab.is_visible("Nuala steps in")
+  wait(8s)
+  expect tab.is_visible("Day 2") and tab.is_visible("Nuala finds a talent!")
+  tab.click("Welcome them home")
+  expect tab.is_visible("Gran wants it back, but Nuala won't hand it over")
+  tab.click("Carry on")
+  expect score(tab) == "1 of 10 in the right place, 1 rainbow"
+
+  tab.click(css(".villagers button", showing: "Mossie"))
+  tab.click("Read the tea leaves for a hint")
+  expect tab.texts(css(".reading"))
+    == ["Mossie is a born publican. One rainbow would do it: lure just Declan, for a shower."]
+  tab.click("Show me")
+  expect heading(tab) == "Declan can see it"
+}
+
 test "the score counts rainbows, and doesn't run ahead of the diary" {
   tab = open_game()
   expect score(tab) == "0 of 10 in the right place, 0 rainbows"
